@@ -29,15 +29,24 @@ pub Parties is row_ids.Table {
 pub type PartyId = Id<Parties>
 
 // The first migration adds this party, which is staff.
-const admin_id = 1
+pub const admin_id = PartyId(1)
 
-// The admin's token is a setting.
+data TokenOwner is Row { id: Int, role: Role }
+
+// The admin's token is a setting. Every other is stored, as its hash.
 pub fn sign_in(request: http.SignInRequest, admin_token: keys.Key) -> auth.SignIn<Text> {
   proof = auth.verify_key("ADMIN_TOKEN", request.bearer(), admin_token) catch e {
     return auth.key_unavailable(e)
   }
 
-  auth.by_proof_lookup(proof, _ => :found("{admin_id}", Int(Role.staff)))
+  if proof is not none {
+    return auth.by_proof_lookup(proof, _ => :found("{admin_id.value}", Int(Role.staff)))
+  }
+
+  auth.by_hash(request.bearer(), hash => {
+    owner = Parties.whole().find_by_token<TokenOwner>("token_hash", hash) else return :unknown
+    :found("{owner.id}", Int(owner.role))
+  })
 }
 
 pub fn parties_for_staff(_: Staff<Text>) -> sql.Writable<Parties, sql.Everyone> { Parties.rows() }

@@ -1,14 +1,24 @@
-// Staff add customers, providers and other staff.
+// Staff add customers, providers and other staff, and hand out their tokens.
+import error
 import json { Json }
 import sql { Row }
 import unicode
-import server/db { Tx }
+import server/auth
+import server/db { Page, Tx }
 import server/http { Created, Staff }
+import server/owned
 import server/row
 import server/verbs { Verbs }
 import ./access { PartyId, Role }
 
-pub fn add_routes(edit router: http.Router<Text>) { router.change("POST /parties", add_party) }
+pub fn add_routes(edit router: http.Router<Text>) {
+  router.read("GET /parties", list_parties)
+  router.change("POST /parties", add_party)
+
+  // A token is never stored, so a retry can't be sent the same one. It gets a new one.
+  router.change("POST /parties/:id/token", replace_token, key: :ignored)
+  router.change("DELETE /parties/:id/token", revoke_token)
+}
 
 // Customers decide whom to trust by these names, so one can't be blank or hide control characters.
 pub type Name = Text where is_name(it), "must be 1 to 200 printable characters"
@@ -22,9 +32,34 @@ fn is_name(text: Str) -> Bool {
 data NewParty is Json { name: Name, role: Role }
 data Party is Json, Row { id: PartyId, name: Text, role: Role }
 
+fn list_parties(staff: Staff<Text>, paging: owned.Wanted<100>) -> Page<Party> {
+  db.page<Party>(access.parties_for_staff(staff), "id", paging.page())
+}
+
 fn add_party(staff: Staff<Text>, edit tx: Tx, new: NewParty) -> Created<Party> {
   Created(row.required(tx.execute_one<Party>("""
     insert into {access.parties_for_staff(staff)} (name, role) values ({new.name}, {new.role})
     returning *
     """)))
+}
+
+// The party's last token stops working.
+fn replace_token(staff: Staff<Text>, edit tx: Tx, id: PartyId) -> http.Response {
+  refuse_admin(id)
+  token = auth.new_token()
+  parties = access.parties_for_staff(staff)
+  tx.must_change("update {parties} set token_hash = {token.hash} where id = {id}")
+  http.json_with_token(201, "token", token)
+}
+
+fn revoke_token(staff: Staff<Text>, edit tx: Tx, id: PartyId) {
+  refuse_admin(id)
+  tx.must_change("update {access.parties_for_staff(staff)} set token_hash = null where id = {id}")
+}
+
+// A stored token would let other staff act as the admin, even after ADMIN_TOKEN was changed.
+fn refuse_admin(id: PartyId) {
+  if id == access.admin_id {
+    fail error.conflict("The admin's token is a setting.", code: "admin")
+  }
 }

@@ -1,6 +1,6 @@
 import keys
 import server/scenarios { anonymous }
-import ./scenes { admin, with_server, with_token }
+import ./scenes { enroll, admin, with_server, with_token }
 
 with scenarios
 with Keys, keys.KeyChecks = scenes.server_keys()
@@ -22,5 +22,38 @@ test "a party needs a readable name and a known role" {
     }
 
     expect admin().post("/parties", `{"name":"Ann","role":"owner"}`).status() == 400
+  })
+}
+
+test "only staff list parties and hand out tokens" {
+  with_server(() => {
+    for role in [access.Role.customer, :provider] {
+      party = enroll("outsider", role)
+      expect party.client.get("/parties").status() == 403
+      expect party.client.post("/parties", `{"name":"Me","role":"staff"}`).status() == 403
+      expect party.client.post("/parties/{party.id}/token", "").status() == 403
+      expect party.client.delete("/parties/{party.id}/token").status() == 403
+    }
+
+    expect enroll("clerk", :staff).client.get("/parties").int_at("items.size") == 4
+  })
+}
+
+test "a token ends when it's replaced or revoked" {
+  with_server(() => {
+    clerk = enroll("clerk", :staff)
+    renewed = with_token("clerk", admin().post("/parties/{clerk.id}/token", "").text_at("token"))
+    expect clerk.client.get("/parties").status() == 401
+    expect renewed.get("/parties").status() == 200
+
+    expect admin().delete("/parties/{clerk.id}/token").status() == 204
+    expect renewed.get("/parties").status() == 401
+    expect admin().post("/parties/99/token", "").status() == 404
+  })
+}
+
+test "nobody is issued a token for the admin" {
+  with_server(() => {
+    expect enroll("clerk", :staff).client.post("/parties/1/token", "").status() == 409
   })
 }

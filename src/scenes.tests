@@ -1,9 +1,11 @@
 // Helpers for the tests that run the real server beside an empty database, on a simulated network
 // and clock.
+import json
 import keys { FakeKeys }
 import server/db { Schema }
 import server/scenarios { TestClient, as_user }
 import server/test_db
+import ./access { Role }
 import ./database
 import ./main
 
@@ -21,3 +23,12 @@ pub fn with_token(name: Str, token: Str) -> TestClient {
 }
 
 pub fn admin() -> TestClient { with_token("admin", admin_token) }
+
+// A party, and a client that's signed in as them.
+pub data Actor { id: Int, client: TestClient }
+
+pub fn enroll(name: Str, role: Role) -> Actor {
+  body = json.object().put("name", name).put("role", role).finish()
+  id = admin().post("/parties", body).int_at("id")
+  Actor { id, client: with_token(name, admin().post("/parties/{id}/token", "").text_at("token")) }
+}
