@@ -1,13 +1,15 @@
 // Who is calling. A party is a customer, a provider (a company that owns apps) or one of the bank's
 // staff, and its role never changes.
 
+import error
 import json { Json }
 import keys
 import sql { Row }
 import server/auth
-import server/http { Staff }
+import server/http { SignedIn, Staff }
 import server/row_ids { Id }
 import server/tables
+import server/verbs
 
 // The library knows a role by its position, and takes the last as staff.
 pub type Role = customer | provider | staff
@@ -50,3 +52,25 @@ pub fn sign_in(request: http.SignInRequest, admin_token: keys.Key) -> auth.SignI
 }
 
 pub fn parties_for_staff(_: Staff<Text>) -> sql.Writable<Parties, sql.Everyone> { Parties.rows() }
+
+pub fn party_id(caller: SignedIn<Text>) -> PartyId {
+  PartyId(caller.id.to_int() else panic("sign_in only gives numbers as ids"))
+}
+
+// Staff aren't let in as a provider, though their role is higher.
+pub check Provider { pub readonly id: PartyId }
+
+pub Provider is verbs.Caller<Text> {
+  checks = ["provider"]
+  fn admit(take by: SignedIn<Text>, _given: (), edit _tx: verbs.NoDatabase) -> Provider {
+    if by.role != Int(Role.provider) { fail error.forbidden() }
+    Provider { id: party_id(by) }
+  }
+}
+
+// A party's name, for showing to those who deal with them.
+pub data Named is Json, Row { id: PartyId, name: Text }
+
+pub fn providers() -> sql.Rows<Named> {
+  "select id, name from {Parties.rows()} where role = 'provider'"
+}

@@ -21,5 +21,16 @@ pub Migrations is db.Schema {
         insert into party (name, role) values ('admin', 'staff')
         """,
     ),
+    db.step(
+      "create_app",
+      """
+        create table app (
+          id bigserial primary key,
+          provider_id bigint not null references party,
+          name text not null,
+          data_types text[] not null);
+        create index app_by_provider on app (provider_id, id)
+        """,
+    ),
   ]
 }

@@ -9,11 +9,13 @@ import server/config
 import server/db { Db, Tx }
 import server/http
 import ./access { Role }
+import ./apps
 import ./database
 import ./parties
 
 fn add_routes(edit router: http.Router<Text>) {
   parties.add_routes(edit router)
+  apps.add_routes(edit router)
   router.health("/healthz", () => true)
 }
 

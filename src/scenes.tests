@@ -8,6 +8,7 @@ import server/test_db
 import ./access { Role }
 import ./database
 import ./main
+import ./sharing { DataType }
 
 const admin_token: Str = "the admin's token for tests"
 
@@ -31,4 +32,9 @@ pub fn enroll(name: Str, role: Role) -> Actor {
   body = json.object().put("name", name).put("role", role).finish()
   id = admin().post("/parties", body).int_at("id")
   Actor { id, client: with_token(name, admin().post("/parties/{id}/token", "").text_at("token")) }
+}
+
+pub fn add_app(provider: Actor, name: Str, data_types: [DataType]) -> Int {
+  body = json.object().put("name", name).put("data_types", data_types).finish()
+  provider.client.post("/apps", body).int_at("id")
 }

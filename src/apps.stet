@@ -1,0 +1,71 @@
+// Apps, which providers manage and anyone who's signed in may look up.
+import error
+import json { Json }
+import sql { Row }
+import server/db { Page, Tx }
+import server/http { Created, SignedIn }
+import server/owned
+import server/row
+import server/row_ids { Id }
+import server/tables
+import server/verbs { Verbs }
+import ./access { Named, PartyId, Provider }
+import ./parties { Name }
+import ./sharing { DataType }
+
+pub fn add_routes(edit router: http.Router<Text>) {
+  router.read("GET /providers", list_providers)
+  router.read("GET /apps", list_apps)
+  router.query("GET /apps/:id", show_app)
+  router.change("POST /apps", add_app)
+}
+
+pub type Apps {}
+Apps is tables.Shared { name = "app" }
+
+pub Apps is row_ids.Table {
+  Key = Int
+  fn column() -> row_ids.Column { Apps.whole().ids_in("id") }
+}
+
+pub type AppId = Id<Apps>
+
+// `data_types` is what the app asks for. A customer may approve any of those, and no others.
+pub data App is Json, Row {
+  id: AppId,
+  provider_id: PartyId,
+  name: Text,
+  data_types: List<DataType>,
+}
+
+fn list_providers(_: SignedIn<Text>, paging: owned.Wanted<100>) -> Page<Named> {
+  db.page<Named>(access.providers(), "id", paging.page())
+}
+
+data Filter is http.Query { provider_id: PartyId? = none }
+
+fn list_apps(_: SignedIn<Text>, filter: Filter, paging: owned.Wanted<100>) -> Page<App> {
+  var rows = Apps.rows()
+  if filter.provider_id is some(provider_id) { rows = rows.where("provider_id = {provider_id}") }
+  db.page<App>(rows, "id", paging.page())
+}
+
+fn show_app(_: SignedIn<Text>, edit tx: Tx, id: AppId) -> App { find(edit tx, id) }
+
+pub fn find(edit tx: Tx, id: AppId) -> App { error.found(tx.find<App>(Apps.rows(), id)) }
+
+pub type DataTypes = List<DataType> where not it.is_empty(), "must have at least one data type"
+
+data Settings is Json { name: Name, data_types: DataTypes }
+
+// Returns each of `data_types` once, in the standard order.
+fn in_order(data_types: [DataType]) -> List<DataType> {
+  DataType.all.filter(data_type => data_types.has(data_type))
+}
+
+fn add_app(provider: Provider, edit tx: Tx, new: Settings) -> Created<App> {
+  Created(row.required(tx.execute_one<App>("""
+    insert into {Apps.rows()} (provider_id, name, data_types)
+    values ({provider.id}, {new.name}, {in_order(new.data_types)}::text[]) returning *
+    """)))
+}
