@@ -6,6 +6,7 @@ import json { Json }
 import keys
 import sql { Row }
 import server/auth
+import server/db { Tx }
 import server/http { SignedIn, Staff }
 import server/row_ids { Id }
 import server/tables
@@ -73,4 +74,12 @@ pub data Named is Json, Row { id: PartyId, name: Text }
 
 pub fn providers() -> sql.Rows<Named> {
   "select id, name from {Parties.rows()} where role = 'provider'"
+}
+
+// Fails with 422 unless each of `ids` is a party with this role.
+pub fn check_role(edit tx: Tx, ids: [PartyId], role: Role) {
+  found = tx.all<PartyId>("select id from {Parties.rows()} where id = any({ids}) and role = {role}")
+  if ids.first_where(id => not found.has(id)) is some(id) {
+    fail error.new(422, "Party {id.value} isn't a {role}.", code: "wrong_party")
+  }
 }

@@ -32,5 +32,16 @@ pub Migrations is db.Schema {
         create index app_by_provider on app (provider_id, id)
         """,
     ),
+    db.step(
+      "create_account",
+      """
+        create table account (id bigserial primary key, number text not null unique);
+        create table holder (
+          account_id bigint not null references account,
+          customer_id bigint not null references party,
+          primary key (account_id, customer_id));
+        create index holder_by_customer on holder (customer_id, account_id)
+        """,
+    ),
   ]
 }

@@ -9,6 +9,7 @@ import server/config
 import server/db { Db, Tx }
 import server/http
 import ./access { Role }
+import ./accounts
 import ./apps
 import ./database
 import ./parties
@@ -16,6 +17,7 @@ import ./parties
 fn add_routes(edit router: http.Router<Text>) {
   parties.add_routes(edit router)
   apps.add_routes(edit router)
+  accounts.add_routes(edit router)
   router.health("/healthz", () => true)
 }
 

@@ -38,3 +38,9 @@ pub fn add_app(provider: Actor, name: Str, data_types: [DataType]) -> Int {
   body = json.object().put("name", name).put("data_types", data_types).finish()
   provider.client.post("/apps", body).int_at("id")
 }
+
+pub fn open_account(number: Str, holders: [Actor]) -> Int {
+  ids = holders.map(holder => holder.id)
+  body = json.object().put("number", number).put("holder_ids", ids).finish()
+  admin().post("/accounts", body).int_at("id")
+}
