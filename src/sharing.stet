@@ -1,7 +1,131 @@
 // The rules of sharing, as plain values with no database.
+//
+// A customer's consent to an app is their approvals for it. Each approval is of one data type on
+// one account, so a consent is never a list of accounts times a list of types. Every rule is about
+// a single account, and is a method of `Account`.
 import json { Json }
 import sql { Row }
+import ./access { PartyId }
+import ./apps { App, AppId }
 
 pub type DataType = details | balances | transactions | standing_orders | direct_debits | statements
 pub DataType is Json
 pub DataType is Row
+
+// A company reading one type of an account's data through an app.
+pub data Access { app_id: AppId, provider_id: PartyId, data_type: DataType }
+
+pub fn access_of(app: App, data_type: DataType) -> Access {
+  Access { app_id: app.id, provider_id: app.provider_id, data_type }
+}
+
+pub data ApprovalKey is Row { app_id: AppId, data_type: DataType, customer_id: PartyId }
+
+// Only an active approval counts. The others are suspended, for the reason that they name, until
+// the customer agrees again.
+pub type Status = active | app_sold | app_merged | holder_left
+pub Status is Json
+pub Status is Row
+
+// `provider_id` is the company that the customer agreed to.
+pub data Approval is Row { provider_id: PartyId, status: Status, given_at: Moment }
+
+pub type Account {
+  pub readonly holders: Set<PartyId>,
+  pub readonly approvals: Map<ApprovalKey, Approval>,
+}
+  // Only a holder's approval starts sharing.
+  claim every method except [approve] {
+    every access: Access {
+      if @shares(access) { (old self).shares(access) }
+    }
+  }
+
+pub fn Account.new(
+  take holders: Set<PartyId>,
+  take approvals: Map<ApprovalKey, Approval>,
+) -> Account {
+  Account { holders, approvals }
+}
+
+pub fn Account.is_approved_by(self, customer_id: PartyId, access: Access) -> Bool {
+  key = ApprovalKey { app_id: access.app_id, data_type: access.data_type, customer_id }
+  @approvals.get(key) is some(approval)
+    and approval.status is :active
+    and approval.provider_id == access.provider_id
+}
+
+pub fn Account.shares(self, access: Access) -> Bool {
+  // Every current holder has an active approval of this data type, for this app and this company.
+  claim every customer_id in @holders {
+    if result {
+      key = ApprovalKey { app_id: access.app_id, data_type: access.data_type, customer_id }
+      @approvals.has(key)
+        and @approvals[key].status == :active
+        and @approvals[key].provider_id == access.provider_id
+    }
+  }
+
+  // An account that nobody holds has nobody's approval.
+  claim if @holders.is_empty() { not result }
+
+  not @holders.is_empty() and @holders.all(holder => @is_approved_by(holder, access))
+}
+
+pub type Refusal = not_a_holder | not_asked_for
+
+// Replaces the customer's approvals for `app` with `data_types`, given to its present owner.
+pub fn Account.approve(
+  edit self,
+  customer_id: PartyId,
+  app: App,
+  data_types: [DataType],
+  now: Moment,
+) {
+  claim succeeds
+    == (@holders.has(customer_id) and every wanted in data_types { app.data_types.has(wanted) })
+  claim if fails { identical(self, old self) }
+
+  // The customer approves just what they said, and only for this company.
+  claim every access: Access {
+    if succeeds and access.app_id == app.id {
+      @is_approved_by(customer_id, access)
+        == (access.provider_id == app.provider_id and data_types.has(access.data_type))
+    }
+  }
+
+  // Nobody approves for someone else, or for another app.
+  claim @holders == old @holders
+  claim every key: ApprovalKey {
+    if key.customer_id != customer_id or key.app_id != app.id {
+      @approvals.get(key) == (old @approvals).get(key)
+    }
+  }
+
+  if not @holders.has(customer_id) { fail Refusal.not_a_holder }
+  if not data_types.all(wanted => app.data_types.has(wanted)) { fail Refusal.not_asked_for }
+
+  @withdraw(customer_id, app.id)
+  for data_type in data_types {
+    @approvals[ApprovalKey { app_id: app.id, data_type, customer_id }] = Approval {
+      provider_id: app.provider_id,
+      status: :active,
+      given_at: now,
+    }
+  }
+}
+
+pub fn Account.withdraw(edit self, customer_id: PartyId, app_id: AppId) {
+  // One holder can stop the sharing alone.
+  claim every access: Access {
+    if @holders.has(customer_id) and access.app_id == app_id { not @shares(access) }
+  }
+
+  claim @holders == old @holders
+  claim every key: ApprovalKey {
+    is_theirs = key.customer_id == customer_id and key.app_id == app_id
+    @approvals.get(key) == if is_theirs { none } else { (old @approvals).get(key) }
+  }
+
+  @approvals.retain((key, _) => key.customer_id != customer_id or key.app_id != app_id)
+}

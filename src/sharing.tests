@@ -1,0 +1,41 @@
+const ann = PartyId(1)
+const bo = PartyId(2)
+const acme = PartyId(11)
+const zeta = PartyId(12)
+
+fn app_of(id: Int, provider_id: PartyId) -> App {
+  App { id: AppId(id), provider_id, name: "app", data_types: [:balances, :transactions] }
+}
+
+fn held_by(holders: [PartyId]) -> Account { Account(Set.of(holders), Map()) }
+
+fn Account.agree(edit self, customer_id: PartyId, app: App, data_types: [DataType]) {
+  @approve(customer_id, app, data_types, Moment.epoch())
+}
+
+fn Account.seen_by(self, app: App) -> List<DataType> {
+  DataType.all.filter(data_type => @shares(access_of(app, data_type)))
+}
+
+test "a joint account shares only the data types that both holders approve" {
+  budget = app_of(1, acme)
+  var joint = held_by([ann, bo])
+  joint.agree(ann, budget, [:balances, :transactions])
+  expect joint.seen_by(budget).is_empty()
+
+  joint.agree(bo, budget, [:balances])
+  expect joint.seen_by(budget) == [:balances]
+  expect joint.seen_by(app_of(2, acme)).is_empty() and joint.seen_by(app_of(1, zeta)).is_empty()
+
+  joint.withdraw(ann, budget.id)
+  expect joint.seen_by(budget).is_empty()
+}
+
+test "only a holder approves, and only what the app asks for" {
+  var sole = held_by([ann])
+  expect sole.agree(bo, app_of(1, acme), [:balances]) fails :not_a_holder
+  expect sole.agree(ann, app_of(1, acme), [:balances, :statements]) fails :not_asked_for
+  expect sole.approvals.is_empty()
+}
+
+expect held_by([]).seen_by(app_of(1, acme)).is_empty()
