@@ -58,7 +58,17 @@ pub fn party_id(caller: SignedIn<Text>) -> PartyId {
   PartyId(caller.id.to_int() else panic("sign_in only gives numbers as ids"))
 }
 
-// Staff aren't let in as a provider, though their role is higher.
+// Only a customer gives consent, so staff aren't let in as one, though their role is higher.
+pub check Customer { pub readonly id: PartyId }
+
+pub Customer is verbs.Caller<Text> {
+  checks = ["customer"]
+  fn admit(take by: SignedIn<Text>, _given: (), edit _tx: verbs.NoDatabase) -> Customer {
+    if by.role != Int(Role.customer) { fail error.forbidden() }
+    Customer { id: party_id(by) }
+  }
+}
+
 pub check Provider { pub readonly id: PartyId }
 
 pub Provider is verbs.Caller<Text> {

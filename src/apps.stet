@@ -54,6 +54,12 @@ fn show_app(_: SignedIn<Text>, edit tx: Tx, id: AppId) -> App { find(edit tx, id
 
 pub fn find(edit tx: Tx, id: AppId) -> App { error.found(tx.find<App>(Apps.rows(), id)) }
 
+// Returns the app, which stays as it is until the transaction ends. Lock an app before any account.
+// A plain `for update` would also block the foreign keys of writes that hold an account's lock.
+pub fn lock(edit tx: Tx, id: AppId) -> App {
+  error.found(tx.one<App>("select * from {Apps.rows()} where id = {id} for no key update"))
+}
+
 pub type DataTypes = List<DataType> where not it.is_empty(), "must have at least one data type"
 
 data Settings is Json { name: Name, data_types: DataTypes }

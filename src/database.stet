@@ -43,5 +43,27 @@ pub Migrations is db.Schema {
         create index holder_by_customer on holder (customer_id, account_id)
         """,
     ),
+    db.step(
+      "create_approval",
+      """
+        alter table app add unique (id, provider_id);
+        create table approval (
+          account_id bigint not null,
+          app_id bigint not null references app,
+          data_type text not null,
+          customer_id bigint not null,
+          provider_id bigint not null references party,
+          status text not null,
+          given_at timestamptz not null,
+          active_provider_id bigint
+            generated always as (case when status = 'active' then provider_id end) stored,
+          primary key (account_id, app_id, data_type, customer_id),
+          constraint given_by_a_holder foreign key (account_id, customer_id) references holder,
+          constraint given_to_the_owner
+            foreign key (app_id, active_provider_id) references app (id, provider_id));
+        create index approval_by_app on approval (app_id, account_id);
+        create index approval_by_customer on approval (customer_id, app_id, account_id)
+        """,
+    ),
   ]
 }

@@ -11,6 +11,7 @@ import server/http
 import ./access { Role }
 import ./accounts
 import ./apps
+import ./consents
 import ./database
 import ./parties
 
@@ -18,6 +19,7 @@ fn add_routes(edit router: http.Router<Text>) {
   parties.add_routes(edit router)
   apps.add_routes(edit router)
   accounts.add_routes(edit router)
+  consents.add_routes(edit router)
   router.health("/healthz", () => true)
 }
 
@@ -36,9 +38,10 @@ pub fn main() {
   // Check the settings first, since a migration can't be undone.
   http_config.validate(host)
 
-  // Transactions behave as if they ran one at a time, across all copies of the server. So what a
-  // handler has checked is still true when it commits.
-  var opened = db.open_from_settings(db.all_serializable())
+  // Writes take turns by locks, first on apps (`apps.lock`) and then on accounts
+  // (`register.change`). If they were serializable instead, customers' writes could keep restarting
+  // a large app's sale.
+  var opened = db.open_from_settings(db.all_read_committed())
   opened.migrate<database.Migrations>()
 
   // Up to four cores serve requests. They share what's created above, and the database's

@@ -1,4 +1,5 @@
-// The stored accounts and their holders. Only this module can write those tables.
+// The stored accounts, holders and approvals. Only this module can write those tables, and every
+// change to an account goes through `change`, which runs one of the rules in sharing.stet.
 import error
 import json { Json }
 import sql { Row }
@@ -6,6 +7,7 @@ import server/db { Tx }
 import server/row_ids { Id }
 import server/tables
 import ./access { PartyId }
+import ./sharing { Account, Approval, ApprovalKey }
 
 pub type Accounts {}
 Accounts is tables.Shared { name = "account" }
@@ -23,7 +25,14 @@ pub data AccountRow is Json, Row { id: AccountId, number: Text }
 data Holder is Row { account_id: AccountId, customer_id: PartyId }
 Holder is tables.Shared { name = "holder" }
 
+pub data ApprovalRow is Row { account_id: AccountId, key: ApprovalKey, approval: Approval }
+ApprovalRow is tables.Shared { name = "approval" }
+
 pub fn accounts() -> sql.Rows<Accounts> { Accounts.rows().read_only() }
+
+pub fn approvals_by(customer: access.Customer) -> sql.Rows<ApprovalRow> {
+  ApprovalRow.rows().where("customer_id = {customer.id}").read_only()
+}
 
 pub fn open_account(edit tx: Tx, number: Str, holder_ids: [PartyId]) -> AccountRow {
   account = tx.execute_one<AccountRow>("""
@@ -35,4 +44,75 @@ pub fn open_account(edit tx: Tx, number: Str, holder_ids: [PartyId]) -> AccountR
   holders = Set.of(holder_ids).map(customer_id => Holder { account_id: account.id, customer_id })
   _ = tx.insert_all(Holder.rows(), holders)
   account
+}
+
+// Returns an account for each of `ids`. One that doesn't exist has no holders.
+pub fn load(edit tx: Tx, ids: [AccountId]) -> Map<AccountId, Account> {
+  var holders = Map.of(ids, id => (id, Set<PartyId>()))
+  for row in tx.all<Holder>("""
+    select * from {Holder.rows()} where account_id = any({ids}) order by customer_id
+    """) {
+    holders[row.account_id].add(row.customer_id)
+  }
+
+  var approvals = Map.of(ids, id => (id, Map<ApprovalKey, Approval>()))
+  for row in tx.all<ApprovalRow>(
+    "select * from {ApprovalRow.rows()} where account_id = any({ids})"
+  ) {
+    approvals[row.account_id][row.key] = row.approval
+  }
+
+  Map.of(ids, id => (id, Account(holders[id], approvals[id])))
+}
+
+// Locks the accounts, runs `rule` on each, and saves the difference. It fails with 404 if one of
+// them doesn't exist.
+pub fn change(
+  edit tx: Tx,
+  ids: [AccountId],
+  rule: pure fn(AccountId, edit Account) fails error.Error,
+) {
+  locked = tx.all<AccountId>("""
+    select id from {Accounts.rows()} where id = any({ids}) order by id for no key update
+    """)
+  if locked.size != Set.of(ids).size { fail error.not_found() }
+
+  var difference = Difference {}
+  for id, before in load(edit tx, locked) {
+    var after = copy before
+    rule(id, edit after)
+    difference.add(id, before, after)
+  }
+
+  difference.save(edit tx)
+}
+
+// The rows to delete and to insert. An approval that has changed is in both lists.
+type Difference { old_approvals: List<ApprovalRow> = [], new_approvals: List<ApprovalRow> = [] }
+
+fn Difference.add(edit self, account_id: AccountId, before: Account, after: Account) {
+  @old_approvals.append(approvals_only_in(account_id, before, after))
+  @new_approvals.append(approvals_only_in(account_id, after, before))
+}
+
+fn approvals_only_in(account_id: AccountId, one: Account, other: Account) -> List<ApprovalRow> {
+  one.approvals.filter_map((key, approval) => {
+    if other.approvals.get(key) == approval { return none }
+    ApprovalRow { account_id, key, approval }
+  })
+}
+
+fn Difference.save(self, edit tx: Tx) {
+  if not @old_approvals.is_empty() {
+    tx.execute("""
+      delete from {ApprovalRow.rows()}
+      where (account_id, app_id, data_type, customer_id) in (select * from unnest(
+        {@old_approvals.map(row => row.account_id)}::bigint[],
+        {@old_approvals.map(row => row.key.app_id)}::bigint[],
+        {@old_approvals.map(row => row.key.data_type)}::text[],
+        {@old_approvals.map(row => row.key.customer_id)}::bigint[]))
+      """)
+  }
+
+  _ = tx.insert_all(ApprovalRow.rows(), @new_approvals)
 }

@@ -3,7 +3,7 @@
 import json
 import keys { FakeKeys }
 import server/db { Schema }
-import server/scenarios { TestClient, as_user }
+import server/scenarios { Reply, TestClient, as_user }
 import server/test_db
 import ./access { Role }
 import ./database
@@ -43,4 +43,49 @@ pub fn open_account(number: Str, holders: [Actor]) -> Int {
   ids = holders.map(holder => holder.id)
   body = json.object().put("number", number).put("holder_ids", ids).finish()
   admin().post("/accounts", body).int_at("id")
+}
+
+pub fn try_consent(
+  customer: Actor,
+  app_id: Int,
+  provider: Actor,
+  accounts: [(Int, List<DataType>)],
+) -> Reply {
+  choices = accounts.map(((account_id, data_types)) => Choice { account_id, data_types })
+  body = json.object().put("provider_id", provider.id).put("accounts", choices).finish()
+  customer.client.post("/consents/{app_id}", body)
+}
+
+data Choice is json.Json { account_id: Int, data_types: List<DataType> }
+
+pub fn consent(customer: Actor, app_id: Int, provider: Actor, accounts: [(Int, List<DataType>)]) {
+  expect try_consent(customer, app_id, provider, accounts).status() == 200
+}
+
+// Returns the customer's approvals, each as "APP ACCOUNT TYPE STATUS".
+pub fn approvals_of(customer: Actor) -> List<Text> {
+  var lines = List<Text>()
+  page = json.parse(customer.client.get("/consents").body)
+  for item in page.at("items").items() {
+    for approval in item.at("approvals").items() {
+      pairing = "{approval.at("account_id").int()} {approval.at("data_type").text()}"
+      lines.push("{item.at("app_id").int()} {pairing} {approval.at("status").text()}")
+    }
+  }
+
+  lines
+}
+
+// Two customers and two providers. Acme owns the app Budget. Ann holds `own`, and both hold
+// `joint`.
+pub data Bank { ann: Actor, bo: Actor, acme: Actor, zeta: Actor, budget: Int, own: Int, joint: Int }
+
+pub fn with_bank(scene: fn(Bank)) {
+  with_server(() => {
+    (ann, bo) = (enroll("Ann", :customer), enroll("Bo", :customer))
+    (acme, zeta) = (enroll("Acme", :provider), enroll("Zeta", :provider))
+    budget = add_app(acme, "Budget", [:balances, :transactions])
+    (own, joint) = (open_account("1001", [ann]), open_account("1002", [ann, bo]))
+    scene(Bank { ann, bo, acme, zeta, budget, own, joint })
+  })
 }

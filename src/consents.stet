@@ -1,0 +1,90 @@
+// Customers give and withdraw consent. A customer has at most one consent for each app.
+import error
+import json { Json }
+import sql { Row }
+import server/db { Page, Tx }
+import server/http
+import server/owned
+import server/verbs { Verbs }
+import ./access { Customer, PartyId }
+import ./apps { AppId, DataTypes }
+import ./register { AccountId, ApprovalRow }
+import ./sharing { DataType, Status }
+
+pub fn add_routes(edit router: http.Router<Text>) {
+  router.query("GET /consents", list_consents)
+  router.change("POST /consents/:app_id", give)
+  router.change("DELETE /consents/:app_id", withdraw)
+  router.change("DELETE /consents/:app_id/accounts/:account_id", withdraw_account)
+}
+
+data Consent is Json { app_id: AppId, approvals: List<ShownApproval> }
+
+data ShownApproval is Json, Row {
+  account_id: AccountId,
+  data_type: DataType,
+  provider_id: PartyId,
+  status: Status,
+  given_at: Moment,
+}
+
+data ConsentedApp is Row { app_id: AppId }
+
+fn list_consents(customer: Customer, edit tx: Tx, paging: owned.Wanted<100>) -> Page<Consent> {
+  rows: sql.Rows<ConsentedApp> = "select distinct app_id from {register.approvals_by(customer)}"
+  page = tx.page<ConsentedApp>(rows, "app_id", paging.page())
+  Page { items: page.items.map(row => consent_to(edit tx, customer, row.app_id)), next: page.next }
+}
+
+fn consent_to(edit tx: Tx, customer: Customer, app_id: AppId) -> Consent {
+  approvals = tx.all<ShownApproval>("""
+    select * from {register.approvals_by(customer)} where app_id = {app_id}
+    order by account_id, data_type
+    """)
+  Consent { app_id, approvals }
+}
+
+data Choice is Json { account_id: AccountId, data_types: DataTypes }
+type Choices = List<Choice> where not it.is_empty(), "must have at least one account"
+
+// It names the company, so that a sale which the customer hasn't seen can't redirect it.
+data Agreement is Json { provider_id: PartyId, accounts: Choices }
+
+// This is also how a joint holder approves, and how a customer agrees again. Their approvals on
+// other accounts stay as they are.
+fn give(customer: Customer, edit tx: Tx, app_id: AppId, agreement: Agreement) -> Consent {
+  chosen = Map.of(agreement.accounts, choice => (choice.account_id, copy choice.data_types))
+  if chosen.size != agreement.accounts.size { fail error.bad_request("List each account once.") }
+
+  app = apps.lock(edit tx, app_id)
+  if app.provider_id != agreement.provider_id {
+    fail error.conflict("That provider doesn't own this app.", code: "not_the_owner")
+  }
+
+  now = Clock.now()
+  register.change(edit tx, chosen.keys(), (id, account) => {
+    account.approve(customer.id, app, chosen[id], now) catch refusal { fail error_for(refusal) }
+  })
+
+  consent_to(edit tx, customer, app_id)
+}
+
+table error_for(refusal: sharing.Refusal) -> error.Error {
+  :not_a_holder  => error.not_found()  // as if the account didn't exist
+  :not_asked_for => error.new(422, "The app doesn't ask for that data type.", code: "not_asked_for")
+}
+
+fn withdraw(customer: Customer, edit tx: Tx, app_id: AppId) {
+  withdraw_from(edit tx, customer, app_id, register.approvals_by(customer))
+}
+
+fn withdraw_account(customer: Customer, edit tx: Tx, app_id: AppId, account_id: AccountId) {
+  approvals = register.approvals_by(customer).where("account_id = {account_id}")
+  withdraw_from(edit tx, customer, app_id, approvals)
+}
+
+fn withdraw_from(edit tx: Tx, customer: Customer, app_id: AppId, approvals: sql.Rows<ApprovalRow>) {
+  app = apps.lock(edit tx, app_id)
+  ids = tx.all<AccountId>("select distinct account_id from {approvals} where app_id = {app.id}")
+  register.change(edit tx, ids, (_, account) => account.withdraw(customer.id, app.id))
+}
