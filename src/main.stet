@@ -14,12 +14,14 @@ import ./apps
 import ./consents
 import ./database
 import ./parties
+import ./permissions
 
 fn add_routes(edit router: http.Router<Text>) {
   parties.add_routes(edit router)
   apps.add_routes(edit router)
   accounts.add_routes(edit router)
   consents.add_routes(edit router)
+  permissions.add_routes(edit router)
   router.health("/healthz", () => true)
 }
 

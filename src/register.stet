@@ -7,6 +7,7 @@ import server/db { Tx }
 import server/row_ids { Id }
 import server/tables
 import ./access { PartyId }
+import ./apps { AppId }
 import ./sharing { Account, Approval, ApprovalKey }
 
 pub type Accounts {}
@@ -22,6 +23,8 @@ pub type AccountId = Id<Accounts>
 // `number` is what the bank and its customers call the account.
 pub data AccountRow is Json, Row { id: AccountId, number: Text }
 
+pub data AccountRef is Row { account_id: AccountId }
+
 data Holder is Row { account_id: AccountId, customer_id: PartyId }
 Holder is tables.Shared { name = "holder" }
 
@@ -32,6 +35,20 @@ pub fn accounts() -> sql.Rows<Accounts> { Accounts.rows().read_only() }
 
 pub fn approvals_by(customer: access.Customer) -> sql.Rows<ApprovalRow> {
   ApprovalRow.rows().where("customer_id = {customer.id}").read_only()
+}
+
+// The accounts whose holders all approve some data type for this app. It only picks the accounts
+// for a page, so that the page's `next` can't name one that isn't shared. `Account.shares` decides.
+pub fn accounts_shared_with(app_id: AppId) -> sql.Rows<AccountRef> {
+  """
+    select distinct given.account_id from {ApprovalRow.rows()} given
+    where given.app_id = {app_id} and given.status = 'active' and not exists (
+      select 1 from {Holder.rows()} where holder.account_id = given.account_id and not exists (
+        select 1 from {ApprovalRow.rows()}
+        where approval.account_id = given.account_id and approval.app_id = given.app_id
+          and approval.data_type = given.data_type and approval.customer_id = holder.customer_id
+          and approval.status = 'active'))
+    """
 }
 
 pub fn open_account(edit tx: Tx, number: Str, holder_ids: [PartyId]) -> AccountRow {

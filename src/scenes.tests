@@ -89,3 +89,17 @@ pub fn with_bank(scene: fn(Bank)) {
     scene(Bank { ann, bo, acme, zeta, budget, own, joint })
   })
 }
+
+// Returns what the app may read, each as "ACCOUNT TYPE", by asking as `owner`.
+pub fn permitted(owner: Actor, app_id: Int) -> List<Text> {
+  var lines = List<Text>()
+  page = json.parse(owner.client.get("/apps/{app_id}/permissions").body)
+  for item in page.at("items").items() {
+    expect item.at("data_types").items().count() > 0
+    for data_type in item.at("data_types").items() {
+      lines.push("{item.at("account_id").int()} {data_type.text()}")
+    }
+  }
+
+  lines
+}

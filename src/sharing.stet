@@ -72,6 +72,16 @@ pub fn Account.shares(self, access: Access) -> Bool {
   not @holders.is_empty() and @holders.all(holder => @is_approved_by(holder, access))
 }
 
+// Returns what the app may read, under its present owner.
+pub fn Account.shared_with(self, app: App) -> List<DataType> {
+  claim every data_type: DataType {
+    result.has(data_type)
+      == @shares(Access { app_id: app.id, provider_id: app.provider_id, data_type })
+  }
+
+  DataType.all.filter(data_type => @shares(access_of(app, data_type)))
+}
+
 pub type Refusal = not_a_holder | not_asked_for
 
 // Replaces the customer's approvals for `app` with `data_types`, given to its present owner.

@@ -13,22 +13,19 @@ fn Account.agree(edit self, customer_id: PartyId, app: App, data_types: [DataTyp
   @approve(customer_id, app, data_types, Moment.epoch())
 }
 
-fn Account.seen_by(self, app: App) -> List<DataType> {
-  DataType.all.filter(data_type => @shares(access_of(app, data_type)))
-}
-
 test "a joint account shares only the data types that both holders approve" {
   budget = app_of(1, acme)
   var joint = held_by([ann, bo])
   joint.agree(ann, budget, [:balances, :transactions])
-  expect joint.seen_by(budget).is_empty()
+  expect joint.shared_with(budget).is_empty()
 
   joint.agree(bo, budget, [:balances])
-  expect joint.seen_by(budget) == [:balances]
-  expect joint.seen_by(app_of(2, acme)).is_empty() and joint.seen_by(app_of(1, zeta)).is_empty()
+  expect joint.shared_with(budget) == [:balances]
+  expect joint.shared_with(app_of(2, acme)).is_empty()
+    and joint.shared_with(app_of(1, zeta)).is_empty()
 
   joint.withdraw(ann, budget.id)
-  expect joint.seen_by(budget).is_empty()
+  expect joint.shared_with(budget).is_empty()
 }
 
 test "only a holder approves, and only what the app asks for" {
@@ -38,4 +35,4 @@ test "only a holder approves, and only what the app asks for" {
   expect sole.approvals.is_empty()
 }
 
-expect held_by([]).seen_by(app_of(1, acme)).is_empty()
+expect held_by([]).shared_with(app_of(1, acme)).is_empty()
