@@ -86,6 +86,11 @@ pub fn providers() -> sql.Rows<Named> {
   "select id, name from {Parties.rows()} where role = 'provider'"
 }
 
+pub fn names_of(edit tx: Tx, ids: [PartyId]) -> Map<PartyId, Named> {
+  found = tx.all<Named>("select id, name from {Parties.rows()} where id = any({ids})")
+  Map.of(found, party => (party.id, party))
+}
+
 // Fails with 422 unless each of `ids` is a party with this role.
 pub fn check_role(edit tx: Tx, ids: [PartyId], role: Role) {
   found = tx.all<PartyId>("select id from {Parties.rows()} where id = any({ids}) and role = {role}")

@@ -54,6 +54,10 @@ fn show_app(_: SignedIn<Text>, edit tx: Tx, id: AppId) -> App { find(edit tx, id
 
 pub fn find(edit tx: Tx, id: AppId) -> App { error.found(tx.find<App>(Apps.rows(), id)) }
 
+pub fn find_all(edit tx: Tx, ids: [AppId]) -> List<App> {
+  tx.all<App>("select * from {Apps.rows()} where id = any({ids}) order by id")
+}
+
 // Returns the app, which stays as it is until the transaction ends. Lock an app before any account.
 // A plain `for update` would also block the foreign keys of writes that hold an account's lock.
 pub fn lock(edit tx: Tx, id: AppId) -> App {

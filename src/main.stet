@@ -13,6 +13,7 @@ import ./accounts
 import ./apps
 import ./consents
 import ./database
+import ./overview
 import ./parties
 import ./permissions
 
@@ -22,6 +23,7 @@ fn add_routes(edit router: http.Router<Text>) {
   accounts.add_routes(edit router)
   consents.add_routes(edit router)
   permissions.add_routes(edit router)
+  overview.add_routes(edit router)
   router.health("/healthz", () => true)
 }
 

@@ -33,6 +33,12 @@ ApprovalRow is tables.Shared { name = "approval" }
 
 pub fn accounts() -> sql.Rows<Accounts> { Accounts.rows().read_only() }
 
+pub fn accounts_held_by(customer: access.Customer) -> sql.Rows<Accounts> {
+  accounts().where("""
+    id in (select holder.account_id from {Holder.rows()} where holder.customer_id = {customer.id})
+    """)
+}
+
 pub fn approvals_by(customer: access.Customer) -> sql.Rows<ApprovalRow> {
   ApprovalRow.rows().where("customer_id = {customer.id}").read_only()
 }

@@ -82,6 +82,47 @@ pub fn Account.shared_with(self, app: App) -> List<DataType> {
   DataType.all.filter(data_type => @shares(access_of(app, data_type)))
 }
 
+// Where an access stands with the account's holders.
+pub data Standing {
+  access: Access,
+  is_shared: Bool,
+  approved_by: List<PartyId>,
+  waiting_for: List<PartyId>,
+}
+
+pub fn Account.standing(self, access: Access) -> Standing {
+  claim result.access == access and result.is_shared == @shares(access)
+  claim every party: PartyId {
+    result.approved_by.has(party) == (@holders.has(party) and @is_approved_by(party, access))
+  }
+
+  claim every party: PartyId {
+    result.waiting_for.has(party) == (@holders.has(party) and not @is_approved_by(party, access))
+  }
+
+  holders = @holders.keys()
+  Standing {
+    access,
+    is_shared: @shares(access),
+    approved_by: holders.filter(holder => @is_approved_by(holder, access)),
+    waiting_for: holders.filter(holder => not @is_approved_by(holder, access)),
+  }
+}
+
+// Returns the app's accesses that any holder has an approval for, even a suspended one.
+pub fn Account.accesses_to_show(self, app: App) -> List<Access> {
+  // Nothing that's shared is left out.
+  claim every data_type: DataType {
+    if @shares(access_of(app, data_type)) { result.has(access_of(app, data_type)) }
+  }
+
+  DataType.all
+    .filter(data_type => @holders.any(customer_id => {
+      @approvals.has(ApprovalKey { app_id: app.id, data_type, customer_id })
+    }))
+    .map(data_type => access_of(app, data_type))
+}
+
 pub type Refusal = not_a_holder | not_asked_for
 
 // Replaces the customer's approvals for `app` with `data_types`, given to its present owner.

@@ -1,0 +1,91 @@
+// Which company can see which account, and on whose approval.
+import error
+import json { Json }
+import server/db { Page, Tx }
+import server/http { Staff }
+import server/owned
+import server/verbs { Verbs }
+import ./access { Customer, Named, PartyId }
+import ./apps { App, AppId }
+import ./register { AccountId, AccountRow }
+import ./sharing { Account, ApprovalKey, DataType, Standing, Status }
+
+pub fn add_routes(edit router: http.Router<Text>) {
+  router.query("GET /overview", show_overview)
+  router.query("GET /accounts/:id", show_account)
+}
+
+// `pending` is what some holder has approved, now or in the past, but isn't shared.
+data AccountView is Json {
+  id: AccountId,
+  number: Text,
+  holders: List<Named>,
+  shared: List<AccessView>,
+  pending: List<AccessView>,
+}
+
+// `company` is the app's present owner.
+data AccessView is Json {
+  company: Named,
+  app: AppName,
+  data_type: DataType,
+  approved_by: List<Approver>,
+  waiting_for: List<Awaited>,
+}
+
+data AppName is Json { id: AppId, name: Text }
+data Approver is Json { id: PartyId, name: Text, given_at: Moment }
+
+// `suspended` says why their earlier approval no longer counts, if they gave one.
+data Awaited is Json { id: PartyId, name: Text, suspended: Status? }
+
+fn show_overview(customer: Customer, edit tx: Tx, paging: owned.Wanted<50>) -> Page<AccountView> {
+  page = tx.page<AccountRow>(register.accounts_held_by(customer), "id", paging.page())
+  Page { items: page.items.map(row => view_of(edit tx, row)), next: page.next }
+}
+
+fn show_account(_: Staff<Text>, edit tx: Tx, id: AccountId) -> AccountView {
+  view_of(edit tx, error.found(tx.find<AccountRow>(register.accounts(), id)))
+}
+
+fn view_of(edit tx: Tx, row: AccountRow) -> AccountView {
+  loaded = register.load(edit tx, [row.id])
+  account = loaded[row.id]
+  approved_apps = apps.find_all(edit tx, account.approvals.map((key, _) => key.app_id))
+  names =
+    access.names_of(edit tx, account.holders.keys() + approved_apps.map(app => app.provider_id))
+
+  holders = account.holders.map(holder => names[holder])
+  var view = AccountView { id: row.id, number: row.number, holders, shared: [], pending: [] }
+  for app in approved_apps {
+    for wanted in account.accesses_to_show(app) {
+      standing = account.standing(wanted)
+      edit list = if standing.is_shared { view.shared } else { view.pending }
+      list.push(access_view(account, app, standing, names))
+    }
+  }
+
+  view
+}
+
+fn access_view(
+  account: Account,
+  app: App,
+  standing: Standing,
+  names: Map<PartyId, Named>,
+) -> AccessView {
+  data_type = standing.access.data_type
+  AccessView {
+    company: names[app.provider_id],
+    app: AppName { id: app.id, name: app.name },
+    data_type,
+    approved_by: standing.approved_by.map(id => {
+      approval = account.approvals[ApprovalKey { app_id: app.id, data_type, customer_id: id }]
+      Approver { id, name: names[id].name, given_at: approval.given_at }
+    }),
+    waiting_for: standing.waiting_for.map(id => {
+      earlier = account.approvals.get(ApprovalKey { app_id: app.id, data_type, customer_id: id })
+      Awaited { id, name: names[id].name, suspended: earlier?.status }
+    }),
+  }
+}
