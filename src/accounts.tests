@@ -1,6 +1,8 @@
 import keys
 import server/scenarios
-import ./scenes { admin, enroll, with_server }
+import ./scenes {
+  Bank, admin, approvals_of, consent, enroll, permitted, try_change_holders, with_bank, with_server,
+}
 
 with scenarios
 with Keys, keys.KeyChecks = scenes.server_keys()
@@ -27,5 +29,68 @@ test "an account's holders have to be customers" {
     }
 
     expect admin().get("/accounts").int_at("items.size") == 0
+  })
+}
+
+test "sharing waits for a new holder's approval" {
+  with_bank((Bank { ann, bo, acme, budget, own, .. }) => {
+    consent(ann, budget, acme, [(own, [:balances, :transactions])])
+    scenes.change_holders(own, joining: [bo])
+    expect permitted(acme, budget).is_empty()
+
+    consent(bo, budget, acme, [(own, [:balances])])
+    expect permitted(acme, budget) == ["1 balances"]
+  })
+}
+
+test "a holder who leaves loses that account from their consent, even if they come back" {
+  with_bank((Bank { ann, bo, acme, budget, own, joint, .. }) => {
+    consent(ann, budget, acme, [(own, [:balances]), (joint, [:balances])])
+    consent(bo, budget, acme, [(joint, [:balances])])
+    scenes.change_holders(joint, leaving: [ann])
+    expect approvals_of(ann) == ["1 1 balances active"]
+    expect permitted(acme, budget) == ["1 balances", "2 balances"]
+    expect not ann.client.get("/overview").contains("1002")
+
+    scenes.change_holders(joint, joining: [ann])
+    expect permitted(acme, budget) == ["1 balances"]
+  })
+}
+
+test "sharing doesn't start because the holder who hadn't approved leaves" {
+  with_bank((Bank { ann, bo, acme, budget, joint, .. }) => {
+    consent(ann, budget, acme, [(joint, [:balances, :transactions])])
+    consent(bo, budget, acme, [(joint, [:balances])])
+    scenes.change_holders(joint, leaving: [bo])
+    expect permitted(acme, budget) == ["2 balances"]
+    expect ann.client.get("/overview").json_at("items.1.pending.0.waiting_for")
+      == `[{"id":2,"name":"Ann","suspended":"holder_left"}]`
+
+    consent(ann, budget, acme, [(joint, [:balances, :transactions])])
+    expect permitted(acme, budget) == ["2 balances", "2 transactions"]
+  })
+}
+
+test "an account with no holders shares nothing, and its next holder inherits no consent" {
+  with_bank((Bank { ann, bo, acme, budget, own, .. }) => {
+    consent(ann, budget, acme, [(own, [:balances])])
+    scenes.change_holders(own, leaving: [ann])
+    expect acme.client.get("/apps/{budget}/permissions/{own}").json_at("data_types") == "[]"
+
+    scenes.change_holders(own, joining: [bo])
+    expect permitted(acme, budget).is_empty()
+  })
+}
+
+test "a change of holders has to match the account" {
+  with_bank((Bank { ann, bo, acme, own, .. }) => {
+    expect try_change_holders(own, joining: [ann]).text_at("code") == "already_a_holder"
+    expect try_change_holders(own, leaving: [bo]).text_at("code") == "not_a_holder"
+    expect try_change_holders(own, joining: [bo], leaving: [bo]).status() == 409
+    expect try_change_holders(own, joining: [acme]).status() == 422
+    expect try_change_holders(own).status() == 400
+    expect try_change_holders(99, joining: [bo]).status() == 404
+    expect bo.client.post("/accounts/{own}/holders", "\{\"joining\":[{bo.id}]}").status() == 403
+    expect admin().get("/accounts/{own}").int_at("holders.size") == 1
   })
 }

@@ -25,7 +25,8 @@ pub data AccountRow is Json, Row { id: AccountId, number: Text }
 
 pub data AccountRef is Row { account_id: AccountId }
 
-data Holder is Row { account_id: AccountId, customer_id: PartyId }
+data Holder { account_id: AccountId, customer_id: PartyId }
+Holder is Row { keyed_by = ["account_id", "customer_id"] }
 Holder is tables.Shared { name = "holder" }
 
 pub data ApprovalRow is Row { account_id: AccountId, key: ApprovalKey, approval: Approval }
@@ -111,11 +112,22 @@ pub fn change(
 }
 
 // The rows to delete and to insert. An approval that has changed is in both lists.
-type Difference { old_approvals: List<ApprovalRow> = [], new_approvals: List<ApprovalRow> = [] }
+type Difference {
+  old_holders: List<Holder> = [],
+  new_holders: List<Holder> = [],
+  old_approvals: List<ApprovalRow> = [],
+  new_approvals: List<ApprovalRow> = [],
+}
 
 fn Difference.add(edit self, account_id: AccountId, before: Account, after: Account) {
+  @old_holders.append(holders_only_in(account_id, before, after))
+  @new_holders.append(holders_only_in(account_id, after, before))
   @old_approvals.append(approvals_only_in(account_id, before, after))
   @new_approvals.append(approvals_only_in(account_id, after, before))
+}
+
+fn holders_only_in(account_id: AccountId, one: Account, other: Account) -> List<Holder> {
+  one.holders.difference(other.holders).map(customer_id => Holder { account_id, customer_id })
 }
 
 fn approvals_only_in(account_id: AccountId, one: Account, other: Account) -> List<ApprovalRow> {
@@ -137,5 +149,7 @@ fn Difference.save(self, edit tx: Tx) {
       """)
   }
 
+  for holder in @old_holders { tx.delete(Holder.rows(), holder) }
+  _ = tx.insert_all(Holder.rows(), @new_holders)
   _ = tx.insert_all(ApprovalRow.rows(), @new_approvals)
 }

@@ -103,3 +103,14 @@ pub fn permitted(owner: Actor, app_id: Int) -> List<Text> {
 
   lines
 }
+
+pub fn try_change_holders(account_id: Int, joining: [Actor] = [], leaving: [Actor] = []) -> Reply {
+  body = json.object()
+    .put("joining", joining.map(actor => actor.id))
+    .put("leaving", leaving.map(actor => actor.id))
+  admin().post("/accounts/{account_id}/holders", body.finish())
+}
+
+pub fn change_holders(account_id: Int, joining: [Actor] = [], leaving: [Actor] = []) {
+  expect try_change_holders(account_id, joining, leaving).status() == 204
+}

@@ -66,8 +66,9 @@ pub fn Account.shares(self, access: Access) -> Bool {
     }
   }
 
-  // An account that nobody holds has nobody's approval.
-  claim if @holders.is_empty() { not result }
+  // That's all it takes, except that an account which nobody holds is never shared.
+  claim result
+    == (not @holders.is_empty() and every holder in @holders { @is_approved_by(holder, access) })
 
   not @holders.is_empty() and @holders.all(holder => @is_approved_by(holder, access))
 }
@@ -179,4 +180,108 @@ pub fn Account.withdraw(edit self, customer_id: PartyId, app_id: AppId) {
   }
 
   @approvals.retain((key, _) => key.customer_id != customer_id or key.app_id != app_id)
+}
+
+pub type HolderRefusal = already_a_holder | not_a_holder
+
+// Whoever joins has approved nothing, so all sharing waits for them. Whoever leaves takes their
+// approvals along. If they were all that held an access back, the others have to agree to it again.
+pub fn Account.change_holders(edit self, joining: [PartyId], leaving: [PartyId]) {
+  claim succeeds
+    == (joining.all(id => not (old @holders).has(id)) and leaving.all(id => (old @holders).has(id)))
+  claim if fails { identical(self, old self) }
+  claim every id: PartyId {
+    if succeeds {
+      @holders.has(id) == (joining.has(id) or ((old @holders).has(id) and not leaving.has(id)))
+    }
+  }
+
+  // Just the approvals of those who stay are left.
+  claim every key: ApprovalKey {
+    stays = (old @holders).has(key.customer_id) and not leaving.has(key.customer_id)
+    if succeeds { @approvals.has(key) == (stays and (old @approvals).has(key)) }
+  }
+
+  // Nothing is shared that a new holder hasn't approved.
+  claim every access: Access {
+    if succeeds and not joining.is_empty() { not @shares(access) }
+  }
+
+  // What was shared goes on being shared, if nobody joins and somebody stays.
+  claim every access: Access {
+    if succeeds and joining.is_empty() and not @holders.is_empty() and (old self).shares(access) {
+      @shares(access)
+    }
+  }
+
+  if joining.any(id => @holders.has(id)) { fail HolderRefusal.already_a_holder }
+  if not leaving.all(id => @holders.has(id)) { fail HolderRefusal.not_a_holder }
+
+  before = copy self
+  @holders.retain(id => not leaving.has(id))
+  @approvals.retain((key, _) => @holders.has(key.customer_id))
+  @holders.extend(joining)
+  prove every access: Access, holder: PartyId {
+    @is_approved_by(holder, access)
+      == (before.holders.has(holder)
+        and not leaving.has(holder)
+        and before.is_approved_by(holder, access))
+  }
+
+  prove if not joining.is_empty() {
+    @holders.has(joining[0]) and not before.holders.has(joining[0])
+  }
+
+  prove every access: Access {
+    if not joining.is_empty() { not @shares(access) }
+  }
+
+  prove every holder in @holders {
+    if joining.is_empty() { before.holders.has(holder) and not leaving.has(holder) }
+  }
+
+  prove every access: Access {
+    if joining.is_empty() and not @holders.is_empty() and before.shares(access) { @shares(access) }
+  }
+
+  @suspend_unless_shared_in(before)
+}
+
+fn Account.suspend_unless_shared_in(edit self, before: Account) {
+  claim identical(@holders, old @holders)
+  claim every key: ApprovalKey { @approvals.has(key) == (old @approvals).has(key) }
+  claim every access: Access {
+    @shares(access) == ((old self).shares(access) and before.shares(access))
+  }
+
+  changed = copy self
+  for key, approval in changed.approvals {
+    invariant identical(@holders, changed.holders)
+    invariant every each: ApprovalKey { @approvals.has(each) == changed.approvals.has(each) }
+    invariant every each, was in changed.approvals {
+      approved = access_approved(each, was)
+      if not _rest.has(each) and changed.shares(approved) and not before.shares(approved) {
+        @approvals[each].status == :holder_left
+      } else {
+        @approvals[each] == was
+      }
+    }
+
+    access = access_approved(key, approval)
+    if changed.shares(access) and not before.shares(access) {
+      @approvals[key] = Approval { ..approval, status: :holder_left }
+    }
+  }
+
+  prove every access: Access, holder: PartyId {
+    if @holders.has(holder) {
+      @is_approved_by(holder, access)
+        == (changed.is_approved_by(holder, access)
+          and (before.shares(access) or not changed.shares(access)))
+    }
+  }
+}
+
+fn access_approved(key: ApprovalKey, approval: Approval) -> Access {
+  Access { app_id: key.app_id, provider_id: approval.provider_id, data_type: key.data_type }
 }
