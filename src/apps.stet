@@ -38,6 +38,13 @@ pub data App is Json, Row {
   data_types: List<DataType>,
 }
 
+// For a request that says who its sender believes the owner to be.
+pub fn App.check_owner(self, provider_id: PartyId) {
+  if @provider_id != provider_id {
+    fail error.conflict("That provider doesn't own this app.", code: "not_the_owner")
+  }
+}
+
 fn list_providers(_: SignedIn<Text>, paging: owned.Wanted<100>) -> Page<Named> {
   db.page<Named>(access.providers(), "id", paging.page())
 }
@@ -63,6 +70,8 @@ pub fn find_all(edit tx: Tx, ids: [AppId]) -> List<App> {
 pub fn lock(edit tx: Tx, id: AppId) -> App {
   error.found(tx.one<App>("select * from {Apps.rows()} where id = {id} for no key update"))
 }
+
+pub fn save(edit tx: Tx, before: App, after: App) { tx.save(Apps.rows(), before, after) }
 
 pub type DataTypes = List<DataType> where not it.is_empty(), "must have at least one data type"
 

@@ -57,9 +57,7 @@ fn give(customer: Customer, edit tx: Tx, app_id: AppId, agreement: Agreement) ->
   if chosen.size != agreement.accounts.size { fail error.bad_request("List each account once.") }
 
   app = apps.lock(edit tx, app_id)
-  if app.provider_id != agreement.provider_id {
-    fail error.conflict("That provider doesn't own this app.", code: "not_the_owner")
-  }
+  app.check_owner(agreement.provider_id)
 
   now = Clock.now()
   register.change(edit tx, chosen.keys(), (id, account) => {

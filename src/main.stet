@@ -13,6 +13,7 @@ import ./accounts
 import ./apps
 import ./consents
 import ./database
+import ./deals
 import ./overview
 import ./parties
 import ./permissions
@@ -24,6 +25,7 @@ fn add_routes(edit router: http.Router<Text>) {
   consents.add_routes(edit router)
   permissions.add_routes(edit router)
   overview.add_routes(edit router)
+  deals.add_routes(edit router)
   router.health("/healthz", () => true)
 }
 

@@ -4,6 +4,7 @@ import error
 import json { Json }
 import sql { Row }
 import server/db { Tx }
+import server/http
 import server/row_ids { Id }
 import server/tables
 import ./access { PartyId }
@@ -109,6 +110,26 @@ pub fn change(
   }
 
   difference.save(edit tx)
+}
+
+// For the routes that call `change_for_app`, which may change every account in the bank.
+pub const whole_app_limits = http.Options { time_limit: 15m, cpu: 60s }
+
+// A popular app has too many accounts to load at once.
+const batch_size = 500
+
+// Like `change`, for every account that has an approval for this app. The caller has to hold the
+// app's lock, which keeps any more from being added.
+pub fn change_for_app(edit tx: Tx, app_id: AppId, rule: pure fn(edit Account)) {
+  var after = AccountId(0)
+  loop {
+    ids = tx.all<AccountId>("""
+      select distinct account_id from {ApprovalRow.rows()}
+      where app_id = {app_id} and account_id > {after} order by account_id limit {batch_size}
+      """)
+    after = ids.last() else return
+    change(edit tx, ids, (_, account) => rule(edit account))
+  }
 }
 
 // The rows to delete and to insert. An approval that has changed is in both lists.

@@ -114,3 +114,12 @@ pub fn try_change_holders(account_id: Int, joining: [Actor] = [], leaving: [Acto
 pub fn change_holders(account_id: Int, joining: [Actor] = [], leaving: [Actor] = []) {
   expect try_change_holders(account_id, joining, leaving).status() == 204
 }
+
+pub fn try_sell(app_id: Int, seller: Actor, buyer: Actor) -> Reply {
+  body = json.object().put("seller_id", seller.id).put("buyer_id", buyer.id).finish()
+  admin().post("/apps/{app_id}/sale", body)
+}
+
+pub fn sell(app_id: Int, seller: Actor, buyer: Actor) {
+  expect try_sell(app_id, seller, buyer).int_at("provider_id") == buyer.id
+}

@@ -285,3 +285,26 @@ fn Account.suspend_unless_shared_in(edit self, before: Account) {
 fn access_approved(key: ApprovalKey, approval: Approval) -> Access {
   Access { app_id: key.app_id, provider_id: approval.provider_id, data_type: key.data_type }
 }
+
+// Suspends every approval for an app that's being sold.
+pub fn Account.sell_app(edit self, app_id: AppId) {
+  // No company gets anything through it, even one that owned it before.
+  claim every access: Access {
+    if access.app_id == app_id { not @shares(access) }
+  }
+
+  // Each holder has to agree again.
+  claim every key, approval in @approvals {
+    if key.app_id == app_id { approval.status != :active }
+  }
+
+  // Other apps aren't affected.
+  claim @holders == old @holders
+  claim every key: ApprovalKey {
+    if key.app_id != app_id { @approvals.get(key) == (old @approvals).get(key) }
+  }
+
+  for key, edit approval in @approvals {
+    if key.app_id == app_id { approval.status = :app_sold }
+  }
+}

@@ -1,0 +1,30 @@
+// Staff record the sale of an app.
+import error
+import json { Json }
+import server/db { Tx }
+import server/http { Staff }
+import server/verbs { Verbs }
+import ./access { PartyId }
+import ./apps { App, AppId }
+import ./register
+
+pub fn add_routes(edit router: http.Router<Text>) {
+  router.with(register.whole_app_limits, group => {
+    group.change("POST /apps/:id/sale", record_sale)
+  })
+}
+
+// It names the seller, so that a sale which is entered twice doesn't suspend fresh consents.
+data Sale is Json { seller_id: PartyId, buyer_id: PartyId }
+
+fn record_sale(_: Staff<Text>, edit tx: Tx, id: AppId, sale: Sale) -> App {
+  if sale.buyer_id == sale.seller_id { fail error.bad_request("The buyer can't be the seller.") }
+  access.check_role(edit tx, [sale.buyer_id], :provider)
+  app = apps.lock(edit tx, id)
+  app.check_owner(sale.seller_id)
+
+  register.change_for_app(edit tx, app.id, account => account.sell_app(app.id))
+  sold = App { ..app, provider_id: sale.buyer_id }
+  apps.save(edit tx, app, sold)
+  sold
+}
