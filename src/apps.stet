@@ -11,6 +11,7 @@ import server/tables
 import server/verbs { Verbs }
 import ./access { Named, PartyId, Provider }
 import ./parties { Name }
+import ./register
 import ./sharing { DataType }
 
 pub fn add_routes(edit router: http.Router<Text>) {
@@ -18,6 +19,10 @@ pub fn add_routes(edit router: http.Router<Text>) {
   router.read("GET /apps", list_apps)
   router.query("GET /apps/:id", show_app)
   router.change("POST /apps", add_app)
+  router.with(register.whole_app_limits, group => {
+    group.change("PATCH /apps/:id", edit_app)
+    group.change("DELETE /apps/:id", retire_app)
+  })
 }
 
 pub type Apps {}
@@ -30,12 +35,18 @@ pub Apps is row_ids.Table {
 
 pub type AppId = Id<Apps>
 
+// Only a live app has consents, or can be changed.
+pub type State = live | retired
+pub State is Json
+pub State is Row
+
 // `data_types` is what the app asks for. A customer may approve any of those, and no others.
 pub data App is Json, Row {
   id: AppId,
   provider_id: PartyId,
   name: Text,
   data_types: List<DataType>,
+  state: State,
 }
 
 // For a request that says who its sender believes the owner to be.
@@ -65,10 +76,15 @@ pub fn find_all(edit tx: Tx, ids: [AppId]) -> List<App> {
   tx.all<App>("select * from {Apps.rows()} where id = any({ids}) order by id")
 }
 
-// Returns the app, which stays as it is until the transaction ends. Lock an app before any account.
-// A plain `for update` would also block the foreign keys of writes that hold an account's lock.
+// Returns a live app, which stays as it is until the transaction ends. Lock an app before any
+// account. A plain `for update` would also block the foreign keys of writes that hold an account's
+// lock.
 pub fn lock(edit tx: Tx, id: AppId) -> App {
-  error.found(tx.one<App>("select * from {Apps.rows()} where id = {id} for no key update"))
+  app = error.found(tx.one<App>("select * from {Apps.rows()} where id = {id} for no key update"))
+  match app.state {
+    :live => app
+    :retired => fail error.conflict("App {id.value} has been retired.", code: "app_retired")
+  }
 }
 
 pub fn save(edit tx: Tx, before: App, after: App) { tx.save(Apps.rows(), before, after) }
@@ -87,4 +103,29 @@ fn add_app(provider: Provider, edit tx: Tx, new: Settings) -> Created<App> {
     insert into {Apps.rows()} (provider_id, name, data_types)
     values ({provider.id}, {new.name}, {in_order(new.data_types)}::text[]) returning *
     """)))
+}
+
+// Dropping a data type ends its approvals. Adding one permits nothing until customers approve it.
+fn edit_app(provider: Provider, edit tx: Tx, id: AppId, patch: http.Patch<Settings>) -> App {
+  app = lock_own(provider, edit tx, id)
+  settings = patch.applied_to(Settings { name: app.name, data_types: app.data_types })
+  edited = App { ..app, name: settings.name, data_types: in_order(settings.data_types) }
+  if app.data_types.any(data_type => not edited.data_types.has(data_type)) {
+    register.change_for_app(edit tx, id, account => account.narrow_app(id, edited.data_types))
+  }
+
+  save(edit tx, app, edited)
+  edited
+}
+
+fn retire_app(provider: Provider, edit tx: Tx, id: AppId) {
+  app = lock_own(provider, edit tx, id)
+  register.change_for_app(edit tx, id, account => account.narrow_app(id, []))
+  save(edit tx, app, App { ..app, state: :retired })
+}
+
+fn lock_own(provider: Provider, edit tx: Tx, id: AppId) -> App {
+  app = lock(edit tx, id)
+  if app.provider_id != provider.id { fail error.forbidden() }
+  app
 }

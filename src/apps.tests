@@ -1,6 +1,6 @@
 import keys
 import server/scenarios
-import ./scenes { admin, enroll, with_server }
+import ./scenes { Bank, admin, approvals_of, consent, enroll, permitted, with_bank, with_server }
 
 with scenarios
 with Keys, keys.KeyChecks = scenes.server_keys()
@@ -31,5 +31,44 @@ test "only a provider adds an app, which has to ask for known data types" {
     acme = enroll("Acme", :provider).client
     expect acme.post("/apps", `{"name":"Budget","data_types":[]}`).status() == 400
     expect acme.post("/apps", `{"name":"Budget","data_types":["pin"]}`).status() == 400
+  })
+}
+
+test "dropping a data type narrows consents, and asking for it again doesn't widen them" {
+  with_bank((Bank { ann, acme, budget, own, .. }) => {
+    consent(ann, budget, acme, [(own, [:balances, :transactions])])
+    expect acme.client.patch("/apps/{budget}", `{"name":"Budget+"}`).text_at("name") == "Budget+"
+    expect permitted(acme, budget) == ["1 balances", "1 transactions"]
+
+    expect acme.client.patch("/apps/{budget}", `{"data_types":["balances"]}`).status() == 200
+    expect approvals_of(ann) == ["1 1 balances active"]
+
+    wider = `{"data_types":["details","balances","transactions"]}`
+    expect acme.client.patch("/apps/{budget}", wider).int_at("data_types.size") == 3
+    expect permitted(acme, budget) == ["1 balances"]
+  })
+}
+
+test "retiring an app ends its consents for good" {
+  with_bank((Bank { ann, acme, zeta, budget, own, .. }) => {
+    consent(ann, budget, acme, [(own, [:balances])])
+    expect acme.client.delete("/apps/{budget}").status() == 204
+    expect approvals_of(ann).is_empty() and permitted(acme, budget).is_empty()
+    expect ann.client.get("/apps/{budget}").text_at("state") == "retired"
+
+    refused = scenes.try_consent(ann, budget, acme, [(own, [:balances])])
+    expect refused.text_at("code") == "app_retired"
+    expect scenes.try_sell(budget, acme, zeta).status() == 409
+    expect acme.client.patch("/apps/{budget}", `{"name":"Back"}`).status() == 409
+  })
+}
+
+test "only its present owner manages an app, and can't hand it over" {
+  with_bank((Bank { acme, zeta, budget, .. }) => {
+    expect acme.client.patch("/apps/{budget}", "\{\"provider_id\":{zeta.id}}").status() == 400
+    scenes.sell(budget, acme, zeta)
+    expect acme.client.patch("/apps/{budget}", `{"name":"Mine"}`).status() == 403
+    expect acme.client.delete("/apps/{budget}").status() == 403
+    expect zeta.client.patch("/apps/{budget}", `{"name":"Mine"}`).status() == 200
   })
 }

@@ -65,5 +65,11 @@ pub Migrations is db.Schema {
         create index approval_by_customer on approval (customer_id, app_id, account_id)
         """,
     ),
+    db.step(
+      "add_app_state",
+      """
+        alter table app add state text not null default 'live'
+        """,
+    ),
   ]
 }

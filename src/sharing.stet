@@ -308,3 +308,14 @@ pub fn Account.sell_app(edit self, app_id: AppId) {
     if key.app_id == app_id { approval.status = :app_sold }
   }
 }
+
+// Ends the app's approvals, except for the data types that it still asks for.
+pub fn Account.narrow_app(edit self, app_id: AppId, kept: [DataType]) {
+  claim @holders == old @holders
+  claim every key: ApprovalKey {
+    is_dropped = key.app_id == app_id and not kept.has(key.data_type)
+    @approvals.get(key) == if is_dropped { none } else { (old @approvals).get(key) }
+  }
+
+  @approvals.retain((key, _) => key.app_id != app_id or kept.has(key.data_type))
+}

@@ -4,7 +4,13 @@ const acme = PartyId(11)
 const zeta = PartyId(12)
 
 fn app_of(id: Int, provider_id: PartyId) -> App {
-  App { id: AppId(id), provider_id, name: "app", data_types: [:balances, :transactions] }
+  App {
+    id: AppId(id),
+    provider_id,
+    name: "app",
+    data_types: [:balances, :transactions],
+    state: :live,
+  }
 }
 
 fn held_by(holders: [PartyId]) -> Account { Account(Set.of(holders), Map()) }
