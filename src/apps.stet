@@ -36,7 +36,7 @@ pub Apps is row_ids.Table {
 pub type AppId = Id<Apps>
 
 // Only a live app has consents, or can be changed.
-pub type State = live | retired
+pub type State = live | retired | merged
 pub State is Json
 pub State is Row
 
@@ -47,6 +47,7 @@ pub data App is Json, Row {
   name: Text,
   data_types: List<DataType>,
   state: State,
+  merged_into: AppId? = none,
 }
 
 // For a request that says who its sender believes the owner to be.
@@ -84,7 +85,14 @@ pub fn lock(edit tx: Tx, id: AppId) -> App {
   match app.state {
     :live => app
     :retired => fail error.conflict("App {id.value} has been retired.", code: "app_retired")
+    :merged => fail error.conflict("App {id.value} was merged into another.", code: "app_merged")
   }
+}
+
+// The lower id is locked first, so that two mergers can't deadlock.
+pub fn lock_both(edit tx: Tx, one: AppId, other: AppId) -> (App, App) {
+  if other.value < one.value { _ = lock(edit tx, other) }
+  (lock(edit tx, one), lock(edit tx, other))
 }
 
 pub fn save(edit tx: Tx, before: App, after: App) { tx.save(Apps.rows(), before, after) }

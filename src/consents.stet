@@ -81,6 +81,8 @@ fn withdraw_account(customer: Customer, edit tx: Tx, app_id: AppId, account_id: 
   withdraw_from(edit tx, customer, app_id, approvals)
 }
 
+// If the app has just been merged, this fails with 409. Otherwise the customer would be told that
+// the sharing had stopped, while it went on through the surviving app.
 fn withdraw_from(edit tx: Tx, customer: Customer, app_id: AppId, approvals: sql.Rows<ApprovalRow>) {
   app = apps.lock(edit tx, app_id)
   ids = tx.all<AccountId>("select distinct account_id from {approvals} where app_id = {app.id}")

@@ -71,5 +71,12 @@ pub Migrations is db.Schema {
         alter table app add state text not null default 'live'
         """,
     ),
+    db.step(
+      "add_app_merged_into",
+      """
+        alter table app add merged_into bigint references app,
+          add check ((state = 'merged') = (merged_into is not null))
+        """,
+    ),
   ]
 }

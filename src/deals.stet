@@ -1,4 +1,4 @@
-// Staff record the sale of an app.
+// Staff record the sale of an app, or its merger into another.
 import error
 import json { Json }
 import server/db { Tx }
@@ -11,6 +11,7 @@ import ./register
 pub fn add_routes(edit router: http.Router<Text>) {
   router.with(register.whole_app_limits, group => {
     group.change("POST /apps/:id/sale", record_sale)
+    group.change("POST /apps/:id/merger", record_merger)
   })
 }
 
@@ -27,4 +28,20 @@ fn record_sale(_: Staff<Text>, edit tx: Tx, id: AppId, sale: Sale) -> App {
   sold = App { ..app, provider_id: sale.buyer_id }
   apps.save(edit tx, app, sold)
   sold
+}
+
+data Merger is Json { into_app_id: AppId }
+
+// The surviving app keeps its name, its owner and the data types that it asks for.
+fn record_merger(_: Staff<Text>, edit tx: Tx, id: AppId, merger: Merger) -> App {
+  if merger.into_app_id == id {
+    fail error.bad_request("An app can't be merged into itself.")
+  }
+
+  (absorbed, survivor) = apps.lock_both(edit tx, id, merger.into_app_id)
+
+  register.change_for_app(edit tx, id, account => account.merge_apps(absorbed, survivor))
+  merged = App { ..absorbed, state: :merged, merged_into: survivor.id }
+  apps.save(edit tx, absorbed, merged)
+  merged
 }

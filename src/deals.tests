@@ -1,6 +1,8 @@
 import keys
 import server/scenarios
-import ./scenes { Bank, approvals_of, consent, permitted, sell, try_consent, try_sell, with_bank }
+import ./scenes {
+  Bank, approvals_of, consent, merge, permitted, sell, try_consent, try_merge, try_sell, with_bank,
+}
 
 with scenarios
 with Keys, keys.KeyChecks = scenes.server_keys()
@@ -54,5 +56,69 @@ test "only staff record a sale, from the owner to another provider" {
     expect try_sell(budget, acme, ann).status() == 422
     expect try_sell(99, acme, zeta).status() == 404
     expect permitted(acme, budget) == ["1 balances"]
+  })
+}
+
+test "a merger combines pairings, and doesn't cross accounts with data types" {
+  with_bank((Bank { ann, acme, budget, own, .. }) => {
+    savings = scenes.open_account("1003", [ann])
+    tax = scenes.add_app(acme, "Tax", [:transactions, :statements])
+    consent(ann, budget, acme, [(own, [:balances])])
+    consent(ann, tax, acme, [(savings, [:transactions, :statements])])
+    merge(tax, budget)
+    expect permitted(acme, budget) == ["1 balances", "3 transactions"]
+    expect permitted(acme, tax).is_empty()
+    expect approvals_of(ann) == ["1 1 balances active", "1 3 transactions active"]
+  })
+}
+
+test "joint holders who each approved a different app haven't approved the merged one" {
+  with_bank((Bank { ann, bo, acme, budget, joint, .. }) => {
+    tax = scenes.add_app(acme, "Tax", [:balances, :transactions])
+    consent(ann, budget, acme, [(joint, [:balances])])
+    consent(ann, tax, acme, [(joint, [:transactions])])
+    consent(bo, tax, acme, [(joint, [:balances, :transactions])])
+    merge(tax, budget)
+    expect permitted(acme, budget) == ["2 transactions"]
+    expect approvals_of(bo) == ["1 2 balances app_merged", "1 2 transactions active"]
+
+    consent(bo, budget, acme, [(joint, [:balances, :transactions])])
+    expect permitted(acme, budget) == ["2 balances", "2 transactions"]
+  })
+}
+
+test "a merger into another company's app suspends what it would gain, and keeps what it had" {
+  with_bank((Bank { ann, acme, zeta, budget, own, .. }) => {
+    tax = scenes.add_app(zeta, "Tax", [:balances, :transactions])
+    consent(ann, budget, acme, [(own, [:balances, :transactions])])
+    consent(ann, tax, zeta, [(own, [:balances])])
+    merge(budget, tax)
+    expect permitted(zeta, tax) == ["1 balances"]
+    expect approvals_of(ann) == ["2 1 balances active", "2 1 transactions app_merged"]
+  })
+}
+
+test "a merger doesn't revive what a sale suspended" {
+  with_bank((Bank { ann, acme, zeta, budget, own, .. }) => {
+    tax = scenes.add_app(acme, "Tax", [:balances])
+    consent(ann, budget, acme, [(own, [:balances])])
+    sell(budget, acme, zeta)
+    sell(budget, zeta, acme)
+    merge(budget, tax)
+    expect permitted(acme, tax).is_empty()
+  })
+}
+
+test "a merged app takes no more changes, and a withdrawal from it isn't reported as done" {
+  with_bank((Bank { ann, acme, budget, own, .. }) => {
+    tax = scenes.add_app(acme, "Tax", [:balances])
+    consent(ann, tax, acme, [(own, [:balances])])
+    expect acme.client.post("/apps/{tax}/merger", `{"into_app_id":1}`).status() == 403
+    expect try_merge(tax, tax).status() == 400 and try_merge(tax, 99).status() == 404
+
+    merge(tax, budget)
+    expect try_merge(tax, budget).status() == 409 and try_merge(budget, tax).status() == 409
+    expect try_consent(ann, tax, acme, [(own, [:balances])]).status() == 409
+    expect ann.client.delete("/consents/{tax}").text_at("code") == "app_merged"
   })
 }

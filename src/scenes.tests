@@ -123,3 +123,11 @@ pub fn try_sell(app_id: Int, seller: Actor, buyer: Actor) -> Reply {
 pub fn sell(app_id: Int, seller: Actor, buyer: Actor) {
   expect try_sell(app_id, seller, buyer).int_at("provider_id") == buyer.id
 }
+
+pub fn try_merge(absorbed: Int, survivor: Int) -> Reply {
+  admin().post("/apps/{absorbed}/merger", json.object().put("into_app_id", survivor).finish())
+}
+
+pub fn merge(absorbed: Int, survivor: Int) {
+  expect try_merge(absorbed, survivor).int_at("merged_into") == survivor
+}

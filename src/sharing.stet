@@ -34,8 +34,9 @@ pub type Account {
   pub readonly holders: Set<PartyId>,
   pub readonly approvals: Map<ApprovalKey, Approval>,
 }
-  // Only a holder's approval starts sharing.
-  claim every method except [approve] {
+  // Only a holder's approval starts sharing. A merger moves it between apps, and has its own
+  // claims.
+  claim every method except [approve, merge_apps] {
     every access: Access {
       if @shares(access) { (old self).shares(access) }
     }
@@ -147,7 +148,7 @@ pub fn Account.approve(
   }
 
   // Nobody approves for someone else, or for another app.
-  claim @holders == old @holders
+  claim identical(@holders, old @holders)
   claim every key: ApprovalKey {
     if key.customer_id != customer_id or key.app_id != app.id {
       @approvals.get(key) == (old @approvals).get(key)
@@ -173,7 +174,7 @@ pub fn Account.withdraw(edit self, customer_id: PartyId, app_id: AppId) {
     if @holders.has(customer_id) and access.app_id == app_id { not @shares(access) }
   }
 
-  claim @holders == old @holders
+  claim identical(@holders, old @holders)
   claim every key: ApprovalKey {
     is_theirs = key.customer_id == customer_id and key.app_id == app_id
     @approvals.get(key) == if is_theirs { none } else { (old @approvals).get(key) }
@@ -299,7 +300,7 @@ pub fn Account.sell_app(edit self, app_id: AppId) {
   }
 
   // Other apps aren't affected.
-  claim @holders == old @holders
+  claim identical(@holders, old @holders)
   claim every key: ApprovalKey {
     if key.app_id != app_id { @approvals.get(key) == (old @approvals).get(key) }
   }
@@ -311,11 +312,82 @@ pub fn Account.sell_app(edit self, app_id: AppId) {
 
 // Ends the app's approvals, except for the data types that it still asks for.
 pub fn Account.narrow_app(edit self, app_id: AppId, kept: [DataType]) {
-  claim @holders == old @holders
+  claim identical(@holders, old @holders)
   claim every key: ApprovalKey {
     is_dropped = key.app_id == app_id and not kept.has(key.data_type)
     @approvals.get(key) == if is_dropped { none } else { (old @approvals).get(key) }
   }
 
   @approvals.retain((key, _) => key.app_id != app_id or kept.has(key.data_type))
+}
+
+// Moves the approvals for `absorbed` to `survivor`, and ends those for data types that it doesn't
+// ask for. One stays active only if its company was already reading that data. Otherwise the
+// survivor's owner would get what was given to another, or two holders' halves would add up to a
+// whole.
+pub fn Account.merge_apps(edit self, absorbed: App, survivor: App) {
+  require absorbed.id != survivor.id
+
+  // No company can read anything that it couldn't read before.
+  claim every access: Access {
+    if @shares(access) {
+      (old self).shares(access)
+        or (access.app_id == survivor.id
+          and (old self).shares(Access { ..access, app_id: absorbed.id }))
+    }
+  }
+
+  // The survivor reads just what it did, and what it asks for of what its owner read by the other
+  // app.
+  claim every data_type: DataType {
+    is_inherited = absorbed.provider_id == survivor.provider_id
+      and survivor.data_types.has(data_type)
+      and (old self).shares(access_of(absorbed, data_type))
+    @shares(access_of(survivor, data_type))
+      == ((old self).shares(access_of(survivor, data_type)) or is_inherited)
+  }
+
+  // If the owners differ, nobody is taken to have agreed to anything new.
+  claim every holder: PartyId, access: Access {
+    if absorbed.provider_id != survivor.provider_id and @is_approved_by(holder, access) {
+      (old self).is_approved_by(holder, access)
+    }
+  }
+
+  // The absorbed app has no approvals left, and other apps aren't affected.
+  claim identical(@holders, old @holders)
+  claim every key: ApprovalKey {
+    if key.app_id != survivor.id {
+      @approvals.get(key)
+        == if key.app_id == absorbed.id { none } else { (old @approvals).get(key) }
+    }
+  }
+
+  before = copy self
+  @narrow_app(absorbed.id, [])
+  for key, approval in before.approvals {
+    invariant identical(@holders, before.holders)
+    invariant every customer_id: PartyId, data_type: DataType {
+      source = ApprovalKey { app_id: absorbed.id, data_type, customer_id }
+      is_moved = before.approvals.has(source)
+        and not _rest.has(source)
+        and absorbed.provider_id == survivor.provider_id
+        and survivor.data_types.has(data_type)
+        and before.shares(access_of(absorbed, data_type))
+        and before.is_approved_by(customer_id, access_of(absorbed, data_type))
+      @is_approved_by(customer_id, access_of(survivor, data_type))
+        == (before.is_approved_by(customer_id, access_of(survivor, data_type)) or is_moved)
+    }
+
+    if key.app_id != absorbed.id or not survivor.data_types.has(key.data_type) { continue }
+    if before.is_approved_by(key.customer_id, access_of(survivor, key.data_type)) { continue }
+
+    stays_active = absorbed.provider_id == survivor.provider_id
+      and before.shares(access_of(absorbed, key.data_type))
+    @approvals[ApprovalKey { ..key, app_id: survivor.id }] = if stays_active {
+      approval
+    } else {
+      Approval { ..approval, status: :app_merged }
+    }
+  }
 }
