@@ -6,5 +6,5 @@ limits src/main.stet
   may connect to $DATABASE_URL
 
   // Each table is declared once, and a statement can only reach it through that module.
-  only src/access, src/apps, src/register may use server/tables
+  only src/access, src/apps, src/history, src/register may use server/tables
   nobody may use db.unchecked

@@ -54,9 +54,13 @@ pub fn sign_in(request: http.SignInRequest, admin_token: keys.Key) -> auth.SignI
 
 pub fn parties_for_staff(_: Staff<Text>) -> sql.Writable<Parties, sql.Everyone> { Parties.rows() }
 
-pub fn party_id(caller: SignedIn<Text>) -> PartyId {
-  PartyId(caller.id.to_int() else panic("sign_in only gives numbers as ids"))
+fn parse_id(id: Str) -> PartyId {
+  PartyId(id.to_int() else panic("sign_in only gives numbers as ids"))
 }
+
+pub fn party_id(caller: SignedIn<Text>) -> PartyId { parse_id(caller.id) }
+
+pub fn staff_id(staff: Staff<Text>) -> PartyId { parse_id(staff.id) }
 
 // Only a customer gives consent, so staff aren't let in as one, though their role is higher.
 pub check Customer { pub readonly id: PartyId }

@@ -6,6 +6,7 @@ import server/http { Created, Staff }
 import server/owned
 import server/verbs { Verbs }
 import ./access { PartyId }
+import ./history
 import ./parties { Name }
 import ./register { AccountId, AccountRow }
 
@@ -27,21 +28,33 @@ type HolderIds = List<PartyId> where not it.is_empty(), "must have at least one 
 
 data NewAccount is Json { number: Name, holder_ids: HolderIds }
 
-fn open_account(_: Staff<Text>, edit tx: Tx, new: NewAccount) -> Created<AccountRow> {
-  access.check_role(edit tx, new.holder_ids, :customer)
-  Created(register.open_account(edit tx, new.number, new.holder_ids))
+fn open_account(staff: Staff<Text>, edit tx: Tx, new: NewAccount) -> Created<AccountRow> {
+  account = register.open_account(edit tx, new.number)
+  apply_holder_change(staff, edit tx, account.id, HolderChange { joining: new.holder_ids })
+  Created(account)
 }
 
 // One holder can replace another in a single change. If all of them leave, nothing is shared.
 data HolderChange is Json { joining: List<PartyId> = [], leaving: List<PartyId> = [] }
 
-fn change_holders(_: Staff<Text>, edit tx: Tx, id: AccountId, change: HolderChange) {
+fn change_holders(staff: Staff<Text>, edit tx: Tx, id: AccountId, change: HolderChange) {
   if change.joining.is_empty() and change.leaving.is_empty() {
     fail error.bad_request("Say who is joining or leaving.")
   }
 
+  apply_holder_change(staff, edit tx, id, change)
+}
+
+fn apply_holder_change(staff: Staff<Text>, edit tx: Tx, id: AccountId, change: HolderChange) {
   access.check_role(edit tx, change.joining, :customer)
-  register.change(edit tx, [id], (_, account) => {
+  details = history.HolderChange {
+    account_id: id,
+    joining: change.joining,
+    leaving: change.leaving,
+  }
+
+  event = history.record(edit tx, access.staff_id(staff), :holders_changed(details))
+  register.change(edit tx, event, [id], (_, account) => {
     account.change_holders(change.joining, change.leaving) catch refusal {
       fail error.conflict("That doesn't match the account's holders.", code: "{refusal}")
     }

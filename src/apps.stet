@@ -10,6 +10,7 @@ import server/row_ids { Id }
 import server/tables
 import server/verbs { Verbs }
 import ./access { Named, PartyId, Provider }
+import ./history { OfApp }
 import ./parties { Name }
 import ./register
 import ./sharing { DataType }
@@ -119,7 +120,13 @@ fn edit_app(provider: Provider, edit tx: Tx, id: AppId, patch: http.Patch<Settin
   settings = patch.applied_to(Settings { name: app.name, data_types: app.data_types })
   edited = App { ..app, name: settings.name, data_types: in_order(settings.data_types) }
   if app.data_types.any(data_type => not edited.data_types.has(data_type)) {
-    register.change_for_app(edit tx, id, account => account.narrow_app(id, edited.data_types))
+    event = history.record(edit tx, provider.id, :app_narrowed(OfApp { app_id: id }))
+    register.change_for_app(
+      edit tx,
+      event,
+      id,
+      account => account.narrow_app(id, edited.data_types),
+    )
   }
 
   save(edit tx, app, edited)
@@ -128,7 +135,8 @@ fn edit_app(provider: Provider, edit tx: Tx, id: AppId, patch: http.Patch<Settin
 
 fn retire_app(provider: Provider, edit tx: Tx, id: AppId) {
   app = lock_own(provider, edit tx, id)
-  register.change_for_app(edit tx, id, account => account.narrow_app(id, []))
+  event = history.record(edit tx, provider.id, :app_retired(OfApp { app_id: id }))
+  register.change_for_app(edit tx, event, id, account => account.narrow_app(id, []))
   save(edit tx, app, App { ..app, state: :retired })
 }
 

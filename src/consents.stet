@@ -8,6 +8,7 @@ import server/owned
 import server/verbs { Verbs }
 import ./access { Customer, PartyId }
 import ./apps { AppId, DataTypes }
+import ./history { OfApp }
 import ./register { AccountId, ApprovalRow }
 import ./sharing { DataType, Status }
 
@@ -60,7 +61,8 @@ fn give(customer: Customer, edit tx: Tx, app_id: AppId, agreement: Agreement) ->
   app.check_owner(agreement.provider_id)
 
   now = Clock.now()
-  register.change(edit tx, chosen.keys(), (id, account) => {
+  event = history.record(edit tx, customer.id, :consent_given(OfApp { app_id }))
+  register.change(edit tx, event, chosen.keys(), (id, account) => {
     account.approve(customer.id, app, chosen[id], now) catch refusal { fail error_for(refusal) }
   })
 
@@ -86,5 +88,8 @@ fn withdraw_account(customer: Customer, edit tx: Tx, app_id: AppId, account_id: 
 fn withdraw_from(edit tx: Tx, customer: Customer, app_id: AppId, approvals: sql.Rows<ApprovalRow>) {
   app = apps.lock(edit tx, app_id)
   ids = tx.all<AccountId>("select distinct account_id from {approvals} where app_id = {app.id}")
-  register.change(edit tx, ids, (_, account) => account.withdraw(customer.id, app.id))
+  if ids.is_empty() { return }
+
+  event = history.record(edit tx, customer.id, :consent_withdrawn(OfApp { app_id }))
+  register.change(edit tx, event, ids, (_, account) => account.withdraw(customer.id, app.id))
 }

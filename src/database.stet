@@ -78,5 +78,25 @@ pub Migrations is db.Schema {
           add check ((state = 'merged') = (merged_into is not null))
         """,
     ),
+    db.step(
+      "create_history",
+      """
+        create table event (
+          id bigserial primary key,
+          at timestamptz not null,
+          actor_id bigint not null references party,
+          details jsonb not null);
+        create table effect (
+          id bigserial primary key,
+          event_id bigint not null references event,
+          account_id bigint not null,
+          app_id bigint not null,
+          data_type text not null,
+          customer_id bigint not null,
+          provider_id bigint not null,
+          outcome text not null);
+        create index effect_by_customer on effect (customer_id, id)
+        """,
+    ),
   ]
 }

@@ -6,6 +6,7 @@ import server/http { Staff }
 import server/verbs { Verbs }
 import ./access { PartyId }
 import ./apps { App, AppId }
+import ./history
 import ./register
 
 pub fn add_routes(edit router: http.Router<Text>) {
@@ -18,13 +19,15 @@ pub fn add_routes(edit router: http.Router<Text>) {
 // It names the seller, so that a sale which is entered twice doesn't suspend fresh consents.
 data Sale is Json { seller_id: PartyId, buyer_id: PartyId }
 
-fn record_sale(_: Staff<Text>, edit tx: Tx, id: AppId, sale: Sale) -> App {
+fn record_sale(staff: Staff<Text>, edit tx: Tx, id: AppId, sale: Sale) -> App {
   if sale.buyer_id == sale.seller_id { fail error.bad_request("The buyer can't be the seller.") }
   access.check_role(edit tx, [sale.buyer_id], :provider)
   app = apps.lock(edit tx, id)
   app.check_owner(sale.seller_id)
 
-  register.change_for_app(edit tx, app.id, account => account.sell_app(app.id))
+  details = history.Sale { app_id: id, seller_id: sale.seller_id, buyer_id: sale.buyer_id }
+  event = history.record(edit tx, access.staff_id(staff), :app_sold(details))
+  register.change_for_app(edit tx, event, app.id, account => account.sell_app(app.id))
   sold = App { ..app, provider_id: sale.buyer_id }
   apps.save(edit tx, app, sold)
   sold
@@ -33,14 +36,16 @@ fn record_sale(_: Staff<Text>, edit tx: Tx, id: AppId, sale: Sale) -> App {
 data Merger is Json { into_app_id: AppId }
 
 // The surviving app keeps its name, its owner and the data types that it asks for.
-fn record_merger(_: Staff<Text>, edit tx: Tx, id: AppId, merger: Merger) -> App {
+fn record_merger(staff: Staff<Text>, edit tx: Tx, id: AppId, merger: Merger) -> App {
   if merger.into_app_id == id {
     fail error.bad_request("An app can't be merged into itself.")
   }
 
   (absorbed, survivor) = apps.lock_both(edit tx, id, merger.into_app_id)
 
-  register.change_for_app(edit tx, id, account => account.merge_apps(absorbed, survivor))
+  details = history.Merger { app_id: id, into_app_id: survivor.id }
+  event = history.record(edit tx, access.staff_id(staff), :app_merged(details))
+  register.change_for_app(edit tx, event, id, account => account.merge_apps(absorbed, survivor))
   merged = App { ..absorbed, state: :merged, merged_into: survivor.id }
   apps.save(edit tx, absorbed, merged)
   merged

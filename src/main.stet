@@ -14,6 +14,7 @@ import ./apps
 import ./consents
 import ./database
 import ./deals
+import ./history
 import ./overview
 import ./parties
 import ./permissions
@@ -26,6 +27,7 @@ fn add_routes(edit router: http.Router<Text>) {
   permissions.add_routes(edit router)
   overview.add_routes(edit router)
   deals.add_routes(edit router)
+  history.add_routes(edit router)
   router.health("/healthz", () => true)
 }
 

@@ -9,6 +9,7 @@ import server/row_ids { Id }
 import server/tables
 import ./access { PartyId }
 import ./apps { AppId }
+import ./history { Effect, EventId, Outcome }
 import ./sharing { Account, Approval, ApprovalKey }
 
 pub type Accounts {}
@@ -59,16 +60,13 @@ pub fn accounts_shared_with(app_id: AppId) -> sql.Rows<AccountRef> {
     """
 }
 
-pub fn open_account(edit tx: Tx, number: Str, holder_ids: [PartyId]) -> AccountRow {
-  account = tx.execute_one<AccountRow>("""
+// It has no holders until a `change` adds them.
+pub fn open_account(edit tx: Tx, number: Str) -> AccountRow {
+  tx.execute_one<AccountRow>("""
     insert into {Accounts.rows()} (number) values ({number})
     on conflict (number) do nothing returning *
     """)
     else fail error.conflict("An account already has that number.", code: "number_taken")
-
-  holders = Set.of(holder_ids).map(customer_id => Holder { account_id: account.id, customer_id })
-  _ = tx.insert_all(Holder.rows(), holders)
-  account
 }
 
 // Returns an account for each of `ids`. One that doesn't exist has no holders.
@@ -90,10 +88,11 @@ pub fn load(edit tx: Tx, ids: [AccountId]) -> Map<AccountId, Account> {
   Map.of(ids, id => (id, Account(holders[id], approvals[id])))
 }
 
-// Locks the accounts, runs `rule` on each, and saves the difference. It fails with 404 if one of
-// them doesn't exist.
+// Locks the accounts, runs `rule` on each, and saves the difference as the effects of `event_id`.
+// It fails with 404 if one of them doesn't exist.
 pub fn change(
   edit tx: Tx,
+  event_id: EventId,
   ids: [AccountId],
   rule: pure fn(AccountId, edit Account) fails error.Error,
 ) {
@@ -102,7 +101,7 @@ pub fn change(
     """)
   if locked.size != Set.of(ids).size { fail error.not_found() }
 
-  var difference = Difference {}
+  var difference = Difference { event_id }
   for id, before in load(edit tx, locked) {
     var after = copy before
     rule(id, edit after)
@@ -120,7 +119,7 @@ const batch_size = 500
 
 // Like `change`, for every account that has an approval for this app. The caller has to hold the
 // app's lock, which keeps any more from being added.
-pub fn change_for_app(edit tx: Tx, app_id: AppId, rule: pure fn(edit Account)) {
+pub fn change_for_app(edit tx: Tx, event_id: EventId, app_id: AppId, rule: pure fn(edit Account)) {
   var after = AccountId(0)
   loop {
     ids = tx.all<AccountId>("""
@@ -128,12 +127,14 @@ pub fn change_for_app(edit tx: Tx, app_id: AppId, rule: pure fn(edit Account)) {
       where app_id = {app_id} and account_id > {after} order by account_id limit {batch_size}
       """)
     after = ids.last() else return
-    change(edit tx, ids, (_, account) => rule(edit account))
+    change(edit tx, event_id, ids, (_, account) => rule(edit account))
   }
 }
 
 // The rows to delete and to insert. An approval that has changed is in both lists.
 type Difference {
+  event_id: EventId,
+  effects: List<Effect> = [],
   old_holders: List<Holder> = [],
   new_holders: List<Holder> = [],
   old_approvals: List<ApprovalRow> = [],
@@ -143,8 +144,22 @@ type Difference {
 fn Difference.add(edit self, account_id: AccountId, before: Account, after: Account) {
   @old_holders.append(holders_only_in(account_id, before, after))
   @new_holders.append(holders_only_in(account_id, after, before))
-  @old_approvals.append(approvals_only_in(account_id, before, after))
-  @new_approvals.append(approvals_only_in(account_id, after, before))
+
+  for row in approvals_only_in(account_id, before, after) {
+    if not after.approvals.has(row.key) { @add_effect(row, :ended) }
+    @old_approvals.push(row)
+  }
+
+  for row in approvals_only_in(account_id, after, before) {
+    @add_effect(row, if row.approval.status is :active { :approved } else { :suspended })
+    @new_approvals.push(row)
+  }
+}
+
+fn Difference.add_effect(edit self, row: ApprovalRow, outcome: Outcome) {
+  ApprovalRow { account_id, key, approval } = row
+  provider_id = approval.provider_id
+  @effects.push(Effect { event_id: @event_id, account_id, key, provider_id, outcome })
 }
 
 fn holders_only_in(account_id: AccountId, one: Account, other: Account) -> List<Holder> {
@@ -173,4 +188,5 @@ fn Difference.save(self, edit tx: Tx) {
   for holder in @old_holders { tx.delete(Holder.rows(), holder) }
   _ = tx.insert_all(Holder.rows(), @new_holders)
   _ = tx.insert_all(ApprovalRow.rows(), @new_approvals)
+  history.record_effects(edit tx, @effects)
 }

@@ -1,0 +1,53 @@
+import keys
+import server/scenarios
+import ./scenes { Actor, Bank, admin, consent, with_bank }
+
+with scenarios
+with Keys, keys.KeyChecks = scenes.server_keys()
+
+// Returns each entry as "CAUSE APP OUTCOME", oldest first.
+fn history_of(customer: Actor) -> List<Text> {
+  page = json.parse(customer.client.get("/history").body)
+  page.at("items")
+    .items()
+    .map(item => "{item.at("cause").text()} {item.at("app_id").int()} {item.at("outcome").text()}")
+    .reversed()
+}
+
+test "a customer's history says what became of each approval, and why" {
+  with_bank((Bank { ann, bo, acme, zeta, budget, joint, .. }) => {
+    tax = scenes.add_app(zeta, "Tax", [:balances])
+    consent(ann, budget, acme, [(joint, [:balances])])
+    scenes.sell(budget, acme, zeta)
+    for holder in [ann, bo] { consent(holder, budget, zeta, [(joint, [:balances])]) }
+    scenes.merge(budget, tax)
+    scenes.change_holders(joint, leaving: [bo])
+    _ = ann.client.delete("/consents/{tax}")
+
+    expect history_of(ann) == [
+      "consent_given 1 approved",
+      "app_sold 1 suspended",
+      "consent_given 1 approved",
+      "app_merged 1 ended",
+      "app_merged 2 approved",
+      "consent_withdrawn 2 ended",
+    ]
+    expect history_of(bo).size == 4 and history_of(bo).last() == "holders_changed 2 ended"
+  })
+}
+
+test "staff see who recorded what, and a refused change leaves no record" {
+  with_bank((Bank { ann, bo, acme, zeta, budget, own, .. }) => {
+    scenes.sell(budget, acme, zeta)
+    expect scenes.try_change_holders(own, leaving: [bo]).status() == 409
+    expect ann.client.delete("/consents/{budget}").status() == 204  // There was none to withdraw.
+
+    events = admin().get("/events")
+    expect events.int_at("items.size") == 3 and events.int_at("items.0.actor_id") == 1
+    expect events.json_at("items.0.details")
+      == `{"kind":"app_sold","app_id":1,"seller_id":4,"buyer_id":5}`
+    expect events.json_at("items.1.details")
+      == `{"kind":"holders_changed","account_id":2,"joining":[2,3],"leaving":[]}`
+    expect ann.client.get("/events").status() == 403
+  })
+}
