@@ -88,7 +88,7 @@ fn withdraw_account(customer: Customer, edit tx: Tx, app_id: AppId, account_id: 
 fn withdraw_from(edit tx: Tx, customer: Customer, app_id: AppId, approvals: sql.Rows<ApprovalRow>) {
   app = apps.lock(edit tx, app_id)
   ids = tx.all<AccountId>("select distinct account_id from {approvals} where app_id = {app.id}")
-  if ids.is_empty() { return }
+  if ids.is_empty() { fail error.not_found() }
 
   event = history.record(edit tx, customer.id, :consent_withdrawn(OfApp { app_id }))
   register.change(edit tx, event, ids, (_, account) => account.withdraw(customer.id, app.id))

@@ -21,7 +21,7 @@ test "a customer withdraws one account, or all of them, and only their own appro
     consent(ann, budget, acme, [(own, [:balances]), (joint, [:balances])])
     consent(bo, budget, acme, [(joint, [:balances])])
 
-    expect bo.client.delete("/consents/{budget}/accounts/{own}").status() == 204
+    expect bo.client.delete("/consents/{budget}/accounts/{own}").status() == 404
     expect ann.client.delete("/consents/{budget}/accounts/{joint}").status() == 204
     expect approvals_of(ann) == ["1 1 balances active"]
 

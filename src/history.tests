@@ -40,7 +40,7 @@ test "staff see who recorded what, and a refused change leaves no record" {
   with_bank((Bank { ann, bo, acme, zeta, budget, own, .. }) => {
     scenes.sell(budget, acme, zeta)
     expect scenes.try_change_holders(own, leaving: [bo]).status() == 409
-    expect ann.client.delete("/consents/{budget}").status() == 204  // There was none to withdraw.
+    expect ann.client.delete("/consents/{budget}").status() == 404
 
     events = admin().get("/events")
     expect events.int_at("items.size") == 3 and events.int_at("items.0.actor_id") == 1

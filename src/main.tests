@@ -76,7 +76,15 @@ fn Model.act(edit self, cast: Map<Int, Actor>, action: Action) {
       @act(cast, :agree(who, app, account, kinds))
     }
     :withdraw(who, app) => {
-      expect (cast[who].client.delete("/consents/{app}").status() == 204) == @apps[app - 1].is_live
+      // The model forgets suspended approvals, so this goes by the customer's own list.
+      had_consent = scenes.approvals_of(cast[who]).any(line => line.starts_with("{app} "))
+      status = cast[who].client.delete("/consents/{app}").status()
+      if not @apps[app - 1].is_live {
+        expect status == 409
+      } else {
+        expect status == if had_consent { 204 } else { 404 }
+      }
+
       @yeses.retain(yes => (yes.who, yes.app) != (who, app))
     }
     :join_or_leave(who, account) => if @holders.has((account, who)) {
