@@ -8,6 +8,7 @@ import sql { Row }
 import server/auth
 import server/db { Tx }
 import server/http { SignedIn, Staff }
+import server/rate
 import server/row_ids { Id }
 import server/tables
 import server/verbs
@@ -62,11 +63,20 @@ pub fn party_id(caller: SignedIn<Text>) -> PartyId { parse_id(caller.id) }
 
 pub fn staff_id(staff: Staff<Text>) -> PartyId { parse_id(staff.id) }
 
+const outsiders_writes = rate.Rate { name: "writes", n: 1000, per: 1h }
+
+// Each write adds rows, so customers and providers have a quota. Ending a consent or an app is a
+// DELETE, which is never refused for that.
+fn limit_writes(caller: SignedIn<Text>, request: http.Request) {
+  if request.method is "POST" | "PATCH" { rate.enforce(outsiders_writes, caller.id) }
+}
+
 // Only a customer gives consent, so staff aren't let in as one, though their role is higher.
 pub check Customer { pub readonly id: PartyId }
 
 pub Customer is verbs.Caller<Text> {
   checks = ["customer"]
+  fn enter(by: SignedIn<Text>, request: http.Request) { limit_writes(by, request) }
   fn admit(take by: SignedIn<Text>, _given: (), edit _tx: verbs.NoDatabase) -> Customer {
     if by.role != Int(Role.customer) { fail error.forbidden() }
     Customer { id: party_id(by) }
@@ -77,6 +87,7 @@ pub check Provider { pub readonly id: PartyId }
 
 pub Provider is verbs.Caller<Text> {
   checks = ["provider"]
+  fn enter(by: SignedIn<Text>, request: http.Request) { limit_writes(by, request) }
   fn admit(take by: SignedIn<Text>, _given: (), edit _tx: verbs.NoDatabase) -> Provider {
     if by.role != Int(Role.provider) { fail error.forbidden() }
     Provider { id: party_id(by) }

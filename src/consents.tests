@@ -52,3 +52,14 @@ test "staff and providers can't give consent" {
     }
   })
 }
+
+test "a customer who is over their quota of writes can still withdraw" {
+  set_time_limit(2m)
+  with_bank((Bank { ann, bo, acme, budget, own, joint, .. }) => {
+    consent(ann, budget, acme, [(own, [:balances])])
+    for _ in 1..1000 { expect try_consent(ann, budget, acme, []).status() == 400 }
+    expect try_consent(ann, budget, acme, [(joint, [:balances])]).status() == 429
+    expect ann.client.delete("/consents/{budget}").status() == 204
+    consent(bo, budget, acme, [(joint, [:balances])])
+  })
+}
