@@ -41,6 +41,10 @@ pub fn main() {
     fail config.invalid("ADMIN_TOKEN", "it's under 16 bytes, so it could be guessed")
   }
 
+  // A change to a popular app holds its locks for many seconds. Writes that waited for those would
+  // use up the database's connections and stall every read, so they soon give up, with 503.
+  lock_timeout = settings.duration("LOCK_TIMEOUT") else 500ms
+
   http_config = http.Config { max_body: 65_536, staff_role: Int(Role.staff) }
 
   // Check the settings first, since a migration can't be undone.
@@ -51,6 +55,7 @@ pub fn main() {
   // a large app's sale.
   var opened = db.open_from_settings(db.all_read_committed())
   opened.migrate<database.Migrations>()
+  opened.lock_timeout = lock_timeout
 
   // Up to four cores serve requests. They share what's created above, and the database's
   // connections. Each has its own copy of anything that's created inside this call.

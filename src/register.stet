@@ -120,6 +120,9 @@ const batch_size = 500
 // Like `change`, for every account that has an approval for this app. The caller has to hold the
 // app's lock, which keeps any more from being added.
 pub fn change_for_app(edit tx: Tx, event_id: EventId, app_id: AppId, rule: pure fn(edit Account)) {
+  // Giving up on one busy account would waste all of the work so far.
+  tx.execute("select set_config('lock_timeout', '0', true)")
+
   var after = AccountId(0)
   loop {
     ids = tx.all<AccountId>("""
