@@ -8,3 +8,7 @@ limits src/main.stet
   // Each table is declared once, and a statement can only reach it through that module.
   only src/access, src/apps, src/history, src/register may use server/tables
   nobody may use db.unchecked
+
+  // Only a customer's own request adds an approval.
+  only src/consents may use src/sharing.Account.approve
+  only src/register may use src/sharing.Account.new

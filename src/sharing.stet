@@ -42,6 +42,13 @@ pub type Account {
     }
   }
 
+  // An approval that was suspended, withdrawn or never given doesn't come to count by itself.
+  claim every method except [approve, merge_apps] {
+    every holder: PartyId, access: Access {
+      if @is_approved_by(holder, access) { (old self).is_approved_by(holder, access) }
+    }
+  }
+
 pub fn Account.new(
   take holders: Set<PartyId>,
   take approvals: Map<ApprovalKey, Approval>,
@@ -347,10 +354,12 @@ pub fn Account.merge_apps(edit self, absorbed: App, survivor: App) {
       == ((old self).shares(access_of(survivor, data_type)) or is_inherited)
   }
 
-  // If the owners differ, nobody is taken to have agreed to anything new.
+  // An approval only counts for the survivor if it did before, or did for its owner's other app.
   claim every holder: PartyId, access: Access {
-    if absorbed.provider_id != survivor.provider_id and @is_approved_by(holder, access) {
-      (old self).is_approved_by(holder, access)
+    if @is_approved_by(holder, access) and not (old self).is_approved_by(holder, access) {
+      absorbed.provider_id == survivor.provider_id
+        and access.app_id == survivor.id
+        and (old self).is_approved_by(holder, Access { ..access, app_id: absorbed.id })
     }
   }
 
