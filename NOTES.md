@@ -1,7 +1,7 @@
 # Notes
 
 ## Open questions
-SPEC.md doesn't settle these. Each has the answer that shares less.
+SPEC.md doesn't settle these. The first four have the answer that shares less.
 
 1. **Should sharing start when the only holder who hadn't approved leaves?** Here it doesn't. The
    account's past is partly theirs, so the others' approvals are suspended until they agree again.
@@ -11,6 +11,8 @@ SPEC.md doesn't settle these. Each has the answer that shares less.
    fresh agreement.
 4. **Should a merged app ask for the data types of both apps?** Here it keeps its own, and consent to
    any other type ends. Its provider can add types before the merger is recorded.
+5. **How do customers sign in?** Here staff hand out every token, so a member of staff could take a
+   customer's and give consent in their name. The bank's own login should replace that.
 
 ## What must always hold
 1. Combining my consents never lets an app see a pairing of account and data type that wasn't
@@ -21,3 +23,23 @@ SPEC.md doesn't settle these. Each has the answer that shares less.
 5. When I withdraw or leave an account, my approval is gone, and never comes back by itself.
 6. My overview shows every company that can see my accounts, and on whose approval.
 7. Other customers learn nothing about my accounts, and a provider learns only what it may read now.
+
+## Other rules
+- Joint holders are equals. Each approves for themselves, and any one can stop the sharing.
+- Joint holders see each other's approvals on that account, and nothing of their other accounts.
+- A consent names the company that it's meant for, and gets 409 if that no longer owns the app. A
+  sale names its seller in the same way.
+- A consent is saved for all of the accounts that it lists, or for none. Someone else's account gets
+  404, as if it didn't exist.
+- Consents don't expire.
+- Withdrawing a consent that one doesn't have gets 404. If the app has been merged it gets 409, and
+  the consent is to be withdrawn from the app that its `merged_into` names.
+- A merged or retired app can still be looked up, but never changes again.
+- An account may lose all of its holders, which is how to record its closing.
+- A provider is shown an account's id, and never its number or its holders.
+- While an app is being sold, merged, narrowed or retired, reads show things as they were. A write to
+  that app or its accounts, even a withdrawal, may get 503 and has to be sent again.
+- A customer or a provider may send 1,000 writes an hour to each copy of the server. Withdrawing and
+  retiring don't count.
+- A request's body is at most 64 KiB. A name or an account number is 1 to 200 printable characters.
+- A party's name and role never change, and the admin can't be issued a token.
