@@ -34,6 +34,9 @@ pub type Account {
   pub readonly holders: Set<PartyId>,
   pub readonly approvals: Map<ApprovalKey, Approval>,
 }
+  // Whoever has left has no approval here, and whoever joins starts with none.
+  claim every key, _ in @approvals { @holders.has(key.customer_id) }
+
   // Only a holder's approval starts sharing. A merger moves it between apps, and has its own
   // claims.
   claim every method except [approve, merge_apps] {
@@ -53,6 +56,8 @@ pub fn Account.new(
   take holders: Set<PartyId>,
   take approvals: Map<ApprovalKey, Approval>,
 ) -> Account {
+  require approvals.all((key, _) => holders.has(key.customer_id))
+
   Account { holders, approvals }
 }
 
@@ -210,6 +215,21 @@ pub fn Account.change_holders(edit self, joining: [PartyId], leaving: [PartyId])
     if succeeds { @approvals.has(key) == (stays and (old @approvals).has(key)) }
   }
 
+  // If someone joins, those approvals are just as they were.
+  claim every key, approval in @approvals {
+    if succeeds and not joining.is_empty() { (old @approvals).get(key) == approval }
+  }
+
+  // Otherwise one is suspended if, and only if, it's for something that would start to be shared.
+  claim every key, was in old @approvals {
+    access = access_approved(key, was)
+    would_start = not (old self).shares(access)
+      and every holder in @holders { (old self).is_approved_by(holder, access) }
+    if succeeds and joining.is_empty() and @approvals.has(key) {
+      @approvals[key] == if would_start { Approval { ..was, status: :holder_left } } else { was }
+    }
+  }
+
   // Nothing is shared that a new holder hasn't approved.
   claim every access: Access {
     if succeeds and not joining.is_empty() { not @shares(access) }
@@ -262,6 +282,12 @@ fn Account.suspend_unless_shared_in(edit self, before: Account) {
     @shares(access) == ((old self).shares(access) and before.shares(access))
   }
 
+  claim every key, was in old @approvals {
+    access = access_approved(key, was)
+    is_new = (old self).shares(access) and not before.shares(access)
+    @approvals[key] == if is_new { Approval { ..was, status: :holder_left } } else { was }
+  }
+
   changed = copy self
   for key, approval in changed.approvals {
     invariant identical(@holders, changed.holders)
@@ -269,7 +295,7 @@ fn Account.suspend_unless_shared_in(edit self, before: Account) {
     invariant every each, was in changed.approvals {
       approved = access_approved(each, was)
       if not _rest.has(each) and changed.shares(approved) and not before.shares(approved) {
-        @approvals[each].status == :holder_left
+        @approvals[each] == Approval { ..was, status: :holder_left }
       } else {
         @approvals[each] == was
       }
@@ -304,6 +330,12 @@ pub fn Account.sell_app(edit self, app_id: AppId) {
   // Each holder has to agree again.
   claim every key, approval in @approvals {
     if key.app_id == app_id { approval.status != :active }
+  }
+
+  // Each approval is kept, with the company and the time that it was given, and none is added.
+  claim every key: ApprovalKey { @approvals.has(key) == (old @approvals).has(key) }
+  claim every key, was in old @approvals {
+    if key.app_id == app_id { @approvals.get(key) == Approval { ..was, status: :app_sold } }
   }
 
   // Other apps aren't affected.
@@ -354,13 +386,22 @@ pub fn Account.merge_apps(edit self, absorbed: App, survivor: App) {
       == ((old self).shares(access_of(survivor, data_type)) or is_inherited)
   }
 
-  // An approval only counts for the survivor if it did before, or did for its owner's other app.
+  // An approval only comes to count for the survivor if it asks for that data type, and its owner
+  // was reading that through the other app. So one joint holder's lone approval doesn't.
   claim every holder: PartyId, access: Access {
     if @is_approved_by(holder, access) and not (old self).is_approved_by(holder, access) {
       absorbed.provider_id == survivor.provider_id
         and access.app_id == survivor.id
+        and survivor.data_types.has(access.data_type)
         and (old self).is_approved_by(holder, Access { ..access, app_id: absorbed.id })
+        and (old self).shares(Access { ..access, app_id: absorbed.id })
     }
+  }
+
+  // Just what becomes of each approval, whether it counts or not.
+  claim every customer_id: PartyId, data_type: DataType {
+    @approvals.get(ApprovalKey { app_id: survivor.id, data_type, customer_id })
+      == (old self).approval_after_merger(absorbed, survivor, customer_id, data_type)
   }
 
   // The absorbed app has no approvals left, and other apps aren't affected.
@@ -378,14 +419,13 @@ pub fn Account.merge_apps(edit self, absorbed: App, survivor: App) {
     invariant identical(@holders, before.holders)
     invariant every customer_id: PartyId, data_type: DataType {
       source = ApprovalKey { app_id: absorbed.id, data_type, customer_id }
-      is_moved = before.approvals.has(source)
-        and not _rest.has(source)
-        and absorbed.provider_id == survivor.provider_id
-        and survivor.data_types.has(data_type)
-        and before.shares(access_of(absorbed, data_type))
-        and before.is_approved_by(customer_id, access_of(absorbed, data_type))
-      @is_approved_by(customer_id, access_of(survivor, data_type))
-        == (before.is_approved_by(customer_id, access_of(survivor, data_type)) or is_moved)
+      target = ApprovalKey { ..source, app_id: survivor.id }
+      @approvals.get(target)
+        == if _rest.has(source) {
+          before.approvals.get(target)
+        } else {
+          before.approval_after_merger(absorbed, survivor, customer_id, data_type)
+        }
     }
 
     if key.app_id != absorbed.id or not survivor.data_types.has(key.data_type) { continue }
@@ -399,4 +439,45 @@ pub fn Account.merge_apps(edit self, absorbed: App, survivor: App) {
       Approval { ..approval, status: :app_merged }
     }
   }
+
+  prove every holder: PartyId, access: Access {
+    if access.app_id != survivor.id {
+      @is_approved_by(holder, access)
+        == (access.app_id != absorbed.id and before.is_approved_by(holder, access))
+    }
+  }
+
+  prove every holder: PartyId, access: Access {
+    if access.app_id == survivor.id and access.provider_id != survivor.provider_id {
+      if @is_approved_by(holder, access) { before.is_approved_by(holder, access) }
+    }
+  }
+
+  prove every holder: PartyId, data_type: DataType {
+    is_moved = absorbed.provider_id == survivor.provider_id
+      and survivor.data_types.has(data_type)
+      and before.shares(access_of(absorbed, data_type))
+      and before.holders.has(holder)
+    @is_approved_by(holder, access_of(survivor, data_type))
+      == (before.is_approved_by(holder, access_of(survivor, data_type)) or is_moved)
+  }
+}
+
+// The approval that a customer is to have for `survivor`, once `absorbed` has been merged into it.
+spec fn Account.approval_after_merger(
+  self,
+  absorbed: App,
+  survivor: App,
+  customer_id: PartyId,
+  data_type: DataType,
+) -> Approval? {
+  own = @approvals.get(ApprovalKey { app_id: survivor.id, data_type, customer_id })
+  moved =
+    @approvals.get(ApprovalKey { app_id: absorbed.id, data_type, customer_id }) else return own
+  if not survivor.data_types.has(data_type) { return own }
+  if @is_approved_by(customer_id, access_of(survivor, data_type)) { return own }
+
+  was_read =
+    absorbed.provider_id == survivor.provider_id and @shares(access_of(absorbed, data_type))
+  if was_read { moved } else { Approval { ..moved, status: :app_merged } }
 }
