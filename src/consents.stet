@@ -59,6 +59,7 @@ fn give(customer: Customer, edit tx: Tx, app_id: AppId, agreement: Agreement) ->
 
   app = apps.lock(edit tx, app_id)
   app.check_owner(agreement.provider_id)
+  check_holds(edit tx, customer, chosen.keys())
 
   now = Clock.now()
   event = history.record(edit tx, customer.id, :consent_given(OfApp { app_id }))
@@ -67,6 +68,14 @@ fn give(customer: Customer, edit tx: Tx, app_id: AppId, agreement: Agreement) ->
   })
 
   consent_to(edit tx, customer, app_id)
+}
+
+// Someone else's account has to look like one that doesn't exist. So it's refused before any other
+// account can be, and before waiting for its lock would show that it's being changed.
+fn check_holds(edit tx: Tx, customer: Customer, ids: [AccountId]) {
+  held =
+    tx.all<AccountId>("select id from {register.accounts_held_by(customer)} where id = any({ids})")
+  if held.size != ids.size { fail error.not_found() }
 }
 
 table error_for(refusal: sharing.Refusal) -> error.Error {

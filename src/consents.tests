@@ -45,6 +45,14 @@ test "a consent that's refused saves none of its accounts" {
   })
 }
 
+test "a refusal doesn't say whether someone else's account exists" {
+  with_bank((Bank { ann, bo, acme, budget, joint, .. }) => {
+    for id in [scenes.open_account("1003", [ann]), 99] {
+      expect try_consent(bo, budget, acme, [(joint, [:details]), (id, [:balances])]).status() == 404
+    }
+  })
+}
+
 test "staff and providers can't give consent" {
   with_bank(bank => {
     for actor in [scenes.enroll("clerk", :staff), bank.acme] {

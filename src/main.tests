@@ -5,6 +5,7 @@ import time
 import server/scenarios { kill, start, wait }
 import ./model { Kinds, Model, WhichAccount, WhichApp, Who, types_in }
 import ./scenes { Actor, enroll, with_server }
+import ./sharing { DataType }
 
 with scenarios
 with Keys, keys.KeyChecks = scenes.server_keys()
@@ -12,11 +13,15 @@ with Keys, keys.KeyChecks = scenes.server_keys()
 type Action =
   | agree(Who, WhichApp, WhichAccount, Kinds)
   | all_agree(WhichApp, WhichAccount, Kinds)
+  | agree_on_both(Who, WhichApp, Kinds, Kinds)
   | withdraw(Who, WhichApp)
+  | withdraw_account(Who, WhichApp, WhichAccount)
   | join_or_leave(Who, WhichAccount)
+  | swap(WhichAccount, joining: Who, leaving: Who)
   | sell(WhichApp)
   | merge(WhichApp, WhichApp)
   | ask_for(WhichApp, Kinds)
+  | retire(WhichApp)
   | crash
 
 type Actions = List<Action> where it.size <= 14
@@ -31,20 +36,29 @@ fn act(edit expected: Model, cast: Cast, action: Action) {
   expected.now = to_minute(time.format(Clock.now()))
   match action {
     :agree(who, app, account, kinds) => {
-      owner = cast[expected.owner_of(app)]
-      reply = scenes.try_consent(cast[who], app, owner, [(account, types_in(kinds))])
-      expect reply.status() == expected.agree(who, app, account, types_in(kinds))
+      agree(edit expected, cast, who, app, [(account, types_in(kinds))])
+    }
+    :agree_on_both(who, app, first, second) => {
+      agree(edit expected, cast, who, app, [(1, types_in(first)), (2, types_in(second))])
     }
     :all_agree(app, account, kinds) => for who in expected.holders_of(account) {
       act(edit expected, cast, :agree(who, app, account, kinds))
     }
     :withdraw(who, app) => {
-      expect cast[who].client.delete("/consents/{app}").status() == expected.withdraw(who, app)
+      reply = cast[who].client.delete("/consents/{app}")
+      expect reply.status() == expected.withdraw(who, app, [1, 2])
+    }
+    :withdraw_account(who, app, account) => {
+      reply = cast[who].client.delete("/consents/{app}/accounts/{account}")
+      expect reply.status() == expected.withdraw(who, app, [account])
     }
     :join_or_leave(who, account) => if expected.holders.has((account, who)) {
       change_holders(edit expected, cast, account, [], [who])
     } else {
       change_holders(edit expected, cast, account, [who], [])
+    }
+    :swap(account, joining, leaving) => {
+      change_holders(edit expected, cast, account, [joining], [leaving])
     }
     :sell(app) => {
       seller = expected.owner_of(app)
@@ -57,11 +71,20 @@ fn act(edit expected: Model, cast: Cast, action: Action) {
       reply = cast[expected.owner_of(app)].client.patch("/apps/{app}", body)
       expect reply.status() == expected.ask_for(app, types_in(kinds))
     }
+    :retire(app) => {
+      reply = cast[expected.owner_of(app)].client.delete("/apps/{app}")
+      expect reply.status() == expected.retire(app)
+    }
     :crash => {
       kill()
       start([])
     }
   }
+}
+
+fn agree(edit expected: Model, cast: Cast, who: Int, app: Int, choices: [(Int, List<DataType>)]) {
+  reply = scenes.try_consent(cast[who], app, cast[expected.owner_of(app)], choices)
+  expect reply.status() == expected.agree(who, app, choices)
 }
 
 fn change_holders(edit expected: Model, cast: Cast, account: Int, joining: [Int], leaving: [Int]) {
@@ -164,4 +187,35 @@ test "every merger agrees with the model, after each kind of change" {
   )
   (from, into) = each((1, 2), (2, 1), (1, 3), (3, 1))
   compare([earlier, :merge(from, into), :agree(3, into, 2, :transactions)])
+}
+
+// Nor do they often reach a suspended approval, so this tries each kind of action on each kind.
+test "every kind of action agrees with the model, after each kind of suspension" {
+  set_time_limit(10m)
+  suspension = each(Action.sell(1), :merge(3, 1), :join_or_leave(3, 2))
+  action = each(
+    Action.agree_on_both(2, 1, :transactions, :balances),
+    :agree_on_both(3, 1, :balances, :balances),
+    :withdraw(2, 1),
+    :withdraw_account(2, 1, 1),
+    :withdraw_account(2, 1, 2),
+    :swap(2, 4, 2),
+    :swap(2, 4, 3),
+    :sell(1),
+    :merge(1, 2),
+    :merge(2, 1),
+    :ask_for(1, :balances),
+    :retire(1),
+  )
+  compare([suspension, action])
+}
+
+test "a swap of holders agrees with the model, and the newcomer then approves" {
+  compare([:swap(2, 4, each(2, 3)), :agree(4, 1, 2, :both), :agree(4, 2, 2, :both)])
+}
+
+test "a consent for two accounts agrees with the model when either is refused" {
+  who = each(2, 3, 4)
+  (first, second) = each((Kinds.both, Kinds.balances), (:balances, :both))
+  compare([:swap(1, 4, 2), :ask_for(1, :balances), :agree_on_both(who, 1, first, second)])
 }

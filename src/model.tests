@@ -75,28 +75,32 @@ fn Model.end(edit self, cause: Str, is_ended: fn(YesKey) -> Bool) {
   @yeses.retain(yes => not is_ended(yes.key))
 }
 
-pub fn Model.agree(edit self, who: Int, app: Int, account: Int, wanted: [DataType]) -> Int {
+// Each choice is an account and its data types. If one is refused, none is saved.
+pub fn Model.agree(edit self, who: Int, app: Int, choices: [(Int, List<DataType>)]) -> Int {
   target = copy @apps[app - 1]
   if not target.is_live { return 409 }
-  if not @holders.has((account, who)) { return 404 }
-  if not wanted.all(data_type => target.asks_for.has(data_type)) { return 422 }
+  if not choices.all(choice => @holders.has((choice.0, who))) { return 404 }
+  if not choices.all(choice => choice.1.all(wanted => target.asks_for.has(wanted))) { return 422 }
 
-  @end("consent_given", key => {
-    (key.who, key.app, key.account) == (who, app, account) and not wanted.has(key.data_type)
-  })
-
-  for data_type in wanted {
-    key = YesKey { who, app, account, data_type }
-    @put("consent_given", Yes { key, company: target.owner, given_at: @now })
+  for (account, wanted) in choices {
+    @end(
+      "consent_given",
+      key => (key.who, key.app, key.account) == (who, app, account)
+        and not wanted.has(key.data_type),
+    )
+    for data_type in wanted {
+      key = YesKey { who, app, account, data_type }
+      @put("consent_given", Yes { key, company: target.owner, given_at: @now })
+    }
   }
 
   200
 }
 
-pub fn Model.withdraw(edit self, who: Int, app: Int) -> Int {
+pub fn Model.withdraw(edit self, who: Int, app: Int, accounts: [Int]) -> Int {
   if not @apps[app - 1].is_live { return 409 }
   had = @yeses.size
-  @end("consent_withdrawn", key => key.who == who and key.app == app)
+  @end("consent_withdrawn", key => key.who == who and key.app == app and accounts.has(key.account))
   if @yeses.size < had { 204 } else { 404 }
 }
 
@@ -148,6 +152,13 @@ pub fn Model.ask_for(edit self, app: Int, wanted: [DataType]) -> Int {
   @apps[app - 1].asks_for = copy wanted
   @end("app_narrowed", key => key.app == app and not wanted.has(key.data_type))
   200
+}
+
+pub fn Model.retire(edit self, app: Int) -> Int {
+  if not @apps[app - 1].is_live { return 409 }
+  @apps[app - 1].is_live = false
+  @end("app_retired", key => key.app == app)
+  204
 }
 
 // The rest gives whole replies, so anything more that the server sends is a difference.

@@ -8,6 +8,7 @@ import time
 import urllib.error
 import urllib.request
 from concurrent.futures import ThreadPoolExecutor
+from contextlib import contextmanager
 
 ACCOUNTS = int(os.environ.get("ACCOUNTS", 10_000))
 PORTS = [int(os.environ["PORT"]), int(os.environ["PORT"]) + 1]
@@ -111,15 +112,30 @@ def send_largest_consent(app, provider):
     return len(accounts)
 
 
-def check_busy_app(app, provider, token, account):
-    """While something else has the app's lock, a write gives up and a read goes through."""
+@contextmanager
+def locked(table, id):
+    """Holds a row's lock, as a long change does."""
     command = ["psql", os.environ["DATABASE_URL"], "-qAt"]
     with subprocess.Popen(command, stdin=subprocess.PIPE, stdout=subprocess.PIPE, text=True) as psql:
-        psql.stdin.write(f"begin; select id from app where id = {app} for no key update;\n")
+        psql.stdin.write(f"begin; select id from {table} where id = {id} for no key update;\n")
         psql.stdin.flush()
-        assert psql.stdout.readline() == f"{app}\n"
+        assert psql.stdout.readline() == f"{id}\n"
+        yield
+
+
+def check_busy_app(app, provider, token, account):
+    """While something else has the app's lock, a write gives up and a read goes through."""
+    with locked("app", app):
         assert call(token, "POST", f"/consents/{app}", agreement(provider, [account]))[0] == 503
         assert succeed(ADMIN, "GET", f"/apps/{app}/permissions/{account}")["data_types"] == []
+
+
+def check_busy_account(app, provider, token, account, strangers_token):
+    """Only an account's holder can tell that it's being changed."""
+    request = ("POST", f"/consents/{app}", agreement(provider, [account]))
+    with locked("account", account):
+        assert call(token, *request)[0] == 503
+        assert call(strangers_token, *request)[0] == 404
 
 
 def check():
@@ -162,6 +178,7 @@ def check():
         return statuses.count(200)
 
     check_busy_app(tax, acme, *racers[0])
+    check_busy_account(tax, acme, *racers[0], racers[1][0])
     shared += race("merger", tax, f"/apps/{tax}/merger", {"into_app_id": budget})
     assert count_permitted(acme_token, budget) == shared
     assert sql(f"select count(*) from approval where app_id = {tax}") == "0"
