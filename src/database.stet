@@ -98,5 +98,32 @@ pub Migrations is db.Schema {
         create index effect_by_customer on effect (customer_id, id)
         """,
     ),
+    db.step(
+      "add_effect_public_id",
+      """
+        alter table effect add public_id uuid;
+        alter table effect alter public_id set default gen_random_uuid();
+        create table filled (after_id bigint, last_id bigint);
+        insert into filled values (0, 0)
+        """,
+    ),
+    db.step(
+      "fill_effect_public_id",
+      """
+        with batch as (
+          update filled set after_id = last_id, last_id = (
+            select max(id) from (select id from effect where id > last_id order by id limit 10000) ids)
+          where last_id < (select max(id) from effect) returning after_id, last_id)
+        update effect set public_id = coalesce(public_id, gen_random_uuid())
+        where id > (select after_id from batch) and id <= (select last_id from batch)
+        """,
+    ).repeat_until_done(),
+    db.step(
+      "require_effect_public_id",
+      """
+        alter table effect alter public_id set not null;
+        drop table filled
+        """,
+    ),
   ]
 }

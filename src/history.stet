@@ -1,6 +1,8 @@
 // What was recorded, by whom, and what it did to each approval. Rows are only ever added.
+import error
 import json { Json }
 import sql { Row }
+import uuid { Uuid }
 import server/db { Page, Tx }
 import server/http { Staff }
 import server/owned
@@ -14,7 +16,7 @@ import ./sharing { ApprovalKey, DataType }
 
 pub fn add_routes(edit router: http.Router<Text>) {
   router.read("GET /events", list_events)
-  router.read("GET /history", list_own_history)
+  router.query("GET /history", list_own_history)
 }
 
 pub type Details =
@@ -78,8 +80,9 @@ fn list_events(_: Staff<Text>, paging: owned.Wanted<100>) -> Page<Event> {
 }
 
 // `cause` is the event's kind. The rest of the event may be about other people, so it isn't shown.
+// `id` is random, since the gaps in a serial number would count what happened to other people.
 data Entry is Json, Row {
-  id: Int,
+  id: Uuid,
   at: Moment,
   cause: Text,
   account_id: AccountId,
@@ -89,11 +92,30 @@ data Entry is Json, Row {
   outcome: Outcome,
 }
 
-fn list_own_history(customer: Customer, paging: owned.Wanted<100>) -> Page<Entry> {
-  entries: sql.Rows<Entry> = """
-    select effect.*, event.at, event.details ->> 'kind' as cause
-    from {Effect.rows()} join {Event.rows()} on event.id = effect.event_id
-    where effect.customer_id = {customer.id}
-    """
-  db.page<Entry>(entries, "id desc", paging.page())
+// This doesn't use `db.page`, whose `next` would show the serial number that entries are sorted by.
+fn list_own_history(customer: Customer, edit tx: Tx, paging: owned.Wanted<100>) -> Page<Entry> {
+  wanted = paging.page()
+  effects = Effect.rows().where("customer_id = {customer.id}").read_only()
+  before = if wanted.after is some(next) {
+    serial_of(edit tx, effects, next)
+  } else {
+    Int.max_value()
+  }
+
+  var entries = tx.all<Entry>("""
+    select public_id as id, at, details ->> 'kind' as cause,
+      account_id, app_id, provider_id, data_type, outcome
+    from {effects} join {Event.rows()} on event.id = effect.event_id
+    where effect.id < {before} order by effect.id desc limit {wanted.limit + 1}
+    """)
+  if entries.size <= wanted.limit { return Page { items: entries, next: none } }
+
+  entries.truncate(wanted.limit)
+  Page { next: "{entries[wanted.limit - 1].id}", items: entries }
+}
+
+fn serial_of(edit tx: Tx, effects: sql.Rows<Effect>, next: Str) -> Int {
+  id = uuid.parse(next) else uuid.nil
+  tx.one<Int>("select id from {effects} where public_id = {id} order by id desc limit 1")
+    else fail error.bad_request("after has to be the value of next from an earlier page.")
 }

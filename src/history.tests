@@ -1,5 +1,9 @@
 import keys
+import server/db { Schema }
 import server/scenarios
+import server/test_db
+import ./database
+import ./main
 import ./scenes { Actor, Bank, admin, consent, with_bank }
 
 with scenarios
@@ -49,5 +53,33 @@ test "staff see who recorded what, and a refused change leaves no record" {
     expect events.json_at("items.1.details")
       == `{"kind":"holders_changed","account_id":2,"joining":[2,3],"leaving":[]}`
     expect ann.client.get("/events").status() == 403
+  })
+}
+
+test "a history comes in pages, which only its own customer can turn" {
+  with_bank((Bank { ann, bo, acme, budget, own, joint, .. }) => {
+    for id in [own, joint] {
+      consent(ann, budget, acme, [(id, [:balances, :transactions])])
+    }
+
+    whole = ann.client.get("/history?limit=4")
+    first = ann.client.get("/history?limit=3")
+    next = "/history?limit=3&after={first.text_at("next")}"
+    expect first.int_at("items.size") == 3 and not whole.contains("next")
+    expect ann.client.get(next).body == "\{\"items\":[{whole.json_at("items.3")}]}"
+
+    expect bo.client.get(next).status() == 400
+    expect ann.client.get("/history?after=1").status() == 400
+  })
+}
+
+test "entries from before they had random ids are each given one" {
+  old_rows: Sql = """
+    insert into event (at, actor_id, details) values (now(), 1, '\{}');
+    insert into effect (event_id, account_id, app_id, data_type, customer_id, provider_id, outcome)
+      select 1, 1, 1, 'balances', 1, 1, 'ended' from generate_series(1, 10001)
+    """
+  test_db.run(main.main, database.Migrations.steps[..9], inserts: [old_rows], () => {
+    expect test_db.rows("select count(distinct public_id) from effect") == [["10001"]]
   })
 }

@@ -84,15 +84,15 @@ pub fn approvals_of(customer: Actor) -> List<Text> {
 // `joint`.
 pub data Bank { ann: Actor, bo: Actor, acme: Actor, zeta: Actor, budget: Int, own: Int, joint: Int }
 
-pub fn with_bank(scene: fn(Bank)) {
-  with_server(() => {
-    (ann, bo) = (enroll("Ann", :customer), enroll("Bo", :customer))
-    (acme, zeta) = (enroll("Acme", :provider), enroll("Zeta", :provider))
-    budget = add_app(acme, "Budget", [:balances, :transactions])
-    (own, joint) = (open_account("1001", [ann]), open_account("1002", [ann, bo]))
-    scene(Bank { ann, bo, acme, zeta, budget, own, joint })
-  })
+pub fn new_bank() -> Bank {
+  (ann, bo) = (enroll("Ann", :customer), enroll("Bo", :customer))
+  (acme, zeta) = (enroll("Acme", :provider), enroll("Zeta", :provider))
+  budget = add_app(acme, "Budget", [:balances, :transactions])
+  (own, joint) = (open_account("1001", [ann]), open_account("1002", [ann, bo]))
+  Bank { ann, bo, acme, zeta, budget, own, joint }
 }
+
+pub fn with_bank(scene: fn(Bank)) { with_server(() => scene(new_bank())) }
 
 // Returns what the app may read, each as "ACCOUNT TYPE", by asking as `owner`.
 pub fn permitted(owner: Actor, app_id: Int) -> List<Text> {
