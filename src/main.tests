@@ -124,6 +124,9 @@ fn check_replies(expected: Model, cast: Cast) {
   for app in 1..=3 {
     owner = cast[expected.owner_of(app)]
     expect read(owner, "/apps/{app}/permissions") == expected.permissions(app)
+    expect read(owner, "/apps/{app}/permissions/2") == expected.permission(app, 2)
+    expect read(owner, "/apps/{app}/permissions?limit=1").contains("next")
+      == (expected.accounts_seen_by(app).size > 1)
   }
 
   for who in 2..=4 {

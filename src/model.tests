@@ -168,12 +168,17 @@ fn page_of(items: [Text]) -> Text { "\{\"items\":[{items.join(",")}]}" }
 
 data Permission is Json { account_id: Int, data_types: List<DataType> }
 
+pub fn Model.permission(self, app: Int, account_id: Int) -> Text {
+  data_types = DataType.all.filter(data_type => @sees(app, account_id, data_type))
+  json.encode(Permission { account_id, data_types })
+}
+
+pub fn Model.accounts_seen_by(self, app: Int) -> List<Int> {
+  [1, 2].filter(account => DataType.all.any(data_type => @sees(app, account, data_type)))
+}
+
 pub fn Model.permissions(self, app: Int) -> Text {
-  page_of([1, 2].filter_map(account_id => {
-    data_types = DataType.all.filter(data_type => @sees(app, account_id, data_type))
-    if data_types.is_empty() { return none }
-    json.encode(Permission { account_id, data_types })
-  }))
+  page_of(@accounts_seen_by(app).map(account => @permission(app, account)))
 }
 
 data Consent is Json { app_id: Int, approvals: List<Approval> }

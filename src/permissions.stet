@@ -8,8 +8,8 @@ import server/owned
 import server/verbs { Verbs }
 import ./access
 import ./apps { App, AppId }
-import ./register { AccountId, AccountRef }
-import ./sharing { DataType }
+import ./register { AccountId }
+import ./sharing { Account, DataType }
 
 pub fn add_routes(edit router: http.Router<Text>) {
   router.query("GET /apps/:app_id/permissions", list_permissions)
@@ -18,17 +18,71 @@ pub fn add_routes(edit router: http.Router<Text>) {
 
 data Permission is Json { account_id: AccountId, data_types: List<DataType> }
 
+// `permission` has just what the app may read of its account, which is one of `accounts`.
+spec fn is_exact(permission: Permission, accounts: Map<AccountId, Account>, app: App) -> Bool {
+  accounts.get(permission.account_id) is some(account) and every data_type: DataType {
+    permission.data_types.has(data_type) == account.shares(sharing.access_of(app, data_type))
+  }
+}
+
+// The same, of the app that this request was let in to and an account that it loaded.
+spec fn is_as_loaded(permission: Permission) -> Bool {
+  any app_for returned app {
+    any register.load returned accounts { is_exact(permission, accounts, app) }
+  }
+}
+
+// This doesn't use `db.page`, whose `next` could name an account that isn't shared.
 fn list_permissions(
   user: MaybeStaff<Text>,
   edit tx: Tx,
   app_id: AppId,
   paging: owned.Wanted<100>,
 ) -> Page<Permission> {
+  claim if succeeds {
+    every item in result.items { not item.data_types.is_empty() and is_as_loaded(item) }
+  }
+
+  claim if succeeds and result.next is some(next) {
+    result.items.last() is some(item) and next == cursor_after(item)
+  }
+
   app = app_for(user, edit tx, app_id)
-  page = tx.page<AccountRef>(register.accounts_shared_with(app.id), "account_id", paging.page())
-  items = register.load(edit tx, page.items.map(row => row.account_id))
+  wanted = paging.page()
+  start = (wanted.after else "0").to_int()
+    else fail error.bad_request("after has to be the value of next from an earlier page.")
+
+  // One more than the limit shows that there's another page.
+  var found = List<Permission>(), after = AccountId(start)
+  while found.size <= wanted.limit {
+    invariant every item in found { not item.data_types.is_empty() and is_as_loaded(item) }
+
+    ids = register.accounts_approving(edit tx, app.id, after)
+    after = ids.last() else break
+    found.append(permissions_in(register.load(edit tx, ids), app))
+  }
+
+  if found.size <= wanted.limit { return Page { items: found, next: none } }
+
+  found.truncate(wanted.limit)
+  Page { next: cursor_after(found[wanted.limit - 1]), items: found }
+}
+
+fn cursor_after(permission: Permission) -> Text { "{permission.account_id.value}" }
+
+fn permissions_in(accounts: Map<AccountId, Account>, app: App) -> List<Permission> {
+  claim every item in result {
+    not item.data_types.is_empty() and is_exact(item, accounts, app)
+  }
+
+  // No account that's shared is left out.
+  claim every id, account in accounts {
+    account.shared_with(app).is_empty() or any item in result { item.account_id == id }
+  }
+
+  accounts
     .map((account_id, account) => Permission { account_id, data_types: account.shared_with(app) })
-  Page { items, next: page.next }
+    .filter(permission => not permission.data_types.is_empty())
 }
 
 fn show_permission(
@@ -37,6 +91,8 @@ fn show_permission(
   app_id: AppId,
   account_id: AccountId,
 ) -> Permission {
+  claim if succeeds { result.account_id == account_id and is_as_loaded(result) }
+
   app = app_for(user, edit tx, app_id)
   loaded = register.load(edit tx, [account_id])
   Permission { account_id, data_types: loaded[account_id].shared_with(app) }

@@ -51,6 +51,7 @@ test "permissions come in pages" {
     first = acme.client.get("/apps/{budget}/permissions?limit=1")
     second = acme.client.get("/apps/{budget}/permissions?limit=1&after={first.text_at("next")}")
     expect first.int_at("items.0.account_id") == own
-    expect second.int_at("items.0.account_id") == savings
+    expect second.int_at("items.0.account_id") == savings and not second.contains("next")
+    expect acme.client.get("/apps/{budget}/permissions?after=x").status() == 400
   })
 }

@@ -25,8 +25,6 @@ pub type AccountId = Id<Accounts>
 // `number` is what the bank and its customers call the account.
 pub data AccountRow is Json, Row { id: AccountId, number: Text }
 
-pub data AccountRef is Row { account_id: AccountId }
-
 data Holder { account_id: AccountId, customer_id: PartyId }
 Holder is Row { keyed_by = ["account_id", "customer_id"] }
 Holder is tables.Shared { name = "holder" }
@@ -46,18 +44,14 @@ pub fn approvals_by(customer: access.Customer) -> sql.Rows<ApprovalRow> {
   ApprovalRow.rows().where("customer_id = {customer.id}").read_only()
 }
 
-// The accounts whose holders all approve some data type for this app. It only picks the accounts
-// for a page, so that the page's `next` can't name one that isn't shared. `Account.shares` decides.
-pub fn accounts_shared_with(app_id: AppId) -> sql.Rows<AccountRef> {
-  """
-    select distinct given.account_id from {ApprovalRow.rows()} given
-    where given.app_id = {app_id} and given.status = 'active' and not exists (
-      select 1 from {Holder.rows()} where holder.account_id = given.account_id and not exists (
-        select 1 from {ApprovalRow.rows()}
-        where approval.account_id = given.account_id and approval.app_id = given.app_id
-          and approval.data_type = given.data_type and approval.customer_id = holder.customer_id
-          and approval.status = 'active'))
-    """
+// Returns the next few accounts on which anyone has an active approval for this app. No other
+// account can be shared with it, and `Account.shares` decides which of these are.
+pub fn accounts_approving(edit tx: Tx, app_id: AppId, after: AccountId) -> List<AccountId> {
+  tx.all<AccountId>("""
+    select distinct account_id from {ApprovalRow.rows()}
+    where app_id = {app_id} and status = 'active' and account_id > {after}
+    order by account_id limit 128
+    """)
 }
 
 // It has no holders until a `change` adds them.

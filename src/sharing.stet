@@ -96,6 +96,16 @@ pub fn Account.shared_with(self, app: App) -> List<DataType> {
   DataType.all.filter(data_type => @shares(access_of(app, data_type)))
 }
 
+// That says nothing of who holds the account, or of approvals that don't let the app read. So one
+// that shares nothing looks like one that doesn't exist.
+pub proof fn only_what_is_shared_shows(one: Account, other: Account, app: App) {
+  require every data_type: DataType {
+    one.shares(access_of(app, data_type)) == other.shares(access_of(app, data_type))
+  }
+
+  claim one.shared_with(app) == other.shared_with(app)
+}
+
 // Where an access stands with the account's holders.
 pub data Standing {
   access: Access,

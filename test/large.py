@@ -61,13 +61,14 @@ def agreement(provider, accounts):
     return {"provider_id": provider, "accounts": choices}
 
 
-def count_permitted(token, app):
-    count, after = 0, ""
+def permitted(token, app):
+    accounts, after = [], ""
     while after is not None:
         page = succeed(token, "GET", f"/apps/{app}/permissions?after={after}")
         assert all(item["data_types"] == DATA_TYPES for item in page["items"])
-        count, after = count + len(page["items"]), page.get("next")
-    return count
+        accounts += [item["account_id"] for item in page["items"]]
+        after = page.get("next")
+    return accounts
 
 
 def wait_until_up(copy):
@@ -92,6 +93,17 @@ def link_accounts(app, provider):
           from holder join account on id = account_id, unnest(array{DATA_TYPES}) data_type
           where number like 'bulk %';
         analyze party, account, holder, approval""")
+
+
+def check_skipped_accounts(app, token):
+    """Pages pass over accounts that wait for a new holder, whether scattered or in a long run."""
+    bo, _ = enroll("Bo", "customer")
+    waiting = set(sql(f"""
+        insert into holder select id, {bo} from account where id % 3 = 0 or id between 500 and 1500
+        returning account_id""").split())
+    every_account = sql("select id from account order by id").split()
+    assert permitted(token, app) == [int(id) for id in every_account if id not in waiting]
+    sql(f"delete from holder where customer_id = {bo}")
 
 
 def send_largest_consent(app, provider):
@@ -145,6 +157,7 @@ def check():
         for name in ["Budget", "Tax"]
     )
     link_accounts(tax, acme)
+    check_skipped_accounts(tax, acme_token)
     shared = ACCOUNTS + send_largest_consent(tax, acme)
 
     racers = []
@@ -180,7 +193,7 @@ def check():
     check_busy_app(tax, acme, *racers[0])
     check_busy_account(tax, acme, *racers[0], racers[1][0])
     shared += race("merger", tax, f"/apps/{tax}/merger", {"into_app_id": budget})
-    assert count_permitted(acme_token, budget) == shared
+    assert len(permitted(acme_token, budget)) == shared
     assert sql(f"select count(*) from approval where app_id = {tax}") == "0"
 
     race("sale", budget, f"/apps/{budget}/sale", {"seller_id": acme, "buyer_id": zeta})
