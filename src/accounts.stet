@@ -54,9 +54,5 @@ fn apply_holder_change(staff: Staff<Text>, edit tx: Tx, id: AccountId, change: H
   }
 
   event = history.record(edit tx, access.staff_id(staff), :holders_changed(details))
-  register.change(edit tx, event, [id], (_, account) => {
-    account.change_holders(change.joining, change.leaving) catch refusal {
-      fail error.conflict("That doesn't match the account's holders.", code: "{refusal}")
-    }
-  })
+  register.change(edit tx, event, [id], :holders(change.joining, change.leaving))
 }

@@ -8,6 +8,7 @@ import server/owned
 import server/verbs { Verbs }
 import ./access { Customer, PartyId }
 import ./apps { AppId, DataTypes }
+import ./changes
 import ./history { OfApp }
 import ./register { AccountId, ApprovalRow }
 import ./sharing { DataType, Status }
@@ -61,12 +62,9 @@ fn give(customer: Customer, edit tx: Tx, app_id: AppId, agreement: Agreement) ->
   app.check_owner(agreement.provider_id)
   check_holds(edit tx, customer, chosen.keys())
 
-  now = Clock.now()
+  consent = changes.Consent { customer_id: customer.id, app, chosen, now: Clock.now() }
   event = history.record(edit tx, customer.id, :consent_given(OfApp { app_id }))
-  register.change(edit tx, event, chosen.keys(), (id, account) => {
-    account.approve(customer.id, app, chosen[id], now) catch refusal { fail error_for(refusal) }
-  })
-
+  register.change(edit tx, event, chosen.keys(), :consent(consent))
   consent_to(edit tx, customer, app_id)
 }
 
@@ -76,11 +74,6 @@ fn check_holds(edit tx: Tx, customer: Customer, ids: [AccountId]) {
   held =
     tx.all<AccountId>("select id from {register.accounts_held_by(customer)} where id = any({ids})")
   if held.size != ids.size { fail error.not_found() }
-}
-
-table error_for(refusal: sharing.Refusal) -> error.Error {
-  :not_a_holder  => error.not_found()  // as if the account didn't exist
-  :not_asked_for => error.new(422, "The app doesn't ask for that data type.", code: "not_asked_for")
 }
 
 fn withdraw(customer: Customer, edit tx: Tx, app_id: AppId) {
@@ -100,5 +93,5 @@ fn withdraw_from(edit tx: Tx, customer: Customer, app_id: AppId, approvals: sql.
   if ids.is_empty() { fail error.not_found() }
 
   event = history.record(edit tx, customer.id, :consent_withdrawn(OfApp { app_id }))
-  register.change(edit tx, event, ids, (_, account) => account.withdraw(customer.id, app.id))
+  register.change(edit tx, event, ids, :withdrawal(customer.id, app.id))
 }

@@ -27,7 +27,7 @@ fn record_sale(staff: Staff<Text>, edit tx: Tx, id: AppId, sale: Sale) -> App {
 
   details = history.Sale { app_id: id, seller_id: sale.seller_id, buyer_id: sale.buyer_id }
   event = history.record(edit tx, access.staff_id(staff), :app_sold(details))
-  register.change_for_app(edit tx, event, app.id, account => account.sell_app(app.id))
+  register.change_for_app(edit tx, event, app.id, :sale(app.id))
   sold = App { ..app, provider_id: sale.buyer_id }
   apps.save(edit tx, app, sold)
   sold
@@ -45,7 +45,7 @@ fn record_merger(staff: Staff<Text>, edit tx: Tx, id: AppId, merger: Merger) -> 
 
   details = history.Merger { app_id: id, into_app_id: survivor.id }
   event = history.record(edit tx, access.staff_id(staff), :app_merged(details))
-  register.change_for_app(edit tx, event, id, account => account.merge_apps(absorbed, survivor))
+  register.change_for_app(edit tx, event, id, :merger(absorbed, survivor))
   merged = App { ..absorbed, state: :merged, merged_into: survivor.id }
   apps.save(edit tx, absorbed, merged)
   merged

@@ -8,9 +8,9 @@ import system
 import server/config
 import server/db { Db, Tx }
 import server/http
-import ./access { Role }
+import ./access { PartyId, Role }
 import ./accounts
-import ./apps
+import ./apps { App, AppId }
 import ./consents
 import ./database
 import ./deals
@@ -18,6 +18,38 @@ import ./history
 import ./overview
 import ./parties
 import ./permissions
+import ./register
+
+// Whichever route asks for a change, its caller may make it, and the apps that it names were locked
+// and read in the same transaction. So a consent can't reach a company that has just bought one.
+claim before register.change(_, _, ids, wanted) inside db.change {
+  match wanted {
+    :consent(consent) => is_holder_calling(consent.customer_id, ids) and is_locked(consent.app)
+    :withdrawal(customer_id, app_id) => is_calling(customer_id) and has_lock(app_id)
+    :holders(_, _) => access.staff_id returned _
+    :sale(app_id) => access.staff_id returned _ and has_lock(app_id)
+    :narrowing(app_id, _) => apps.lock_own(_, _, app_id) returned _
+    :merger(absorbed, survivor) =>
+      access.staff_id returned _ and is_locked(absorbed) and is_locked(survivor)
+  }
+}
+
+// Only signing in makes a `Customer`, or the `Staff` that `staff_id` takes.
+spec fn is_calling(id: PartyId) -> Bool {
+  any register.approvals_by(customer) returned _ { customer.id == id }
+}
+
+spec fn is_holder_calling(id: PartyId, ids: [register.AccountId]) -> Bool {
+  any consents.check_holds(_, customer, held) returned _ { customer.id == id and held == ids }
+}
+
+spec fn is_locked(app: App) -> Bool {
+  any apps.lock returned locked { locked == app }
+}
+
+spec fn has_lock(id: AppId) -> Bool {
+  any apps.lock returned locked { locked.id == id }
+}
 
 fn add_routes(edit router: http.Router<Text>) {
   parties.add_routes(edit router)

@@ -1,5 +1,5 @@
 // The stored accounts, holders and approvals. Only this module can write those tables, and every
-// change to an account goes through `change`, which runs one of the rules in sharing.stet.
+// change to an account goes through `change`, which applies one of those in changes.stet.
 import error
 import json { Json }
 import sql { Row }
@@ -9,6 +9,7 @@ import server/row_ids { Id }
 import server/tables
 import ./access { PartyId }
 import ./apps { AppId }
+import ./changes { Change }
 import ./history { Effect, EventId, Outcome }
 import ./sharing { Account, Approval, ApprovalKey }
 
@@ -82,14 +83,9 @@ pub fn load(edit tx: Tx, ids: [AccountId]) -> Map<AccountId, Account> {
   Map.of(ids, id => (id, Account(holders[id], approvals[id])))
 }
 
-// Locks the accounts, runs `rule` on each, and saves the difference as the effects of `event_id`.
-// It fails with 404 if one of them doesn't exist.
-pub fn change(
-  edit tx: Tx,
-  event_id: EventId,
-  ids: [AccountId],
-  rule: pure fn(AccountId, edit Account) fails error.Error,
-) {
+// Locks the accounts, applies `wanted` to each, and saves the difference as the effects of
+// `event_id`. It fails with 404 if one of them doesn't exist.
+pub fn change(edit tx: Tx, event_id: EventId, ids: [AccountId], wanted: Change) {
   locked = tx.all<AccountId>("""
     select id from {Accounts.rows()} where id = any({ids}) order by id for no key update
     """)
@@ -98,7 +94,7 @@ pub fn change(
   var difference = Difference { event_id }
   for id, before in load(edit tx, locked) {
     var after = copy before
-    rule(id, edit after)
+    wanted.apply(id, edit after)
     difference.add(id, before, after)
   }
 
@@ -113,7 +109,7 @@ const batch_size = 500
 
 // Like `change`, for every account that has an approval for this app. The caller has to hold the
 // app's lock, which keeps any more from being added.
-pub fn change_for_app(edit tx: Tx, event_id: EventId, app_id: AppId, rule: pure fn(edit Account)) {
+pub fn change_for_app(edit tx: Tx, event_id: EventId, app_id: AppId, wanted: Change) {
   // Giving up on one busy account would waste all of the work so far.
   tx.execute("select set_config('lock_timeout', '0', true)")
 
@@ -124,7 +120,7 @@ pub fn change_for_app(edit tx: Tx, event_id: EventId, app_id: AppId, rule: pure 
       where app_id = {app_id} and account_id > {after} order by account_id limit {batch_size}
       """)
     after = ids.last() else return
-    change(edit tx, event_id, ids, (_, account) => rule(edit account))
+    change(edit tx, event_id, ids, wanted)
   }
 }
 

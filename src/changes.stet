@@ -1,0 +1,121 @@
+// Every change that a route can make to a stored account. It's data and not a closure, so that
+// claims can say what any of them may do, and who may ask for which.
+import error
+import ./access { PartyId }
+import ./apps { App, AppId, DataTypes }
+import ./register { AccountId }
+import ./sharing { Access, Account, DataType }
+
+pub type Change =
+  | consent(Consent)
+  | withdrawal(customer_id: PartyId, app_id: AppId)
+  | holders(joining: List<PartyId>, leaving: List<PartyId>)
+  | sale(AppId)
+  | narrowing(AppId, kept: List<DataType>)
+  | merger(absorbed: App, survivor: App)
+
+pub data Consent { customer_id: PartyId, app: App, chosen: Map<AccountId, DataTypes>, now: Moment }
+
+pub fn Change.apply(self, id: AccountId, edit account: Account) {
+  claim if succeeds { @starts_no_other_sharing(id, old account, account) }
+  claim if succeeds { @approves_for_nobody_else(id, old account, account) }
+  claim if succeeds { @leaves_a_buyer_nothing(account) }
+  claim if succeeds { @waits_for_every_holder(old account, account) }
+
+  // Only a consent or a change of holders is ever refused.
+  claim succeeds or self is :consent(_) | :holders(_, _)
+
+  match self {
+    :consent(Consent { customer_id, app, chosen, now }) => {
+      account.approve(customer_id, app, chosen[id], now) catch refusal { fail error_for(refusal) }
+    }
+    :withdrawal(customer_id, app_id) => account.withdraw(customer_id, app_id)
+    :holders(joining, leaving) => account.change_holders(joining, leaving) catch refusal {
+      fail error.conflict("That doesn't match the account's holders.", code: "{refusal}")
+    }
+    :sale(app_id) => account.sell_app(app_id)
+    :narrowing(app_id, kept) => account.narrow_app(app_id, kept)
+    :merger(absorbed, survivor) => account.merge_apps(absorbed, survivor)
+  }
+}
+
+table error_for(refusal: sharing.Refusal) -> error.Error {
+  :not_a_holder  => error.not_found()  // as if the account didn't exist
+  :not_asked_for => error.new(422, "The app doesn't ask for that data type.", code: "not_asked_for")
+}
+
+// The rules in SPEC.md, for a change that takes account `id` from `before` to `after`.
+pub spec fn Change.keeps_the_rules(self, id: AccountId, before: Account, after: Account) -> Bool {
+  @starts_no_other_sharing(id, before, after)
+    and @approves_for_nobody_else(id, before, after)
+    and @leaves_a_buyer_nothing(after)
+    and @waits_for_every_holder(before, after)
+}
+
+// An app only starts to read what a holder has just chosen, or what the same company was reading of
+// this account through the app that it absorbs.
+spec fn Change.starts_no_other_sharing(
+  self,
+  id: AccountId,
+  before: Account,
+  after: Account,
+) -> Bool {
+  every access: Access {
+    if after.shares(access) and not before.shares(access) {
+      any holder in before.holders { @is_choice_of(holder, id, access) }
+        or @inherits(before, access)
+    }
+  }
+}
+
+// An approval only comes to count in one of those two ways, and by that same holder's choice.
+spec fn Change.approves_for_nobody_else(
+  self,
+  id: AccountId,
+  before: Account,
+  after: Account,
+) -> Bool {
+  every holder: PartyId, access: Access {
+    if after.is_approved_by(holder, access) and not before.is_approved_by(holder, access) {
+      before.holders.has(holder)
+        and (@is_choice_of(holder, id, access) or @inherits(before, access))
+    }
+  }
+}
+
+spec fn Change.leaves_a_buyer_nothing(self, after: Account) -> Bool {
+  every holder: PartyId, access: Access {
+    if self is :sale(app_id) and access.app_id == app_id {
+      not after.shares(access) and not after.is_approved_by(holder, access)
+    }
+  }
+}
+
+// Every holder counts, including one who has just joined, until a change says that they've left.
+spec fn Change.waits_for_every_holder(self, before: Account, after: Account) -> Bool {
+  every holder: PartyId, access: Access {
+    holds = if self is :holders(joining, leaving) {
+      joining.has(holder) or (before.holders.has(holder) and not leaving.has(holder))
+    } else {
+      before.holders.has(holder)
+    }
+
+    after.holders.has(holder) == holds
+      and if holds and after.shares(access) { after.is_approved_by(holder, access) }
+  }
+}
+
+spec fn Change.is_choice_of(self, holder: PartyId, id: AccountId, access: Access) -> Bool {
+  self is :consent(consent)
+    and consent.customer_id == holder
+    and consent.app.id == access.app_id
+    and consent.app.provider_id == access.provider_id
+    and consent.chosen.get(id) is some(data_types)
+    and data_types.has(access.data_type)
+}
+
+spec fn Change.inherits(self, before: Account, access: Access) -> Bool {
+  self is :merger(absorbed, survivor)
+    and access.app_id == survivor.id
+    and before.shares(Access { ..access, app_id: absorbed.id })
+}
