@@ -121,7 +121,7 @@ fn edit_app(provider: Provider, edit tx: Tx, id: AppId, patch: http.Patch<Settin
   edited = App { ..app, name: settings.name, data_types: in_order(settings.data_types) }
   if app.data_types.any(data_type => not edited.data_types.has(data_type)) {
     event = history.record(edit tx, provider.id, :app_narrowed(OfApp { app_id: id }))
-    register.change_for_app(edit tx, event, id, :narrowing(id, edited.data_types))
+    register.change_for_app(edit tx, event, app.id, :narrowing(app.id, edited.data_types))
   }
 
   save(edit tx, app, edited)
@@ -131,7 +131,7 @@ fn edit_app(provider: Provider, edit tx: Tx, id: AppId, patch: http.Patch<Settin
 fn retire_app(provider: Provider, edit tx: Tx, id: AppId) {
   app = lock_own(provider, edit tx, id)
   event = history.record(edit tx, provider.id, :app_retired(OfApp { app_id: id }))
-  register.change_for_app(edit tx, event, id, :narrowing(id, []))
+  register.change_for_app(edit tx, event, app.id, :narrowing(app.id, []))
   save(edit tx, app, App { ..app, state: :retired })
 }
 

@@ -55,6 +55,13 @@ data Agreement is Json { provider_id: PartyId, accounts: Choices }
 // This is also how a joint holder approves, and how a customer agrees again. Their approvals on
 // other accounts stay as they are.
 fn give(customer: Customer, edit tx: Tx, app_id: AppId, agreement: Agreement) -> Consent {
+  // It's the caller's, and it goes to the company that they named.
+  claim before register.change(_, _, _, wanted) {
+    wanted is :consent(given)
+      and given.customer_id == customer.id
+      and given.app.provider_id == agreement.provider_id
+  }
+
   chosen = Map.of(agreement.accounts, choice => (choice.account_id, copy choice.data_types))
   if chosen.size != agreement.accounts.size { fail error.bad_request("List each account once.") }
 

@@ -45,7 +45,7 @@ fn record_merger(staff: Staff<Text>, edit tx: Tx, id: AppId, merger: Merger) -> 
 
   details = history.Merger { app_id: id, into_app_id: survivor.id }
   event = history.record(edit tx, access.staff_id(staff), :app_merged(details))
-  register.change_for_app(edit tx, event, id, :merger(absorbed, survivor))
+  register.change_for_app(edit tx, event, absorbed.id, :merger(absorbed, survivor))
   merged = App { ..absorbed, state: :merged, merged_into: survivor.id }
   apps.save(edit tx, absorbed, merged)
   merged

@@ -19,6 +19,7 @@ import ./overview
 import ./parties
 import ./permissions
 import ./register
+import ./sharing { DataType }
 
 // Whichever route asks for a change, its caller may make it, and the apps that it names were locked
 // and read in the same transaction. So a consent can't reach a company that has just bought one.
@@ -28,13 +29,46 @@ claim before register.change(_, _, ids, wanted) inside db.change {
     :withdrawal(customer_id, app_id) => is_calling(customer_id) and has_lock(app_id)
     :holders(_, _) => access.staff_id returned _
     :sale(app_id) => access.staff_id returned _ and has_lock(app_id)
-    :narrowing(app_id, _) => apps.lock_own(_, _, app_id) returned _
+    :narrowing(app_id, _) => is_owner_calling(app_id) and has_lock(app_id)
     :merger(absorbed, survivor) =>
       access.staff_id returned _ and is_locked(absorbed) and is_locked(survivor)
   }
 }
 
-// Only signing in makes a `Customer`, or the `Staff` that `staff_id` takes.
+// An app only gets a new owner once its sale has suspended its approvals, in the same transaction.
+claim before apps.save(_, before, after) inside db.change {
+  is_locked(before)
+    and after.id == before.id
+    and (after.provider_id == before.provider_id or has_sold(before.id))
+}
+
+// In the same way, it only stops asking for something once those approvals have ended or moved.
+claim before apps.save(_, before, after) inside db.change {
+  match after.state {
+    :live => before.data_types.all(data_type => after.data_types.has(data_type))
+      or has_narrowed(before.id, after.data_types)
+    :retired => has_narrowed(before.id, [])
+    :merged => has_merged(before, after.merged_into)
+  }
+}
+
+// Nothing else writes. Of these, only the first touches holders or approvals, and only the second
+// changes an app.
+claim never uses Db.write except [
+  register.Difference.save,
+  apps.save,
+  apps.add_app,
+  register.open_account,
+  register.wait_for_locks,
+  history.record,
+  parties.add_party,
+  parties.replace_token,
+  parties.revoke_token,
+]
+
+claim never uses register.Difference.save except [register.change]
+
+// Only signing in makes a `Customer`, a `Provider`, or the `Staff` that `staff_id` takes.
 spec fn is_calling(id: PartyId) -> Bool {
   any register.approvals_by(customer) returned _ { customer.id == id }
 }
@@ -43,12 +77,37 @@ spec fn is_holder_calling(id: PartyId, ids: [register.AccountId]) -> Bool {
   any consents.check_holds(_, customer, held) returned _ { customer.id == id and held == ids }
 }
 
+spec fn is_owner_calling(id: AppId) -> Bool {
+  any apps.lock_own(provider, _, _) returned app { app.id == id and app.provider_id == provider.id }
+}
+
 spec fn is_locked(app: App) -> Bool {
   any apps.lock returned locked { locked == app }
 }
 
 spec fn has_lock(id: AppId) -> Bool {
   any apps.lock returned locked { locked.id == id }
+}
+
+spec fn has_sold(id: AppId) -> Bool {
+  any register.change_for_app(_, _, app_id, wanted) returned _ {
+    app_id == id and wanted is :sale(sold) and sold == id
+  }
+}
+
+spec fn has_narrowed(id: AppId, asked_for: [DataType]) -> Bool {
+  any register.change_for_app(_, _, app_id, wanted) returned _ {
+    app_id == id and wanted is :narrowing(narrowed, kept) and narrowed == id and kept == asked_for
+  }
+}
+
+spec fn has_merged(app: App, into: AppId?) -> Bool {
+  any register.change_for_app(_, _, app_id, wanted) returned _ {
+    app_id == app.id
+      and wanted is :merger(absorbed, survivor)
+      and absorbed == app
+      and into == survivor.id
+  }
 }
 
 fn add_routes(edit router: http.Router<Text>) {

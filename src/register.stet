@@ -86,11 +86,19 @@ pub fn load(edit tx: Tx, ids: [AccountId]) -> Map<AccountId, Account> {
 // Locks the accounts, applies `wanted` to each, and saves the difference as the effects of
 // `event_id`. It fails with 404 if one of them doesn't exist.
 pub fn change(edit tx: Tx, event_id: EventId, ids: [AccountId], wanted: Change) {
-  locked = tx.all<AccountId>("""
-    select id from {Accounts.rows()} where id = any({ids}) order by id for no key update
-    """)
-  if locked.size != Set.of(ids).size { fail error.not_found() }
+  claim before load(_, loading) { last lock(_, ids) returned locked and locked == loading }
 
+  // What's saved is a step that keeps the rules, from the account as it was read under its lock.
+  claim before Difference.add(_, id, before, after) {
+    last load returned accounts
+      and accounts.has(id)
+      and identical(accounts[id], before)
+      and wanted.keeps_the_rules(id, before, after)
+  }
+
+  claim if succeeds { Difference.save returned _ }
+
+  locked = lock(edit tx, ids)
   var difference = Difference { event_id }
   for id, before in load(edit tx, locked) {
     var after = copy before
@@ -99,6 +107,15 @@ pub fn change(edit tx: Tx, event_id: EventId, ids: [AccountId], wanted: Change) 
   }
 
   difference.save(edit tx)
+}
+
+// Returns the ids in order, which is how they're locked.
+fn lock(edit tx: Tx, ids: [AccountId]) -> List<AccountId> {
+  locked = tx.all<AccountId>("""
+    select id from {Accounts.rows()} where id = any({ids}) order by id for no key update
+    """)
+  if locked.size != Set.of(ids).size { fail error.not_found() }
+  locked
 }
 
 // For the routes that call `change_for_app`, which may change every account in the bank.
@@ -110,8 +127,7 @@ const batch_size = 500
 // Like `change`, for every account that has an approval for this app. The caller has to hold the
 // app's lock, which keeps any more from being added.
 pub fn change_for_app(edit tx: Tx, event_id: EventId, app_id: AppId, wanted: Change) {
-  // Giving up on one busy account would waste all of the work so far.
-  tx.execute("select set_config('lock_timeout', '0', true)")
+  wait_for_locks(edit tx)
 
   var after = AccountId(0)
   loop {
@@ -124,6 +140,9 @@ pub fn change_for_app(edit tx: Tx, event_id: EventId, app_id: AppId, wanted: Cha
   }
 }
 
+// Giving up on one busy account would waste all of the work so far.
+fn wait_for_locks(edit tx: Tx) { tx.execute("select set_config('lock_timeout', '0', true)") }
+
 // The rows to delete and to insert. An approval that has changed is in both lists.
 type Difference {
   event_id: EventId,
@@ -135,6 +154,13 @@ type Difference {
 }
 
 fn Difference.add(edit self, account_id: AccountId, before: Account, after: Account) {
+  // Just the rows that the account has lost are deleted, and just those that it has gained are
+  // added.
+  claim @old_holders == old @old_holders + holders_only_in(account_id, before, after)
+  claim @new_holders == old @new_holders + holders_only_in(account_id, after, before)
+  claim @old_approvals == old @old_approvals + approvals_only_in(account_id, before, after)
+  claim @new_approvals == old @new_approvals + approvals_only_in(account_id, after, before)
+
   @old_holders.append(holders_only_in(account_id, before, after))
   @new_holders.append(holders_only_in(account_id, after, before))
 
@@ -156,10 +182,24 @@ fn Difference.add_effect(edit self, row: ApprovalRow, outcome: Outcome) {
 }
 
 fn holders_only_in(account_id: AccountId, one: Account, other: Account) -> List<Holder> {
+  claim every row: Holder {
+    result.has(row)
+      == (row.account_id == account_id
+        and one.holders.has(row.customer_id)
+        and not other.holders.has(row.customer_id))
+  }
+
   one.holders.difference(other.holders).map(customer_id => Holder { account_id, customer_id })
 }
 
 fn approvals_only_in(account_id: AccountId, one: Account, other: Account) -> List<ApprovalRow> {
+  claim every row: ApprovalRow {
+    result.has(row)
+      == (row.account_id == account_id
+        and one.approvals.get(row.key) == row.approval
+        and other.approvals.get(row.key) != row.approval)
+  }
+
   one.approvals.filter_map((key, approval) => {
     if other.approvals.get(key) == approval { return none }
     ApprovalRow { account_id, key, approval }
