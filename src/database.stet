@@ -1,5 +1,6 @@
 // The tables.
 import server/db
+import server/db_rules
 import server/idempotency_sql
 
 pub type Migrations {}
@@ -123,6 +124,17 @@ pub Migrations is db.Schema {
       """
         alter table effect alter public_id set not null;
         drop table filled
+        """,
+    ),
+    // No proof shows that a change to an app found all of its accounts. `given_to_the_owner` checks
+    // that for a sale, and this for the rest.
+    db_rules.on_update(
+      "app_keeps_only_what_it_asks_for",
+      "app",
+      """
+        (new.state = 'live' and new.data_types @> old.data_types) or not exists (
+          select 1 from approval where app_id = new.id
+            and (new.state <> 'live' or data_type <> all(new.data_types)))
         """,
     ),
   ]

@@ -123,3 +123,25 @@ test "the database refuses to leave an approval with a new owner, or without its
     }
   })
 }
+
+test "the database refuses to narrow or end an app that would keep an approval" {
+  with_bank((Bank { ann, acme, budget, own, .. }) => {
+    consent(ann, budget, acme, [(own, [:balances])])
+    with db.Pool = db.new_pool(), db.Db = test_db.of_scene() {
+      for change in [
+        "data_types = '\{transactions}'",
+        "state = 'retired'",
+        "state = 'merged', merged_into = id",
+      ] {
+        expect db.execute(db.unchecked("update app set {change}")) fails error.Error {
+          status: 500,
+          ..,
+        }
+      }
+
+      expect db.execute(db.unchecked("update app set data_types = '\{balances}'")) == 1
+    }
+
+    expect permitted(acme, budget) == ["1 balances"]
+  })
+}
