@@ -8,7 +8,7 @@ import server/verbs { Verbs }
 import ./access { Customer, Named, PartyId }
 import ./apps { App, AppId }
 import ./register { AccountId, AccountRow }
-import ./sharing { Account, ApprovalKey, DataType, Standing, Status }
+import ./sharing { Account, ApprovalKey, DataType, Standing, Status, access_of }
 
 pub fn add_routes(edit router: http.Router<Text>) {
   router.query("GET /overview", show_overview)
@@ -54,11 +54,50 @@ fn view_of(edit tx: Tx, row: AccountRow) -> AccountView {
   approved_apps = apps.find_all(edit tx, account.approvals.map((key, _) => key.app_id))
   names =
     access.names_of(edit tx, account.holders.keys() + approved_apps.map(app => app.provider_id))
+  view_from(row, account, approved_apps, names)
+}
+
+fn view_from(
+  row: AccountRow,
+  account: Account,
+  approved_apps: [App],
+  names: Map<PartyId, Named>,
+) -> AccountView {
+  // Whatever one of those apps can read is listed as shared, and nothing else is.
+  claim every app in approved_apps {
+    every data_type: DataType {
+      if account.shares(access_of(app, data_type)) {
+        any entry in result.shared { entry.is_of(app, data_type, account, names) }
+      }
+    }
+  }
+
+  claim every entry in result.shared {
+    any app in approved_apps {
+      entry.is_of(app, entry.data_type, account, names)
+        and account.shares(access_of(app, entry.data_type))
+    }
+  }
 
   holders = account.holders.map(holder => names[holder])
   var view = AccountView { id: row.id, number: row.number, holders, shared: [], pending: [] }
-  for app in approved_apps {
-    for wanted in account.accesses_to_show(app) {
+  for done, app in approved_apps {
+    invariant every earlier in approved_apps[..done] {
+      every data_type: DataType {
+        if account.shares(access_of(earlier, data_type)) {
+          any entry in view.shared { entry.is_of(earlier, data_type, account, names) }
+        }
+      }
+    }
+
+    accesses = account.accesses_to_show(app)
+    for at, wanted in accesses {
+      invariant every earlier in accesses[..at] {
+        if account.shares(earlier) {
+          any entry in view.shared { entry.is_of(app, earlier.data_type, account, names) }
+        }
+      }
+
       standing = account.standing(wanted)
       edit list = if standing.is_shared { view.shared } else { view.pending }
       list.push(access_view(account, app, standing, names))
@@ -68,12 +107,35 @@ fn view_of(edit tx: Tx, row: AccountRow) -> AccountView {
   view
 }
 
+// The entry names this app, its owner, and just the holders who approve.
+spec fn AccessView.is_of(
+  self,
+  app: App,
+  data_type: DataType,
+  account: Account,
+  names: Map<PartyId, Named>,
+) -> Bool {
+  opaque
+
+  @app.id == app.id
+    and @data_type == data_type
+    and names.get(app.provider_id) == @company
+    and every id: PartyId {
+      @approved_by.any(approver => approver.id == id)
+        == (account.holders.has(id) and account.is_approved_by(id, access_of(app, data_type)))
+    }
+}
+
 fn access_view(
   account: Account,
   app: App,
   standing: Standing,
   names: Map<PartyId, Named>,
 ) -> AccessView {
+  proved require standing == account.standing(access_of(app, standing.access.data_type))
+  claim result.data_type == standing.access.data_type
+    and result.is_of(app, standing.access.data_type, account, names)
+
   data_type = standing.access.data_type
   AccessView {
     company: names[app.provider_id],

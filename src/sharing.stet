@@ -135,6 +135,8 @@ pub fn Account.standing(self, access: Access) -> Standing {
 
 // Returns the app's accesses that any holder has an approval for, even a suspended one.
 pub fn Account.accesses_to_show(self, app: App) -> List<Access> {
+  claim every access in result { access == access_of(app, access.data_type) }
+
   // Nothing that's shared is left out.
   claim every data_type: DataType {
     if @shares(access_of(app, data_type)) { result.has(access_of(app, data_type)) }
