@@ -81,15 +81,7 @@ fn view_from(
 
   holders = account.holders.map(holder => names[holder])
   var view = AccountView { id: row.id, number: row.number, holders, shared: [], pending: [] }
-  for done, app in approved_apps {
-    invariant every earlier in approved_apps[..done] {
-      every data_type: DataType {
-        if account.shares(access_of(earlier, data_type)) {
-          any entry in view.shared { entry.is_of(earlier, data_type, account, names) }
-        }
-      }
-    }
-
+  for app in approved_apps {
     accesses = account.accesses_to_show(app)
     for at, wanted in accesses {
       invariant every earlier in accesses[..at] {

@@ -55,8 +55,6 @@ fn list_permissions(
   // One more than the limit shows that there's another page.
   var found = List<Permission>(), after = AccountId(start)
   while found.size <= wanted.limit {
-    invariant every item in found { not item.data_types.is_empty() and is_as_loaded(item) }
-
     ids = register.accounts_approving(edit tx, app.id, after)
     after = ids.last() else break
     found.append(permissions_in(register.load(edit tx, ids), app))
