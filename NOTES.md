@@ -13,6 +13,10 @@ SPEC.md doesn't settle these. The first four have the answer that shares less.
    any other type ends. Its provider can add types before the merger is recorded.
 5. **How do customers sign in?** Here staff hand out every token, so a member of staff could take a
    customer's and give consent in their name. The bank's own login should replace that.
+6. **Does rule 7 cover how many accounts there are, and how busy an app is?** Here it doesn't. The ids
+   of accounts and parties count up, so their gaps show how many were added in between. A 503 shows
+   that someone is writing to that app. And a provider's list, narrowing or retirement takes longer
+   the more approvals its app has, even those that don't let it read.
 
 ## What must always hold
 1. Combining my consents never lets an app see a pairing of account and data type that wasn't
@@ -30,13 +34,14 @@ SPEC.md doesn't settle these. The first four have the answer that shares less.
 - A consent names the company that it's meant for, and gets 409 if that no longer owns the app. A
   sale names its seller in the same way.
 - A consent is saved for all of the accounts that it lists, or for none. Someone else's account gets
-  404, as if it didn't exist.
+  404, as if it didn't exist, even if another of them would get 422.
 - Consents don't expire.
 - Withdrawing a consent that one doesn't have gets 404. If the app has been merged it gets 409, and
   the consent is to be withdrawn from the app that its `merged_into` names.
 - A merged or retired app can still be looked up, but never changes again.
 - An account may lose all of its holders, which is how to record its closing.
 - A provider is shown an account's id, and never its number or its holders.
+- A customer's history is newest first, and each entry's `id` is a random UUID.
 - While an app is being sold, merged, narrowed or retired, reads show things as they were. A write to
   that app or its accounts, even a withdrawal, may get 503 and has to be sent again.
 - A customer or a provider may send 1,000 writes an hour to each copy of the server. Withdrawing and

@@ -80,25 +80,61 @@ data types are `details`, `balances`, `transactions`, `standing_orders`, `direct
 `GET /healthz` needs no token.
 
 ## What's proved, and what isn't
-The rules are in src/sharing.stet. These are **proved** of them, for any one account:
-- A data type is shared only if the account has a holder, and every current holder has an active
+No proof sees what a SQL statement does. So each is about the rows that the server was given and the
+rows that it chooses to write, and the statements themselves are tested.
+
+**Proved of any one account** (src/sharing.stet):
+- A data type is shared just when the account has a holder, and every current holder has an active
   approval of it for that app and that company.
-- A merger never lets a company read a data type that it couldn't read before. The surviving app
-  reads just what it did, plus the types that it asks for and that its owner read through the other.
-- After a sale, nothing is shared through that app, and none of its approvals is active.
 - Approving records just what that holder chose. Withdrawing removes just their approvals for that
-  app, and stops the sharing. No other rule starts sharing or makes an approval count, except that a
-  merger carries them between one company's apps.
-- When a holder joins, nothing is shared until they approve. When one leaves, their approvals are
-  gone, and what was shared stays shared if someone remains and nobody joins.
+  app, and stops the sharing.
+- A sale suspends each of that app's approvals, deletes none, and leaves nothing shared through it.
+- A merger never lets a company read a data type that it couldn't read before. An approval arrives
+  active only if the survivor's owner was already reading that data, so one joint holder's lone
+  approval arrives suspended. None arrives for a data type that the survivor doesn't ask for, or
+  replaces one that counts.
+- When a holder joins, the others' approvals stay as they were, and nothing is shared until the new
+  holder approves. When one leaves, theirs are gone. The others' are suspended just where sharing
+  would otherwise start, so what was shared stays shared if someone remains and nobody joins.
+- Dropping a data type, or retiring an app, ends just those approvals.
 
-**Postgres checks** on every write that each approval belongs to a current holder, and that an active
-one names the app's present owner.
+**Proved of every route,** including any that's added later (src/changes.stet, `register.change`, and
+the top of src/main.stet):
+- Holders and approvals are only written by one function, which locks the accounts, reads them, and
+  applies a change that keeps SPEC.md's three rules. Sharing only starts, and an approval only comes
+  to count, by a holder's own choice, or by a merger for a company that was already reading that data
+  of that account. A sale leaves no approval for that app counting. Every holder has to approve,
+  until a change says that they've left. The rows that differ are worked out exactly, but sending
+  them is only tested. So is that the few other functions which may write keep to their own tables.
+- A consent or a withdrawal takes that customer's own request, a narrowing or a retirement takes the
+  owner's, and a sale, a merger or a change of holders takes staff's. Any app that it names was
+  locked in the same transaction.
+- An app only gets a new owner, drops a data type, retires or is merged after the matching change to
+  its approvals, in the same transaction. That this finds all of its accounts isn't proved, but
+  Postgres checks it.
 
-These are **only tested**: that each route runs the right rule on all of the right accounts, loading
-and saving, locks, retries and crashes, who may call what, what the overview and the other replies
-show, and the history. The tests compare the server with a plain model, race changes against each
-other, and try each route as another customer. test/large.py runs two real copies on 10,000 accounts.
+**Proved of replies** (src/permissions.stet and src/overview.stet):
+- Only an app's owner or staff are told its permissions. Each has just the data types that the
+  account shares, whoever holds it and whatever else they've approved. The list and its `next` name
+  no account that shares nothing. That the pages leave none out is only tested.
+- An account's `shared` has just what its apps can read, each with the app's owner and the holders
+  who approve. Finding a customer's accounts, and each account's apps, is only tested.
+
+**Checked at run time.** Postgres refuses a write that leaves an approval without its holder, or an
+active one with a company that doesn't own the app. It also refuses to narrow, retire or merge an app
+that would keep an approval which it shouldn't. The server checks the first of these again whenever it
+reads an account.
+
+**Only tested:**
+- The SQL, including its locks, and retries, crashes and tokens. The tests race changes against each
+  other, and test/large.py runs two real copies on 10,000 accounts.
+- That a valid request is accepted and changes the accounts that it names, the overview's `pending`,
+  the list of consents and the history. src/main.tests compares those with a plain model, over
+  generated lists of every kind of change.
+- That a customer's replies don't depend on other people's accounts, and that a provider's other
+  replies don't depend on what isn't shared with it. src/privacy.tests plays three scenes with and
+  without their secrets, and compares the replies of every route. It doesn't compare how long they
+  take (see question 6 in NOTES.md). src/access.tests tries each route as another customer.
 
 A change to an app is one transaction, which takes about 15 s for each 100,000 linked accounts. It
 has been run with 500,000, and is rolled back if it takes over 15 minutes.
