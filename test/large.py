@@ -3,62 +3,15 @@
 merges and sells an app that's linked to many accounts, while customers keep writing."""
 import json
 import os
-import subprocess
 import time
-import urllib.error
-import urllib.request
 from concurrent.futures import ThreadPoolExecutor
-from contextlib import contextmanager
+
+from harness import (
+    ADMIN, DATA_TYPES, agreement, call, enroll, link_accounts, locked, sql, succeed, timed,
+    two_servers,
+)
 
 ACCOUNTS = int(os.environ.get("ACCOUNTS", 10_000))
-PORTS = [int(os.environ["PORT"]), int(os.environ["PORT"]) + 1]
-ADMIN = "the-admin-token-for-this-script"
-DATA_TYPES = ["balances", "transactions"]
-
-
-def call(token, method, path, body=None, copy=0):
-    request = urllib.request.Request(
-        f"http://127.0.0.1:{PORTS[copy]}{path}",
-        method=method,
-        data=None if body is None else json.dumps(body, separators=(",", ":")).encode(),
-        headers={"authorization": f"Bearer {token}", "content-type": "application/json"},
-    )
-    try:
-        with urllib.request.urlopen(request, timeout=900) as reply:
-            return reply.status, json.loads(reply.read() or "null")
-    except urllib.error.HTTPError as refusal:
-        return refusal.code, json.loads(refusal.read())
-
-
-def succeed(*args, **options):
-    for _ in range(20):
-        status, body = call(*args, **options)
-        if status != 503:  # A write that couldn't get a lock is to be sent again.
-            break
-    assert status < 300, (args[1:3], status, body)
-    return body
-
-
-def timed(name, *args):
-    began = time.monotonic()
-    body = succeed(*args)
-    print(f"{name}: {time.monotonic() - began:.2f} s", flush=True)
-    return body
-
-
-def sql(statement):
-    command = ["psql", os.environ["DATABASE_URL"], "-qAt", "-v", "ON_ERROR_STOP=1", "-c", statement]
-    return subprocess.check_output(command, text=True).strip()
-
-
-def enroll(name, role):
-    party = succeed(ADMIN, "POST", "/parties", {"name": name, "role": role})["id"]
-    return party, succeed(ADMIN, "POST", f"/parties/{party}/token")["token"]
-
-
-def agreement(provider, accounts):
-    choices = [{"account_id": account, "data_types": DATA_TYPES} for account in accounts]
-    return {"provider_id": provider, "accounts": choices}
 
 
 def permitted(token, app):
@@ -69,30 +22,6 @@ def permitted(token, app):
         accounts += [item["account_id"] for item in page["items"]]
         after = page.get("next")
     return accounts
-
-
-def wait_until_up(copy):
-    for _ in range(600):
-        try:
-            urllib.request.urlopen(f"http://127.0.0.1:{PORTS[copy]}/healthz").close()
-            return
-        except OSError:
-            time.sleep(0.1)
-    raise AssertionError("the server didn't start")
-
-
-def link_accounts(app, provider):
-    """Adds ACCOUNTS accounts, each with its own holder, who has approved the app."""
-    sql(f"""
-        insert into party (name, role)
-          select 'bulk ' || n, 'customer' from generate_series(1, {ACCOUNTS}) n;
-        insert into account (number) select name from party where name like 'bulk %';
-        insert into holder select account.id, party.id from account join party on name = number;
-        insert into approval
-          select account_id, {app}, data_type, customer_id, {provider}, 'active', now()
-          from holder join account on id = account_id, unnest(array{DATA_TYPES}) data_type
-          where number like 'bulk %';
-        analyze party, account, holder, approval""")
 
 
 def check_skipped_accounts(app, token):
@@ -124,17 +53,6 @@ def send_largest_consent(app, provider):
     return len(accounts)
 
 
-@contextmanager
-def locked(table, id):
-    """Holds a row's lock, as a long change does."""
-    command = ["psql", os.environ["DATABASE_URL"], "-qAt"]
-    with subprocess.Popen(command, stdin=subprocess.PIPE, stdout=subprocess.PIPE, text=True) as psql:
-        psql.stdin.write(f"begin; select id from {table} where id = {id} for no key update;\n")
-        psql.stdin.flush()
-        assert psql.stdout.readline() == f"{id}\n"
-        yield
-
-
 def check_busy_app(app, provider, token, account):
     """While something else has the app's lock, a write gives up and a read goes through."""
     with locked("app", app):
@@ -156,7 +74,7 @@ def check():
         succeed(acme_token, "POST", "/apps", {"name": name, "data_types": DATA_TYPES})["id"]
         for name in ["Budget", "Tax"]
     )
-    link_accounts(tax, acme)
+    link_accounts(tax, acme, ACCOUNTS)
     check_skipped_accounts(tax, acme_token)
     shared = ACCOUNTS + send_largest_consent(tax, acme)
 
@@ -204,17 +122,5 @@ def check():
     assert sql("select count(*) from approval") == "0"
 
 
-servers = [
-    subprocess.Popen(
-        [os.environ["PROGRAM"]], env={**os.environ, "PORT": str(port), "ADMIN_TOKEN": ADMIN}
-    )
-    for port in PORTS
-]
-try:
-    for copy in range(len(servers)):
-        wait_until_up(copy)
+with two_servers():
     check()
-finally:
-    for server in servers:
-        server.terminate()
-        server.wait()
