@@ -4,6 +4,7 @@ long as a check needs, psql holds the lock of an account that it has to change."
 import time
 from concurrent.futures import ThreadPoolExecutor
 from contextlib import contextmanager
+from itertools import combinations
 
 from harness import (
     ADMIN, DATA_TYPES, agreement, call, enroll, locked, sql, succeed, two_servers,
@@ -30,10 +31,10 @@ def is_anything_waiting():
 
 
 @contextmanager
-def under_way(account, *request):
-    """Sends a change, which can't get past this account until the block ends."""
+def under_way(accounts, *request):
+    """Sends a change, which can't get past any of these accounts until the block ends."""
     with ThreadPoolExecutor(1) as pool:
-        with locked("account", account):
+        with locked("account", *accounts):
             change = pool.submit(succeed, *request)
             while not change.done() and not is_anything_waiting():
                 time.sleep(0.02)
@@ -47,10 +48,34 @@ def check_idle_narrowing():
     first, last = add_accounts(2, ann)
     app = add_app(acme_token, DATA_TYPES + ["details"])
     succeed(ann_token, "POST", f"/consents/{app}", agreement(acme, [first, last]))
-    with under_way(last, acme_token, "PATCH", f"/apps/{app}", {"data_types": DATA_TYPES}):
+    with under_way([last], acme_token, "PATCH", f"/apps/{app}", {"data_types": DATA_TYPES}):
         status, _ = call(ann_token, "DELETE", f"/consents/{app}/accounts/{first}")
         assert status == 204, status
 
 
+def check_what_providers_lock():
+    """Whatever a provider does to its app, it only locks accounts on which that ends an approval.
+    It can't put those back, so it can't keep any account busy for long."""
+    (ann, ann_token), (acme, acme_token) = enroll("Ann", "customer"), enroll("Acme", "provider")
+    asked_for = ["details", "balances", "transactions"]
+    subsets = [set(chosen) for size in range(4) for chosen in combinations(asked_for, size)]
+    approved = dict(zip(add_accounts(len(subsets), ann), subsets))
+    choices = [{"account_id": id, "data_types": list(types)} for id, types in approved.items() if types]
+
+    for kept in subsets:
+        app = add_app(acme_token, asked_for)
+        succeed(ann_token, "POST", f"/consents/{app}", {"provider_id": acme, "accounts": choices})
+        method, body = ("PATCH", {"data_types": list(kept)}) if kept else ("DELETE", None)
+        unaffected = [id for id, types in approved.items() if types <= kept]
+        with under_way(unaffected, acme_token, method, f"/apps/{app}", body) as change:
+            assert change.done(), f"keeping {kept} waited for an account that it doesn't change"
+
+        left = succeed(acme_token, "GET", f"/apps/{app}/permissions")["items"]
+        assert {item["account_id"]: set(item["data_types"]) for item in left} == {
+            id: types & kept for id, types in approved.items() if types & kept
+        }
+
+
 with two_servers():
+    check_what_providers_lock()
     check_idle_narrowing()

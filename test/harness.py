@@ -72,13 +72,14 @@ def link_accounts(app, provider, count):
 
 
 @contextmanager
-def locked(table, id):
-    """Holds a row's lock, as a long change does."""
+def locked(table, *ids):
+    """Holds these rows' locks, as a long change does."""
     command = ["psql", os.environ["DATABASE_URL"], "-qAt"]
     with subprocess.Popen(command, stdin=subprocess.PIPE, stdout=subprocess.PIPE, text=True) as psql:
-        psql.stdin.write(f"begin; select id from {table} where id = {id} for no key update;\n")
+        rows = f"select from {table} where id = any(array{list(ids)}) for no key update"
+        psql.stdin.write(f"begin; select count(*) from ({rows}) held;\n")
         psql.stdin.flush()
-        assert psql.stdout.readline() == f"{id}\n"
+        assert psql.stdout.readline() == f"{len(ids)}\n"
         yield
 
 
