@@ -11,7 +11,7 @@ import ./access { PartyId }
 import ./apps { AppId }
 import ./changes { Change }
 import ./history { Effect, EventId, Outcome }
-import ./sharing { Account, Approval, ApprovalKey }
+import ./sharing { Account, Approval, ApprovalKey, DataType }
 
 pub type Accounts {}
 Accounts is tables.Shared { name = "account" }
@@ -124,16 +124,20 @@ pub const whole_app_limits = http.Options { time_limit: 15m, cpu: 60s }
 // A popular app has too many accounts to load at once.
 const batch_size = 500
 
-// Like `change`, for every account that has an approval for this app. The caller has to hold the
-// app's lock, which keeps any more from being added.
+// Like `change`, for every account that has an approval for this app, unless `wanted` spares it.
+// The caller has to hold the app's lock, which keeps any more from being added.
 pub fn change_for_app(edit tx: Tx, event_id: EventId, app_id: AppId, wanted: Change) {
   wait_for_locks(edit tx)
 
+  // If it locked accounts that it doesn't alter, a provider could keep them from withdrawing, by
+  // dropping a data type that nobody has approved over and over.
+  spared: List<DataType> = if wanted is :narrowing(_, kept) { kept } else { [] }
   var after = AccountId(0)
   loop {
     ids = tx.all<AccountId>("""
       select distinct account_id from {ApprovalRow.rows()}
-      where app_id = {app_id} and account_id > {after} order by account_id limit {batch_size}
+      where app_id = {app_id} and data_type <> all({spared}::text[]) and account_id > {after}
+      order by account_id limit {batch_size}
       """)
     after = ids.last() else return
     change(edit tx, event_id, ids, wanted)
