@@ -72,3 +72,25 @@ test "only its present owner manages an app, and can't hand it over" {
     expect zeta.client.patch("/apps/{budget}", `{"name":"Mine"}`).status() == 200
   })
 }
+
+test "an app can only be narrowed 20 times an hour, though its other changes go on" {
+  with_bank((Bank { acme, budget, .. }) => {
+    tax = scenes.add_app(acme, "Tax", [:balances, :transactions])
+    (narrow, wide) = (`{"data_types":["balances"]}`, `{"data_types":["details","balances"]}`)
+    for _ in 0..20 {
+      for body in [narrow, wide] {
+        expect acme.client.patch("/apps/{budget}", body).status() == 200
+      }
+    }
+
+    for body in [narrow, `{"data_types":["statements"]}`] {
+      expect acme.client.patch("/apps/{budget}", body).status() == 429
+    }
+
+    expect acme.client.patch("/apps/{budget}", `{"name":"Budget+"}`).int_at("data_types.size") == 2
+    expect acme.client.patch("/apps/{tax}", narrow).status() == 200
+
+    scenarios.wait(61m)
+    expect acme.client.patch("/apps/{budget}", narrow).status() == 200
+  })
+}
