@@ -120,12 +120,22 @@ fn edit_app(provider: Provider, edit tx: Tx, id: AppId, patch: http.Patch<Settin
   settings = patch.applied_to(Settings { name: app.name, data_types: app.data_types })
   edited = App { ..app, name: settings.name, data_types: in_order(settings.data_types) }
   if app.data_types.any(data_type => not edited.data_types.has(data_type)) {
+    limit_narrowings(edit tx, id)
     event = history.record(edit tx, provider.id, :app_narrowed(OfApp { app_id: id }))
     register.change_for_app(edit tx, event, app.id, :narrowing(app.id, edited.data_types))
   }
 
   save(edit tx, app, edited)
   edited
+}
+
+const narrowings_an_hour = 20
+
+// Even one that ends no approval has to search them all, and withdrawals wait for that.
+fn limit_narrowings(edit tx: Tx, id: AppId) {
+  if history.count_narrowings(edit tx, id, Clock.now() - 1h) >= narrowings_an_hour {
+    fail error.new(429, "This app has dropped data types too often in the last hour.")
+  }
 }
 
 fn retire_app(provider: Provider, edit tx: Tx, id: AppId) {

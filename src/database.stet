@@ -137,5 +137,12 @@ pub Migrations is db.Schema {
             and (new.state <> 'live' or data_type <> all(new.data_types)))
         """,
     ),
+    db.step(
+      "index_narrowings",
+      """
+        create index concurrently if not exists narrowing_by_time on event (at)
+        where details ->> 'kind' = 'app_narrowed'
+        """,
+    ),
   ]
 }

@@ -75,6 +75,14 @@ pub fn record(edit tx: Tx, actor_id: PartyId, take details: Details) -> EventId 
 
 pub fn record_effects(edit tx: Tx, effects: [Effect]) { _ = tx.insert_all(Effect.rows(), effects) }
 
+pub fn count_narrowings(edit tx: Tx, app_id: AppId, since: Moment) -> Int {
+  row.required(tx.one<Int>("""
+    select count(*) from {Event.rows()}
+    where details ->> 'kind' = 'app_narrowed' and at > {since}
+      and (details ->> 'app_id')::bigint = {app_id}
+    """))
+}
+
 fn list_events(_: Staff<Text>, paging: owned.Wanted<100>) -> Page<Event> {
   db.page<Event>(Event.rows(), "id desc", paging.page())
 }
