@@ -10,6 +10,8 @@ from harness import (
     ADMIN, DATA_TYPES, agreement, call, enroll, locked, sql, succeed, two_servers,
 )
 
+LARGE = 600  # more accounts than the server changes at once
+
 
 def add_app(token, data_types=DATA_TYPES):
     return succeed(token, "POST", "/apps", {"name": "App", "data_types": data_types})["id"]
@@ -76,6 +78,24 @@ def check_what_providers_lock():
         }
 
 
+def add_large_app(token, provider, accounts, holder):
+    """Adds an app that the holder has approved on all of these accounts."""
+    app = add_app(token)
+    succeed(holder, "POST", f"/consents/{app}", agreement(provider, accounts))
+    return app
+
+
+def check_revoking_a_busy_provider():
+    """Staff can shut out someone who is retiring an app with a stolen token."""
+    (ann, ann_token), (acme, acme_token) = enroll("Ann", "customer"), enroll("Acme", "provider")
+    accounts = add_accounts(LARGE, ann)
+    app = add_large_app(acme_token, acme, accounts, ann_token)
+    with under_way(accounts[-1:], acme_token, "DELETE", f"/apps/{app}"):
+        status, _ = call(ADMIN, "DELETE", f"/parties/{acme}/token")
+        assert status == 204, status
+
+
 with two_servers():
+    check_revoking_a_busy_provider()
     check_what_providers_lock()
     check_idle_narrowing()
