@@ -95,7 +95,33 @@ def check_revoking_a_busy_provider():
         assert status == 204, status
 
 
+def check_tokens_during(kind):
+    """No change to an app keeps anyone's token from being replaced or revoked, whether they're
+    making the change, or it's about them."""
+    roles = ["customer", "provider", "provider", "staff"]
+    parties = [enroll("Someone", role) for role in roles]
+    (ann, ann_token), (acme, acme_token), (zeta, _), (_, clerk_token) = parties
+    accounts = add_accounts(LARGE, ann)
+    app, other = add_large_app(acme_token, acme, accounts, ann_token), add_app(acme_token)
+    request = {
+        "sale": (clerk_token, "POST", f"/apps/{app}/sale", {"seller_id": acme, "buyer_id": zeta}),
+        "merger": (clerk_token, "POST", f"/apps/{app}/merger", {"into_app_id": other}),
+        "narrowing": (acme_token, "PATCH", f"/apps/{app}", {"data_types": DATA_TYPES[:1]}),
+        "retirement": (acme_token, "DELETE", f"/apps/{app}"),
+    }[kind]
+
+    with under_way(accounts[-1:], *request) as change:
+        for (party, token), role in zip(parties, roles):
+            status, replaced = call(ADMIN, "POST", f"/parties/{party}/token")
+            assert status == 201, f"replacing a {role}'s token during a {kind} got {status}"
+            assert call(ADMIN, "DELETE", f"/parties/{party}/token")[0] == 204
+            assert [call(old, "GET", "/apps")[0] for old in [token, replaced["token"]]] == [401, 401]
+        assert not change.done()
+
+
 with two_servers():
+    for kind in ["sale", "merger", "narrowing", "retirement"]:
+        check_tokens_during(kind)
     check_revoking_a_busy_provider()
     check_what_providers_lock()
     check_idle_narrowing()
