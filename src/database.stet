@@ -144,5 +144,15 @@ pub Migrations is db.Schema {
         where details ->> 'kind' = 'app_narrowed'
         """,
     ),
+    // Postgres takes a column with a whole unique index for a key. Changing a token then has to
+    // wait for every transaction that has referred to its party, such as a long sale.
+    db.step(
+      "index_party_by_token",
+      """
+        create unique index concurrently if not exists party_by_token on party (token_hash)
+        where token_hash is not null
+        """,
+    ),
+    db.step("drop_party_token_key", "alter table party drop constraint party_token_hash_key"),
   ]
 }
