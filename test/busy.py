@@ -2,7 +2,7 @@
 """Checks what still works while a change to a whole app is under way. To keep one under way for as
 long as a check needs, psql holds the lock of an account that it has to change."""
 import time
-from concurrent.futures import ThreadPoolExecutor
+from concurrent.futures import ThreadPoolExecutor, wait
 from contextlib import contextmanager
 from itertools import combinations
 
@@ -78,7 +78,7 @@ def check_what_providers_lock():
         }
 
 
-def add_large_app(token, provider, accounts, holder):
+def add_approved_app(token, provider, accounts, holder):
     """Adds an app that the holder has approved on all of these accounts."""
     app = add_app(token)
     succeed(holder, "POST", f"/consents/{app}", agreement(provider, accounts))
@@ -89,7 +89,7 @@ def check_revoking_a_busy_provider():
     """Staff can shut out someone who is retiring an app with a stolen token."""
     (ann, ann_token), (acme, acme_token) = enroll("Ann", "customer"), enroll("Acme", "provider")
     accounts = add_accounts(LARGE, ann)
-    app = add_large_app(acme_token, acme, accounts, ann_token)
+    app = add_approved_app(acme_token, acme, accounts, ann_token)
     with under_way(accounts[-1:], acme_token, "DELETE", f"/apps/{app}"):
         status, _ = call(ADMIN, "DELETE", f"/parties/{acme}/token")
         assert status == 204, status
@@ -102,7 +102,7 @@ def check_tokens_during(kind):
     parties = [enroll("Someone", role) for role in roles]
     (ann, ann_token), (acme, acme_token), (zeta, _), (_, clerk_token) = parties
     accounts = add_accounts(LARGE, ann)
-    app, other = add_large_app(acme_token, acme, accounts, ann_token), add_app(acme_token)
+    app, other = add_approved_app(acme_token, acme, accounts, ann_token), add_app(acme_token)
     request = {
         "sale": (clerk_token, "POST", f"/apps/{app}/sale", {"seller_id": acme, "buyer_id": zeta}),
         "merger": (clerk_token, "POST", f"/apps/{app}/merger", {"into_app_id": other}),
@@ -119,7 +119,22 @@ def check_tokens_during(kind):
         assert not change.done()
 
 
+def check_reads_behind_waiting_changes():
+    """Reads go on during a sale, even if more apps are being retired than there are connections."""
+    (ann, ann_token), (acme, acme_token) = enroll("Ann", "customer"), enroll("Acme", "provider")
+    accounts = add_accounts(LARGE, ann)
+    app = add_approved_app(acme_token, acme, accounts, ann_token)
+    small = [add_approved_app(acme_token, acme, accounts[:1], ann_token) for _ in range(24)]
+    sale = {"seller_id": acme, "buyer_id": enroll("Zeta", "provider")[0]}
+    with ThreadPoolExecutor(len(small) + 1) as pool:
+        with under_way(accounts[-1:], ADMIN, "POST", f"/apps/{app}/sale", sale):
+            wait([pool.submit(call, acme_token, "DELETE", f"/apps/{id}") for id in small], timeout=1)
+            read = pool.submit(succeed, ADMIN, "GET", f"/apps/{app}/permissions/{accounts[0]}")
+            assert read.result(timeout=20)["data_types"] == DATA_TYPES
+
+
 with two_servers():
+    check_reads_behind_waiting_changes()
     for kind in ["sale", "merger", "narrowing", "retirement"]:
         check_tokens_during(kind)
     check_revoking_a_busy_provider()
