@@ -95,6 +95,16 @@ def check_revoking_a_busy_provider():
         assert status == 204, status
 
 
+def changes_to(app, other_app, owner, owner_token, buyer, staff_token=ADMIN):
+    """Returns a request for each kind of change to a whole app."""
+    return {
+        "sale": (staff_token, "POST", f"/apps/{app}/sale", {"seller_id": owner, "buyer_id": buyer}),
+        "merger": (staff_token, "POST", f"/apps/{app}/merger", {"into_app_id": other_app}),
+        "narrowing": (owner_token, "PATCH", f"/apps/{app}", {"data_types": DATA_TYPES[:1]}),
+        "retirement": (owner_token, "DELETE", f"/apps/{app}"),
+    }
+
+
 def check_tokens_during(kind):
     """No change to an app keeps anyone's token from being replaced or revoked, whether they're
     making the change, or it's about them."""
@@ -103,13 +113,7 @@ def check_tokens_during(kind):
     (ann, ann_token), (acme, acme_token), (zeta, _), (_, clerk_token) = parties
     accounts = add_accounts(LARGE, ann)
     app, other = add_approved_app(acme_token, acme, accounts, ann_token), add_app(acme_token)
-    request = {
-        "sale": (clerk_token, "POST", f"/apps/{app}/sale", {"seller_id": acme, "buyer_id": zeta}),
-        "merger": (clerk_token, "POST", f"/apps/{app}/merger", {"into_app_id": other}),
-        "narrowing": (acme_token, "PATCH", f"/apps/{app}", {"data_types": DATA_TYPES[:1]}),
-        "retirement": (acme_token, "DELETE", f"/apps/{app}"),
-    }[kind]
-
+    request = changes_to(app, other, acme, acme_token, zeta, clerk_token)[kind]
     with under_way(accounts[-1:], *request) as change:
         for (party, token), role in zip(parties, roles):
             status, replaced = call(ADMIN, "POST", f"/parties/{party}/token")
@@ -133,7 +137,33 @@ def check_reads_behind_waiting_changes():
             assert read.result(timeout=20)["data_types"] == DATA_TYPES
 
 
+def check_nothing_waits_for_a_sale(size):
+    """Every kind of write gives up on a sale, rather than keep a connection until it ends. That's
+    so for another app with this many of its accounts, and on either copy."""
+    (ann, ann_token), (acme, acme_token) = enroll("Ann", "customer"), enroll("Acme", "provider")
+    zeta, accounts = enroll("Zeta", "provider")[0], add_accounts(LARGE, ann)
+    sold = add_approved_app(acme_token, acme, accounts, ann_token)
+    app, other = add_approved_app(acme_token, acme, accounts[:size], ann_token), add_app(acme_token)
+    writes = changes_to(app, other, acme, acme_token, zeta) | {
+        "consent": (ann_token, "POST", f"/consents/{app}", agreement(acme, accounts[:size])),
+        "withdrawal": (ann_token, "DELETE", f"/consents/{app}"),
+        "change of holders": (ADMIN, "POST", f"/accounts/{accounts[0]}/holders", {"leaving": [ann]}),
+    }
+
+    sale = changes_to(sold, other, acme, acme_token, zeta)["sale"]
+    with ThreadPoolExecutor(1) as pool, under_way(accounts[-1:], *sale) as selling:
+        for n, (kind, request) in enumerate(writes.items()):
+            reply = pool.submit(call, *request, copy=n % 2)
+            assert wait([reply], timeout=20).done, f"a {kind} of {size} account(s) is still waiting"
+            assert reply.result()[0] == 503, (kind, reply.result())
+        assert not selling.done()
+
+    succeed(*writes["sale"])
+
+
 with two_servers():
+    for size in [1, LARGE]:
+        check_nothing_waits_for_a_sale(size)
     check_reads_behind_waiting_changes()
     for kind in ["sale", "merger", "narrowing", "retirement"]:
         check_tokens_during(kind)
