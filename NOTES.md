@@ -43,7 +43,9 @@ SPEC.md doesn't settle these. The first four have the answer that shares less.
 - A provider is shown an account's id, and never its number or its holders.
 - A customer's history is newest first, and each entry's `id` is a random UUID.
 - While an app is being sold, merged, narrowed or retired, reads show things as they were. A write to
-  that app or its accounts, even a withdrawal, may get 503 and has to be sent again.
+  that app or its accounts, even a withdrawal, may get 503 and has to be sent again. Tokens can
+  still be replaced and revoked.
+- Only one such change to 500 or more accounts runs at a time, and another gets 503.
 - A customer or a provider may send 1,000 writes an hour to each copy of the server. Withdrawing and
   retiring don't count.
 - An app may be narrowed 20 times an hour, and gets 429 after that.

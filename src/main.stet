@@ -59,7 +59,7 @@ claim never uses Db.write except [
   apps.save,
   apps.add_app,
   register.open_account,
-  register.wait_for_locks,
+  register.begin_long_change,
   history.record,
   parties.add_party,
   parties.replace_token,

@@ -127,8 +127,6 @@ const batch_size = 500
 // Like `change`, for every account that has an approval for this app, unless `wanted` spares it.
 // The caller has to hold the app's lock, which keeps any more from being added.
 pub fn change_for_app(edit tx: Tx, event_id: EventId, app_id: AppId, wanted: Change) {
-  wait_for_locks(edit tx)
-
   // If it locked accounts that it doesn't alter, a provider could keep them from withdrawing, by
   // dropping a data type that nobody has approved over and over.
   spared: List<DataType> = if wanted is :narrowing(_, kept) { kept } else { [] }
@@ -140,12 +138,18 @@ pub fn change_for_app(edit tx: Tx, event_id: EventId, app_id: AppId, wanted: Cha
       order by account_id limit {batch_size}
       """)
     after = ids.last() else return
+    if ids.size == batch_size { begin_long_change(edit tx) }
     change(edit tx, event_id, ids, wanted)
   }
 }
 
-// Giving up on one busy account would waste all of the work so far.
-fn wait_for_locks(edit tx: Tx) { tx.execute("select set_config('lock_timeout', '0', true)") }
+// A long change waits for a busy account, since giving up would waste all of its work so far. So
+// only one may run at a time, and the others get 503. If they waited for each other instead, they'd
+// use up the database's connections and stall every read. Calling this again does nothing.
+fn begin_long_change(edit tx: Tx) {
+  tx.execute("select pg_advisory_xact_lock(hashtext(current_schema() || ' long change'))")
+  tx.execute("select set_config('lock_timeout', '0', true)")
+}
 
 // The rows to delete and to insert. An approval that has changed is in both lists.
 type Difference {
