@@ -94,3 +94,11 @@ test "an app can only be narrowed 20 times an hour, though its other changes go 
     expect acme.client.patch("/apps/{budget}", narrow).status() == 200
   })
 }
+
+test "an app's name can't look blank" {
+  with_bank((Bank { acme, budget, .. }) => {
+    for name in [`\u200b`, `\u3164`, `\ufeff \u00ad`, `\u2800`] {
+      expect acme.client.patch("/apps/{budget}", "\{\"name\":\"{name}\"}").status() == 400
+    }
+  })
+}
