@@ -57,3 +57,30 @@ test "nobody is issued a token for the admin" {
     expect enroll("clerk", :staff).client.post("/parties/1/token", "").status() == 409
   })
 }
+
+// Returns the characters that have this Unicode property.
+fn chars_with(property: Str) -> List<Char> {
+  ranges = unicode.property_ranges(property) else panic("Unicode has that property")
+  var chars = List<Char>()
+  for range in ranges.chunks(2) {
+    for code in range[0]..=range[1] {
+      if Char.of(u32(code)) is some(c) { chars.push(c) }
+    }
+  }
+
+  chars
+}
+
+test "no name is made only of characters that show nothing by themselves" {
+  // The last three are accents and the like, and controls and codes that have no agreed meaning.
+  for c in chars_with(each("White_Space", "Default_Ignorable_Code_Point", "Mn", "Me", "C")) {
+    expect Name.of("{c} {c}") is none
+  }
+}
+
+test "any visible letter or number makes a name, even beside a joiner or an accent" {
+  invisible = Set.of(chars_with("Default_Ignorable_Code_Point"))
+  for c in chars_with(each("L", "N")).filter(c => not invisible.has(c)) {
+    expect Name.of("{c}\u{301}\u{200c}") is not none
+  }
+}
