@@ -49,5 +49,6 @@ SPEC.md doesn't settle these. The first four have the answer that shares less.
 - A customer or a provider may send 1,000 writes an hour to each copy of the server. Withdrawing and
   retiring don't count.
 - An app may be narrowed 20 times an hour, and gets 429 after that.
-- A request's body is at most 64 KiB. A name or an account number is 1 to 200 printable characters.
+- A request's body is at most 64 KiB. A name or an account number is 1 to 200 characters. One has to
+  be visible, and none may be a control character or change the text's direction.
 - A party's name and role never change, and the admin can't be issued a token.

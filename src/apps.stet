@@ -100,25 +100,30 @@ pub fn save(edit tx: Tx, before: App, after: App) { tx.save(Apps.rows(), before,
 
 pub type DataTypes = List<DataType> where not it.is_empty(), "must have at least one data type"
 
-data Settings is Json { name: Name, data_types: DataTypes }
+data NewApp is Json { name: Name, data_types: DataTypes }
 
 // Returns each of `data_types` once, in the standard order.
 fn in_order(data_types: [DataType]) -> List<DataType> {
   DataType.all.filter(data_type => data_types.has(data_type))
 }
 
-fn add_app(provider: Provider, edit tx: Tx, new: Settings) -> Created<App> {
+fn add_app(provider: Provider, edit tx: Tx, new: NewApp) -> Created<App> {
   Created(row.required(tx.execute_one<App>("""
     insert into {Apps.rows()} (provider_id, name, data_types)
     values ({provider.id}, {new.name}, {in_order(new.data_types)}::text[]) returning *
     """)))
 }
 
+// This isn't an `http.Patch`, which would need the stored name to pass today's test of a `Name`.
+data AppEdit { name: Name? = none, data_types: DataTypes? = none }
+AppEdit is Json { null_is_none = false }
+
 // Dropping a data type ends its approvals. Adding one permits nothing until customers approve it.
-fn edit_app(provider: Provider, edit tx: Tx, id: AppId, patch: http.Patch<Settings>) -> App {
+fn edit_app(provider: Provider, edit tx: Tx, id: AppId, patch: AppEdit) -> App {
   app = lock_own(provider, edit tx, id)
-  settings = patch.applied_to(Settings { name: app.name, data_types: app.data_types })
-  edited = App { ..app, name: settings.name, data_types: in_order(settings.data_types) }
+  var edited = copy app
+  if patch.name is some(name) { edited.name = name }
+  if patch.data_types is some(data_types) { edited.data_types = in_order(data_types) }
   if app.data_types.any(data_type => not edited.data_types.has(data_type)) {
     limit_narrowings(edit tx, id)
     event = history.record(edit tx, provider.id, :app_narrowed(OfApp { app_id: id }))

@@ -1,5 +1,6 @@
 import keys
 import server/scenarios
+import server/test_db
 import ./scenes { Bank, admin, approvals_of, consent, enroll, permitted, with_bank, with_server }
 
 with scenarios
@@ -99,6 +100,21 @@ test "an app's name can't look blank" {
   with_bank((Bank { acme, budget, .. }) => {
     for name in [`\u200b`, `\u3164`, `\ufeff \u00ad`, `\u2800`] {
       expect acme.client.patch("/apps/{budget}", "\{\"name\":\"{name}\"}").status() == 400
+    }
+  })
+}
+
+test "an edit keeps what it leaves out, even a stored name that would now be refused" {
+  with_bank((Bank { acme, budget, .. }) => {
+    with db.Pool = db.new_pool(), db.Db = test_db.of_scene() {
+      expect db.execute(db.unchecked("update app set name = {"\u{200b}"}")) == 1
+    }
+
+    path = "/apps/{budget}"
+    expect acme.client.patch(path, `{"data_types":["balances"]}`).text_at("name") == "\u{200b}"
+    expect acme.client.patch(path, `{"name":"Budget"}`).json_at("data_types") == `["balances"]`
+    for body in [`{"name":null}`, `{"data_types":null}`, `{"data_types":[]}`] {
+      expect acme.client.patch(path, body).status() == 400
     }
   })
 }

@@ -25,8 +25,19 @@ pub type Name = Text where is_name(it), "must be 1 to 200 printable characters"
 
 fn is_name(text: Str) -> Bool {
   text.char_count() <= 200
-    and not unicode.trim(text).is_empty()
+    and text.chars.any(is_visible)
     and not text.chars.any(c => c.is_unsafe_to_print())
+}
+
+const blank_braille = '\u{2800}'
+
+// The others may still be part of a name, as joiners are in Persian.
+fn is_visible(c: Char) -> Bool {
+  unicode.is_printable(c)
+    and not unicode.is_default_ignorable(c)
+    and unicode.category(c) is not :nonspacing_mark | :enclosing_mark
+    and c != ' '
+    and c != blank_braille
 }
 
 data NewParty is Json { name: Name, role: Role }
