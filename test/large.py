@@ -122,5 +122,21 @@ def check():
     assert sql("select count(*) from approval") == "0"
 
 
+def check_many_holders():
+    """One of a syndicate's members leaves its account, which all of them share."""
+    acme, token = enroll("Acme", "provider")
+    app = succeed(token, "POST", "/apps", {"name": "Ledger", "data_types": DATA_TYPES})["id"]
+    members = [int(id) for id in sql("""
+        insert into party (name, role) select 'member', 'customer' from generate_series(1, 5000)
+        returning id""").split()]
+    account = succeed(ADMIN, "POST", "/accounts", {"number": "club", "holder_ids": members})["id"]
+    sql(f"""
+        insert into approval select account_id, {app}, data_type, customer_id, {acme}, 'active', now()
+        from holder, unnest(array{DATA_TYPES}) data_type where account_id = {account}""")
+    timed("leaving", ADMIN, "POST", f"/accounts/{account}/holders", {"leaving": members[:1]})
+    assert permitted(token, app) == [account]
+
+
 with two_servers():
     check()
+    check_many_holders()
