@@ -301,6 +301,7 @@ fn Account.suspend_unless_shared_in(edit self, before: Account) {
   }
 
   changed = copy self
+  started = @shared_since(before)
   for key, approval in changed.approvals {
     invariant identical(@holders, changed.holders)
     invariant every each: ApprovalKey { @approvals.has(each) == changed.approvals.has(each) }
@@ -313,8 +314,7 @@ fn Account.suspend_unless_shared_in(edit self, before: Account) {
       }
     }
 
-    access = access_approved(key, approval)
-    if changed.shares(access) and not before.shares(access) {
+    if started.has(access_approved(key, approval)) {
       @approvals[key] = Approval { ..approval, status: :holder_left }
     }
   }
@@ -326,6 +326,18 @@ fn Account.suspend_unless_shared_in(edit self, before: Account) {
           and (before.shares(access) or not changed.shares(access)))
     }
   }
+}
+
+// Returns what's shared now and wasn't in `before`. It asks the holders once about each access, and
+// not once for each approval.
+fn Account.shared_since(self, before: Account) -> Set<Access> {
+  claim every access: Access {
+    result.has(access) == (@shares(access) and not before.shares(access))
+  }
+
+  var accesses = Set.of(@approvals.map((key, approval) => access_approved(key, approval)))
+  accesses.retain(access => @shares(access) and not before.shares(access))
+  accesses
 }
 
 fn access_approved(key: ApprovalKey, approval: Approval) -> Access {
@@ -426,6 +438,7 @@ pub fn Account.merge_apps(edit self, absorbed: App, survivor: App) {
   }
 
   before = copy self
+  was_read = @shared_with(absorbed)
   @narrow_app(absorbed.id, [])
   for key, approval in before.approvals {
     invariant identical(@holders, before.holders)
@@ -443,8 +456,7 @@ pub fn Account.merge_apps(edit self, absorbed: App, survivor: App) {
     if key.app_id != absorbed.id or not survivor.data_types.has(key.data_type) { continue }
     if before.is_approved_by(key.customer_id, access_of(survivor, key.data_type)) { continue }
 
-    stays_active = absorbed.provider_id == survivor.provider_id
-      and before.shares(access_of(absorbed, key.data_type))
+    stays_active = absorbed.provider_id == survivor.provider_id and was_read.has(key.data_type)
     @approvals[ApprovalKey { ..key, app_id: survivor.id }] = if stays_active {
       approval
     } else {
