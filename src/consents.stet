@@ -62,6 +62,15 @@ fn give(customer: Customer, edit tx: Tx, app_id: AppId, agreement: Agreement) ->
       and given.app.provider_id == agreement.provider_id
   }
 
+  // It has no account that they didn't list, and for each just the data types that they listed.
+  claim before register.change(_, _, _, wanted) {
+    wanted is :consent(given) and every id, data_types in given.chosen {
+      any choice in agreement.accounts {
+        choice.account_id == id and choice.data_types == data_types
+      }
+    }
+  }
+
   chosen = Map.of(agreement.accounts, choice => (choice.account_id, copy choice.data_types))
   if chosen.size != agreement.accounts.size { fail error.bad_request("List each account once.") }
 
