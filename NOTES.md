@@ -12,11 +12,23 @@ SPEC.md doesn't settle these. The first four have the answer that shares less.
 4. **Should a merged app ask for the data types of both apps?** Here it keeps its own, and consent to
    any other type ends. Its provider can add types before the merger is recorded.
 5. **How do customers sign in?** Here staff hand out every token, so a member of staff could take a
-   customer's and give consent in their name. The bank's own login should replace that.
+   customer's and give consent in their name, or take a colleague's. `/events` would name the token's
+   owner, and doesn't show who issued it. The bank's own login should replace that.
 6. **Does rule 7 cover how many accounts there are, and how busy an app is?** Here it doesn't. The ids
    of accounts and parties count up, so their gaps show how many were added in between. A 503 shows
    that someone is writing to that app. And a provider's list, narrowing or retirement takes longer
-   the more approvals its app has, even those that don't let it read.
+   the more approvals its app has, even those that don't let it read. Asking about one account
+   takes slightly longer the more approvals that has, for any app.
+7. **Should a merger share through an app that I withdrew from, or that was sold?** Here it does, if
+   its owner was reading the same data through the absorbed app. That company gains nothing, but the
+   app does. The alternative is to suspend every approval that a merger moves.
+8. **Should a withdrawal have to wait for a sale?** Here it gets 503 until the change to its app or
+   account ends, which is about 3 minutes for a million accounts. Until then the seller may still read.
+   Beyond some 5 million accounts, a sale would run out of time.
+9. **How much may one customer store?** Here only the hourly quota limits that. A customer who
+   approves everything for about 190 apps, on each of 500 accounts, then gets 500 from a consent for
+   all of them. The alternative is a limit on apps for each account.
+10. **Are `1001` and `1001 ` the same account?** Here numbers are compared exactly, so they aren't.
 
 ## What must always hold
 1. Combining my consents never lets an app see a pairing of account and data type that wasn't
@@ -36,8 +48,8 @@ SPEC.md doesn't settle these. The first four have the answer that shares less.
 - A consent is saved for all of the accounts that it lists, or for none. Someone else's account gets
   404, as if it didn't exist, even if another of them would get 422.
 - Consents don't expire.
-- Withdrawing a consent that one doesn't have gets 404. If the app has been merged it gets 409, and
-  the consent is to be withdrawn from the app that its `merged_into` names.
+- Withdrawing a consent that one doesn't have gets 404, or 409 if the app has been retired or merged.
+  After a merger, it's to be withdrawn from the app that `merged_into` names.
 - A merged or retired app can still be looked up, but never changes again.
 - An account may lose all of its holders, which is how to record its closing.
 - A provider is shown an account's id, and never its number or its holders.

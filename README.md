@@ -100,20 +100,23 @@ rows that it chooses to write, and the statements themselves are tested.
 
 **Proved of every route,** including any that's added later (src/changes.stet, `register.change`, and
 the top of src/main.stet):
-- Holders and approvals are only written by one function, which locks the accounts, reads them, and
-  applies a change that keeps SPEC.md's three rules. Sharing only starts, and an approval only comes
-  to count, by a holder's own choice, or by a merger for a company that was already reading that data
-  of that account. A sale leaves no approval for that app counting. Every holder has to approve,
-  until a change says that they've left. The rows that differ are worked out exactly, but sending
-  them is only tested. So is that the few other functions which may write keep to their own tables.
+- Holders and approvals are only written by one function. It locks the accounts, reads them, and
+  applies a change that keeps SPEC.md's three rules:
+  - Sharing only starts, and an approval only comes to count, by a holder's own choice, or by a merger
+    for a company that was already reading that data of that account.
+  - A sale leaves no approval for that app counting.
+  - Every holder has to approve, until a change says that they've left.
+- The rows that such a change adds and removes are worked out exactly. That all of them are then
+  saved, and that nothing else is written to those tables, is only tested.
 - A consent or a withdrawal takes that customer's own request, a narrowing or a retirement takes the
   owner's, and a sale, a merger or a change of holders takes staff's. Any app that it names was
   locked in the same transaction.
 - An app only gets a new owner, drops a data type, retires or is merged after the matching change to
   its approvals, in the same transaction. That this finds all of its accounts isn't proved, but
-  Postgres checks it.
+  Postgres checks it. Nor is it proved that no approval is added later in that transaction.
 
-**Proved of replies** (src/permissions.stet and src/overview.stet):
+**Proved of particular routes** (src/consents.stet, src/permissions.stet and src/overview.stet):
+- A consent goes to the company that its request names, with no other accounts or data types.
 - Only an app's owner or staff are told its permissions. Each has just the data types that the
   account shares, whoever holds it and whatever else they've approved. The list and its `next` name
   no account that shares nothing. That the pages leave none out is only tested.
@@ -127,7 +130,8 @@ reads an account.
 
 **Only tested:**
 - The SQL, including its locks, and retries, crashes and tokens. The tests race changes against each
-  other, and test/large.py runs two real copies on 10,000 accounts.
+  other, and test/large.py runs two real copies on 10,000 accounts. test/busy.py stops a change to an
+  app halfway, and checks what it holds up.
 - That a valid request is accepted and changes the accounts that it names, the overview's `pending`,
   the list of consents and the history. src/main.tests compares those with a plain model, over
   generated lists of every kind of change.
@@ -137,4 +141,4 @@ reads an account.
   take (see question 6 in NOTES.md). src/access.tests tries each route as another customer.
 
 A change to an app is one transaction, which takes about 15 s for each 100,000 linked accounts. It
-has been run with 500,000, and is rolled back if it takes over 15 minutes.
+has been run with a million, and is rolled back if it takes over 15 minutes.
