@@ -26,10 +26,27 @@ def add_accounts(count, holder):
     return sorted(int(id) for id in ids)
 
 
-def is_anything_waiting():
+def add_approved_app(token, provider, accounts, holder_token):
+    """Adds an app that the holder has approved on all of these accounts."""
+    app = add_app(token)
+    succeed(holder_token, "POST", f"/consents/{app}", agreement(provider, accounts))
+    return app
+
+
+def changes_to(app, other_app, owner, owner_token, buyer, staff_token=ADMIN):
+    """Returns a request for each kind of change to a whole app."""
+    return {
+        "sale": (staff_token, "POST", f"/apps/{app}/sale", {"seller_id": owner, "buyer_id": buyer}),
+        "merger": (staff_token, "POST", f"/apps/{app}/merger", {"into_app_id": other_app}),
+        "narrowing": (owner_token, "PATCH", f"/apps/{app}", {"data_types": DATA_TYPES[:1]}),
+        "retirement": (owner_token, "DELETE", f"/apps/{app}"),
+    }
+
+
+def is_waiting_for_a_row():
     return "0" != sql("""
         select count(*) from pg_stat_activity
-        where datname = current_database() and wait_event_type = 'Lock'""")
+        where datname = current_database() and wait_event = 'transactionid'""")
 
 
 @contextmanager
@@ -38,7 +55,7 @@ def under_way(accounts, *request):
     with ThreadPoolExecutor(1) as pool:
         with locked("account", *accounts):
             change = pool.submit(succeed, *request)
-            while not change.done() and not is_anything_waiting():
+            while not change.done() and not is_waiting_for_a_row():
                 time.sleep(0.02)
             yield change
         change.result()
@@ -78,13 +95,6 @@ def check_what_providers_lock():
         }
 
 
-def add_approved_app(token, provider, accounts, holder):
-    """Adds an app that the holder has approved on all of these accounts."""
-    app = add_app(token)
-    succeed(holder, "POST", f"/consents/{app}", agreement(provider, accounts))
-    return app
-
-
 def check_revoking_a_busy_provider():
     """Staff can shut out someone who is retiring an app with a stolen token."""
     (ann, ann_token), (acme, acme_token) = enroll("Ann", "customer"), enroll("Acme", "provider")
@@ -93,16 +103,6 @@ def check_revoking_a_busy_provider():
     with under_way(accounts[-1:], acme_token, "DELETE", f"/apps/{app}"):
         status, _ = call(ADMIN, "DELETE", f"/parties/{acme}/token")
         assert status == 204, status
-
-
-def changes_to(app, other_app, owner, owner_token, buyer, staff_token=ADMIN):
-    """Returns a request for each kind of change to a whole app."""
-    return {
-        "sale": (staff_token, "POST", f"/apps/{app}/sale", {"seller_id": owner, "buyer_id": buyer}),
-        "merger": (staff_token, "POST", f"/apps/{app}/merger", {"into_app_id": other_app}),
-        "narrowing": (owner_token, "PATCH", f"/apps/{app}", {"data_types": DATA_TYPES[:1]}),
-        "retirement": (owner_token, "DELETE", f"/apps/{app}"),
-    }
 
 
 def check_tokens_during(kind):
@@ -162,11 +162,11 @@ def check_nothing_waits_for_a_sale(size):
 
 
 with two_servers():
-    for size in [1, LARGE]:
-        check_nothing_waits_for_a_sale(size)
-    check_reads_behind_waiting_changes()
+    check_idle_narrowing()
+    check_what_providers_lock()
+    check_revoking_a_busy_provider()
     for kind in ["sale", "merger", "narrowing", "retirement"]:
         check_tokens_during(kind)
-    check_revoking_a_busy_provider()
-    check_what_providers_lock()
-    check_idle_narrowing()
+    check_reads_behind_waiting_changes()
+    for size in [1, LARGE]:
+        check_nothing_waits_for_a_sale(size)
