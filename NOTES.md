@@ -1,35 +1,5 @@
 # Notes
 
-## Open questions
-SPEC.md doesn't settle these. The first four have the answer that shares less.
-
-1. **Should sharing start when the only holder who hadn't approved leaves?** Here it doesn't. The
-   account's past is partly theirs, so the others' approvals are suspended until they agree again.
-2. **Should a merger add up joint holders' approvals?** If Ann approved one app and Bo the other,
-   neither app could see their account. Here the merged app can't either.
-3. **Should an app that's sold back get its old consents back?** Here it doesn't. Every sale needs a
-   fresh agreement.
-4. **Should a merged app ask for the data types of both apps?** Here it keeps its own, and consent to
-   any other type ends. Its provider can add types before the merger is recorded.
-5. **How do customers sign in?** Here staff hand out every token, so a member of staff could take a
-   customer's and give consent in their name, or take a colleague's. `/events` would name the token's
-   owner, and doesn't show who issued it. The bank's own login should replace that.
-6. **Does rule 7 cover how many accounts there are, and how busy an app is?** Here it doesn't. The ids
-   of accounts and parties count up, so their gaps show how many were added in between. A 503 shows
-   that someone is writing to that app. And a provider's list, narrowing or retirement takes longer
-   the more approvals its app has, even those that don't let it read. Asking about one account
-   takes slightly longer the more approvals that has, for any app.
-7. **Should a merger share through an app that I withdrew from, or that was sold?** Here it does, if
-   its owner was reading the same data through the absorbed app. That company gains nothing, but the
-   app does. The alternative is to suspend every approval that a merger moves.
-8. **Should a withdrawal have to wait for a sale?** Here it gets 503 until the change to its app or
-   account ends, which is about 3 minutes for a million accounts. Until then the seller may still read.
-   Beyond some 5 million accounts, a sale would run out of time.
-9. **How much may one customer store?** Here only the hourly quota limits that. A customer who
-   approves everything for about 190 apps, on each of 500 accounts, then gets 500 from a consent for
-   all of them. The alternative is a limit on apps for each account.
-10. **Are `1001` and `1001 ` the same account?** Here numbers are compared exactly, so they aren't.
-
 ## What must always hold
 1. Combining my consents never lets an app see a pairing of account and data type that wasn't
    already permitted.
@@ -39,10 +9,21 @@ SPEC.md doesn't settle these. The first four have the answer that shares less.
 5. When I withdraw or leave an account, my approval is gone, and never comes back by itself.
 6. My overview shows every company that can see my accounts, and on whose approval.
 7. Other customers learn nothing about my accounts, and a provider learns only what it may read now.
+8. Whatever consent the register has accepted from me, I can withdraw.
+9. Nobody's token is issued or revoked without a record of who did it, and when.
 
 ## Other rules
 - Joint holders are equals. Each approves for themselves, and any one can stop the sharing.
 - Joint holders see each other's approvals on that account, and nothing of their other accounts.
+- Sharing doesn't start when the only holder who hadn't approved leaves. The account's past is partly
+  theirs, so the others' approvals are suspended until they agree again.
+- A merger doesn't add up joint holders' approvals. If Ann approved one app and Bo the other, the
+  merged app can't see their account either.
+- The app that survives a merger keeps its own data types, and consent to any other type ends. Its
+  provider can add types before the merger is recorded.
+- A merger shares through an app that I withdrew from, or that was sold, if its owner was reading the
+  same data through the absorbed app.
+- Every sale needs a fresh agreement, so an app that's sold back doesn't get its old consents back.
 - A consent names the company that it's meant for, and gets 409 if that no longer owns the app. A
   sale names its seller in the same way.
 - A consent is saved for all of the accounts that it lists, or for none. Someone else's account gets

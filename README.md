@@ -138,7 +138,16 @@ reads an account.
 - That a customer's replies don't depend on other people's accounts, and that a provider's other
   replies don't depend on what isn't shared with it. src/privacy.tests plays three scenes with and
   without their secrets, and compares the replies of every route. It doesn't compare how long they
-  take (see question 6 in NOTES.md). src/access.tests tries each route as another customer.
+  take. src/access.tests tries each route as another customer.
 
-A change to an app is one transaction, which takes about 15 s for each 100,000 linked accounts. It
-has been run with a million, and is rolled back if it takes over 15 minutes.
+## Limits
+- **The bank's own login is out of scope.** Staff hand out every token, so one of them could take a
+  customer's or a colleague's, and act in their name.
+- **Rule 7 of NOTES.md doesn't cover gaps in ids, timing or a 503.** The ids of accounts and parties
+  count up, so their gaps show how many were added in between. A 503 shows that someone is writing to
+  that app. A provider's requests take longer the more approvals there are, even those that don't let
+  it read.
+- **A withdrawal may have to wait for a sale.** It gets 503 until a change to its app, or to one of
+  its accounts, has ended. Until then the seller may still read.
+- A change to an app is one transaction, which takes about 15 s for each 100,000 linked accounts. It
+  has been run with a million, and is rolled back if it takes over 15 minutes.
