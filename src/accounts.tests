@@ -1,5 +1,10 @@
 import keys
+import sql
+import server/db { Schema }
 import server/scenarios
+import server/test_db
+import ./database
+import ./main
 import ./scenes {
   Bank, admin, approvals_of, consent, enroll, permitted, try_change_holders, with_bank, with_server,
 }
@@ -92,5 +97,46 @@ test "a change of holders has to match the account" {
     expect try_change_holders(99, joining: [bo]).status() == 404
     expect bo.client.post("/accounts/{own}/holders", "\{\"joining\":[{bo.id}]}").status() == 403
     expect admin().get("/accounts/{own}").int_at("holders.size") == 1
+  })
+}
+
+fn try_open(number: Str, holder: scenes.Actor) -> scenarios.Reply {
+  body = json.object().put("number", number).put("holder_ids", [holder.id]).finish()
+  admin().post("/accounts", body)
+}
+
+test "an account can't be opened again under a number that only looks the same" {
+  with_bank((Bank { ann, .. }) => {
+    for number in ["1001 ", " 1001", "1001\u{a0}", "1001\u{200b}", "10\u{a0}01", "10\u{200b}01"] {
+      refusal = try_open(number, ann)
+      expect refusal.status() == 400 and refusal.contains("number")
+    }
+
+    taken = try_open("1001", ann)
+    expect taken.status() == 409 and taken.text_at("code") == "number_taken"
+    expect admin().get("/accounts").int_at("items.size") == 2
+    expect try_open("10 01", ann).status() == 201
+  })
+}
+
+test "a stored number that would now be refused is still found, shared and changed" {
+  old_rows: Sql = """
+    insert into party (name, role) values ('Ann', 'customer');
+    insert into account (number) values ('1001 ');
+    insert into holder values (1, 2)
+    """
+  test_db.run(main.main, database.Migrations.steps[..16], inserts: [old_rows], () => {
+    expect admin().get("/accounts?number=1001%20").body == `{"items":[{"id":1,"number":"1001 "}]}`
+    expect admin().get("/accounts?number=1001").int_at("items.size") == 0
+
+    token = admin().post("/parties/2/token", "").text_at("token")
+    ann = scenes.Actor { id: 2, client: scenes.with_token("Ann", token) }
+    acme = enroll("Acme", :provider)
+    budget = scenes.add_app(acme, "Budget", [:balances])
+    consent(ann, budget, acme, [(1, [:balances])])
+    expect permitted(acme, budget) == ["1 balances"]
+
+    scenes.change_holders(1, joining: [enroll("Bo", :customer)], leaving: [ann])
+    expect admin().get("/accounts/1").json_at("holders") == `[{"id":4,"name":"Bo"}]`
   })
 }
