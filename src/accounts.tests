@@ -3,6 +3,7 @@ import sql
 import server/db { Schema }
 import server/scenarios
 import server/test_db
+import ./characters { chars_with }
 import ./database
 import ./main
 import ./scenes {
@@ -140,3 +141,29 @@ test "a stored number that would now be refused is still found, shared and chang
     expect admin().get("/accounts/1").json_at("holders") == `[{"id":4,"name":"Bo"}]`
   })
 }
+
+fn is_accepted(number: Str) -> Bool {
+  body = json.object().put("number", number).put("holder_ids", [2]).finish()
+  json.try_decode<NewAccount>(body) is not none
+}
+
+// Unicode calls these symbols, letters or marks, but they're drawn as nothing.
+const blanks = "\u{2800}\u{fffc}\u{13441}\u{13442}\u{16fe4}\u{1d159}"
+
+test "no new number has a character that shows nothing, apart from a plain space inside it" {
+  // The last has controls, and codes that have no agreed meaning.
+  hidden = chars_with(each("White_Space", "Default_Ignorable_Code_Point", "C"))
+  for c in hidden + blanks.char_list() {
+    expect not is_accepted("{c}1001") and not is_accepted("1001{c}")
+    expect is_accepted("10{c}01") == (c == ' ')
+  }
+}
+
+test "any character that shows may be part of a number, even an accent" {
+  hidden = Set.of(chars_with("Default_Ignorable_Code_Point") + blanks.char_list())
+  for c in chars_with(each("L", "M", "N", "P", "S")).filter(c => not hidden.has(c)) {
+    expect is_accepted("{c}1{c}  1{c}")
+  }
+}
+
+expect is_accepted("1".repeat(200)) and not is_accepted("1".repeat(201)) and not is_accepted("")

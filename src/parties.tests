@@ -1,5 +1,6 @@
 import keys
 import server/scenarios { anonymous }
+import ./characters { chars_with }
 import ./scenes { enroll, admin, with_server, with_token }
 
 with scenarios
@@ -56,19 +57,6 @@ test "nobody is issued a token for the admin" {
   with_server(() => {
     expect enroll("clerk", :staff).client.post("/parties/1/token", "").status() == 409
   })
-}
-
-// Returns the characters that have this Unicode property.
-fn chars_with(property: Str) -> List<Char> {
-  ranges = unicode.property_ranges(property) else panic("Unicode has that property")
-  var chars = List<Char>()
-  for range in ranges.chunks(2) {
-    for code in range[0]..=range[1] {
-      if Char.of(u32(code)) is some(c) { chars.push(c) }
-    }
-  }
-
-  chars
 }
 
 test "no name is made only of characters that show nothing by themselves" {
