@@ -44,4 +44,7 @@
 - An app may be narrowed 20 times an hour, and gets 429 after that.
 - A request's body is at most 64 KiB. A name or an account number is 1 to 200 characters. One has to
   be visible, and none may be a control character or change the text's direction.
+- A new account number also gets 400 if it begins or ends with a space, or has any other character
+  that shows nothing. Private and unassigned codes count as those, and accents don't. Numbers are
+  otherwise compared exactly, and a stored one that breaks this rule can still be found and used.
 - A party's name and role never change, and the admin can't be issued a token.

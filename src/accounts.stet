@@ -8,7 +8,7 @@ import server/verbs { Verbs }
 import ./access { PartyId }
 import ./history
 import ./parties { Name }
-import ./register { AccountId, AccountRow }
+import ./register { AccountId, AccountRow, NewNumber }
 
 pub fn add_routes(edit router: http.Router<Text>) {
   router.read("GET /accounts", list_accounts)
@@ -16,6 +16,7 @@ pub fn add_routes(edit router: http.Router<Text>) {
   router.change("POST /accounts/:id/holders", change_holders)
 }
 
+// This isn't a `NewNumber`, which would keep some old accounts from being found.
 data Filter is http.Query { number: Name? = none }
 
 fn list_accounts(_: Staff<Text>, filter: Filter, paging: owned.Wanted<100>) -> Page<AccountRow> {
@@ -26,7 +27,7 @@ fn list_accounts(_: Staff<Text>, filter: Filter, paging: owned.Wanted<100>) -> P
 
 type HolderIds = List<PartyId> where not it.is_empty(), "must have at least one holder"
 
-data NewAccount is Json { number: Name, holder_ids: HolderIds }
+data NewAccount is Json { number: NewNumber, holder_ids: HolderIds }
 
 fn open_account(staff: Staff<Text>, edit tx: Tx, new: NewAccount) -> Created<AccountRow> {
   account = register.open_account(edit tx, new.number)

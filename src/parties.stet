@@ -23,7 +23,7 @@ pub fn add_routes(edit router: http.Router<Text>) {
 // Customers decide whom to trust by these names, so one can't be blank or hide control characters.
 pub type Name = Text where is_name(it), "must be 1 to 200 printable characters"
 
-fn is_name(text: Str) -> Bool {
+pub fn is_name(text: Str) -> Bool {
   text.char_count() <= 200
     and text.chars.any(is_visible)
     and not text.chars.any(c => c.is_unsafe_to_print())
