@@ -1,7 +1,7 @@
 import keys
 import server/scenarios { anonymous }
 import ./characters { chars_with }
-import ./scenes { enroll, admin, with_server, with_token }
+import ./scenes { Actor, Bank, admin, enroll, with_bank, with_server, with_token }
 
 with scenarios
 with Keys, keys.KeyChecks = scenes.server_keys()
@@ -56,6 +56,55 @@ test "a token ends when it's replaced or revoked" {
 test "nobody is issued a token for the admin" {
   with_server(() => {
     expect enroll("clerk", :staff).client.post("/parties/1/token", "").status() == 409
+  })
+}
+
+// Returns each event as "ACTOR DETAILS", newest first.
+fn events() -> List<Text> {
+  page = json.parse(admin().get("/events").body)
+  page.at("items").items().map(event => "{event.at("actor_id").int()} {event.at("details").json()}")
+}
+
+fn token_event(actor: Actor, kind: Str, party_id: Int) -> Text {
+  "{actor.id} \{\"kind\":\"{kind}\",\"party_id\":{party_id}}"
+}
+
+fn take_token(staff: Actor, party_id: Int) -> Actor {
+  token = staff.client.post("/parties/{party_id}/token", "").text_at("token")
+  Actor { id: party_id, client: with_token("party {party_id}", token) }
+}
+
+test "the events show who had a customer's token when a consent was given with it" {
+  with_bank((Bank { ann, acme, budget, own, .. }) => {
+    sam = enroll("Sam", :staff)
+    scenes.consent(take_token(sam, ann.id), budget, acme, [(own, [:balances])])
+    expect sam.client.delete("/parties/{ann.id}/token").status() == 204
+    expect events().first_items(3) == [
+      token_event(sam, "token_revoked", ann.id),
+      "{ann.id} \{\"kind\":\"consent_given\",\"app_id\":{budget}}",
+      token_event(sam, "token_issued", ann.id),
+    ]
+
+    history = take_token(sam, ann.id).client.get("/history")
+    expect history.int_at("items.size") == 1 and history.text_at("items.0.cause") == "consent_given"
+    expect not history.contains("token")
+  })
+}
+
+test "a refused request for a token adds no event, and revoking one that's missing does" {
+  with_bank((Bank { ann, .. }) => {
+    sam = enroll("Sam", :staff)
+    before = events()
+    for (caller, id, status) in [(sam, 1, 409), (sam, 99, 404), (ann, sam.id, 403)] {
+      expect caller.client.post("/parties/{id}/token", "").status() == status
+      expect caller.client.delete("/parties/{id}/token").status() == status
+    }
+
+    expect events() == before
+
+    id = admin().post("/parties", `{"name":"New","role":"provider"}`).int_at("id")
+    expect sam.client.delete("/parties/{id}/token").status() == 204
+    expect events() == [token_event(sam, "token_revoked", id)] + before
   })
 }
 

@@ -107,7 +107,7 @@ def check_revoking_a_busy_provider():
 
 def check_tokens_during(kind):
     """No change to an app keeps anyone's token from being replaced or revoked, whether they're
-    making the change, or it's about them."""
+    making the change, or it's about them. Both are listed at once."""
     roles = ["customer", "provider", "provider", "staff"]
     parties = [enroll("Someone", role) for role in roles]
     (ann, ann_token), (acme, acme_token), (zeta, _), (_, clerk_token) = parties
@@ -120,6 +120,9 @@ def check_tokens_during(kind):
             assert status == 201, f"replacing a {role}'s token during a {kind} got {status}"
             assert call(ADMIN, "DELETE", f"/parties/{party}/token")[0] == 204
             assert [call(old, "GET", "/apps")[0] for old in [token, replaced["token"]]] == [401, 401]
+            assert [event["details"] for event in succeed(ADMIN, "GET", "/events?limit=2")["items"]] == [
+                {"kind": done, "party_id": party} for done in ["token_revoked", "token_issued"]
+            ]
         assert not change.done()
 
 
