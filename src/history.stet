@@ -27,6 +27,8 @@ pub type Details =
   | app_sold(Sale)
   | app_merged(Merger)
   | holders_changed(HolderChange)
+  | token_issued(OfParty)
+  | token_revoked(OfParty)
 
 pub Details is Json {
   tag = :member("kind")
@@ -34,6 +36,7 @@ pub Details is Json {
 }
 
 pub data OfApp { app_id: AppId }
+pub data OfParty { party_id: PartyId }
 pub data Sale { app_id: AppId, seller_id: PartyId, buyer_id: PartyId }
 pub data Merger { app_id: AppId, into_app_id: AppId }
 pub data HolderChange { account_id: AccountId, joining: List<PartyId>, leaving: List<PartyId> }

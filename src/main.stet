@@ -52,18 +52,28 @@ claim before apps.save(_, before, after) inside db.change {
   }
 }
 
-// Nothing else writes. Of these, only the first touches holders or approvals, and only the second
-// changes an app.
+// A token is only set or cleared along with an event that says which, whose it is and who did it.
+claim before parties.save_token(staff, _, id, hash) inside db.change {
+  any history.record(_, actor_id, details) returned _ {
+    actor_id == access.staff_id(staff) and match details {
+      :token_issued(about) => about.party_id == id and hash is not none
+      :token_revoked(about) => about.party_id == id and hash is none
+      else => false
+    }
+  }
+}
+
+// Nothing else writes. Of these, only the first touches holders or approvals, only the second
+// changes an app, and only the third a token.
 claim never uses Db.write except [
   register.Difference.save,
   apps.save,
+  parties.save_token,
   apps.add_app,
   register.open_account,
   register.begin_long_change,
   history.record,
   parties.add_party,
-  parties.replace_token,
-  parties.revoke_token,
 ]
 
 claim never uses register.Difference.save except [register.change]

@@ -58,14 +58,18 @@ fn add_party(staff: Staff<Text>, edit tx: Tx, new: NewParty) -> Created<Party> {
 fn replace_token(staff: Staff<Text>, edit tx: Tx, id: PartyId) -> http.Response {
   refuse_admin(id)
   token = auth.new_token()
-  parties = access.parties_for_staff(staff)
-  tx.must_change("update {parties} set token_hash = {token.hash} where id = {id}")
+  save_token(staff, edit tx, id, token.hash)
   http.json_with_token(201, "token", token)
 }
 
 fn revoke_token(staff: Staff<Text>, edit tx: Tx, id: PartyId) {
   refuse_admin(id)
-  tx.must_change("update {access.parties_for_staff(staff)} set token_hash = null where id = {id}")
+  save_token(staff, edit tx, id, none)
+}
+
+fn save_token(staff: Staff<Text>, edit tx: Tx, id: PartyId, hash: [u8; 32]?) {
+  parties = access.parties_for_staff(staff)
+  tx.must_change("update {parties} set token_hash = {hash} where id = {id}")
 }
 
 // A stored token would let other staff act as the admin, even after ADMIN_TOKEN was changed.

@@ -1,5 +1,7 @@
 import keys
+import server/db
 import server/scenarios { anonymous }
+import server/test_db
 import ./characters { chars_with }
 import ./scenes { Actor, Bank, admin, enroll, with_bank, with_server, with_token }
 
@@ -105,6 +107,28 @@ test "a refused request for a token adds no event, and revoking one that's missi
     id = admin().post("/parties", `{"name":"New","role":"provider"}`).int_at("id")
     expect sam.client.delete("/parties/{id}/token").status() == 204
     expect events() == [token_event(sam, "token_revoked", id)] + before
+  })
+}
+
+fn is_refused(statement: sql.Statement) -> Bool {
+  with db.Pool = db.new_pool(), db.Db = test_db.of_scene() {
+    _ = db.execute(statement) catch error.Error { status: 500, .. } { return true }
+  }
+
+  false
+}
+
+// No claim sees what a statement does, so this covers one that's added to any function that writes.
+test "the database refuses to set or clear a token without its event" {
+  with_bank((Bank { ann, bo, .. }) => {
+    expect admin().delete("/parties/{bo.id}/token").status() == 204
+    for id in [ann.id, bo.id] {
+      expect is_refused(db.unchecked("update party set token_hash = 'stolen' where id = {id}"))
+    }
+
+    expect is_refused(db.unchecked("update party set token_hash = null where id = {ann.id}"))
+    expect is_refused(db.unchecked("insert into party values (99, 'Cy', 'staff', 'stolen')"))
+    expect ann.client.get("/overview").status() == 200
   })
 }
 
