@@ -48,3 +48,7 @@
   that shows nothing. Private and unassigned codes count as those, and accents don't. Numbers are
   otherwise compared exactly, and a stored one that breaks this rule can still be found and used.
 - A party's name and role never change, and the admin can't be issued a token.
+- Issuing a token adds a `token_issued` event, and revoking one adds `token_revoked`, even if the
+  party had none. Each has the `party_id`, and the member of staff as its `actor_id`. A refused
+  request adds none, and nor does a revocation that's repeated under its `idempotency-key`. No event
+  holds a token or its hash, and a customer's history doesn't show these.

@@ -75,7 +75,7 @@ data types are `details`, `balances`, `transactions`, `standing_orders`, `direct
 | | `GET /accounts`, `GET /accounts/:id` | The list takes `?number=`. One account is shown as in an overview |
 | | `POST /parties`, `GET /parties` | `{name, role}`, where the role is `customer`, `provider` or `staff` |
 | | `POST /parties/:id/token`, `DELETE /parties/:id/token` | Replaces or revokes their token |
-| | `GET /events` | Who recorded which change to consents or holders, and when |
+| | `GET /events` | Who recorded which change to consents, holders or tokens, and when |
 
 `GET /healthz` needs no token.
 
@@ -114,6 +114,9 @@ the top of src/main.stet):
 - An app only gets a new owner, drops a data type, retires or is merged after the matching change to
   its approvals, in the same transaction. That this finds all of its accounts isn't proved, but
   Postgres checks it. Nor is it proved that no approval is added later in that transaction.
+- The function that saves a token only sets or clears one after recording, in the same transaction, an
+  event that says which, whose token it is and which member of staff asked. That no other statement
+  writes a token isn't proved, but Postgres checks it.
 
 **Proved of particular routes** (src/consents.stet, src/permissions.stet and src/overview.stet):
 - A consent goes to the company that its request names, with no other accounts or data types.
@@ -125,8 +128,8 @@ the top of src/main.stet):
 
 **Checked at run time.** Postgres refuses a write that leaves an approval without its holder, or an
 active one with a company that doesn't own the app. It also refuses to narrow, retire or merge an app
-that would keep an approval which it shouldn't. The server checks the first of these again whenever it
-reads an account.
+that would keep an approval which it shouldn't, and to set or clear a token without a new event for it.
+The server checks the first of these again whenever it reads an account.
 
 **Only tested:**
 - The SQL, including its locks, and retries, crashes and tokens. The tests race changes against each
@@ -142,7 +145,7 @@ reads an account.
 
 ## Limits
 - **The bank's own login is out of scope.** Staff hand out every token, so one of them could take a
-  customer's or a colleague's, and act in their name.
+  customer's or a colleague's, and act in their name. `GET /events` shows who issued it, and when.
 - **Rule 7 of NOTES.md doesn't cover gaps in ids, timing or a 503.** The ids of accounts and parties
   count up, so their gaps show how many were added in between. A 503 shows that someone is writing to
   that app. A provider's requests take longer the more approvals there are, even those that don't let

@@ -37,6 +37,7 @@ fn set_up_customer(name: Str) -> access_test.Customer {
   }
 
   read_two_pages(provider.client, "/apps/{apps[0]}/permissions")
+  read_two_pages(admin(), "/events")
   access_test.Customer {
     people: [customer.client, provider.client],
     staff: [admin()],

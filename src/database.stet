@@ -154,5 +154,19 @@ pub Migrations is db.Schema {
         """,
     ),
     db.step("drop_party_token_key", "alter table party drop constraint party_token_hash_key"),
+    // Whichever statement sets or clears a token has to name a new event that records just that.
+    db.step("add_party_token_event", "alter table party add token_event_id bigint"),
+    db_rules.on_insert("party_starts_without_a_token", "party", "new.token_hash is null"),
+    db_rules.on_update(
+      "token_changes_with_its_event",
+      "party",
+      """
+        new.token_hash is not distinct from old.token_hash or exists (
+          select 1 from event where id = new.token_event_id and id > coalesce(old.token_event_id, 0)
+            and details ->> 'party_id' = new.id::text
+            and details ->> 'kind'
+              = case when new.token_hash is null then 'token_revoked' else 'token_issued' end)
+        """,
+    ),
   ]
 }

@@ -47,7 +47,8 @@ test "staff see who recorded what, and a refused change leaves no record" {
     expect ann.client.delete("/consents/{budget}").status() == 404
 
     events = admin().get("/events")
-    expect events.int_at("items.size") == 3 and events.int_at("items.0.actor_id") == 1
+    expect events.int_at("items.size") == 7  // for four tokens, two accounts and the sale
+    expect events.int_at("items.0.actor_id") == 1
     expect events.json_at("items.0.details")
       == `{"kind":"app_sold","app_id":1,"seller_id":4,"buyer_id":5}`
     expect events.json_at("items.1.details")

@@ -53,9 +53,9 @@ claim before apps.save(_, before, after) inside db.change {
 }
 
 // A token is only set or cleared along with an event that says which, whose it is and who did it.
-claim before parties.save_token(staff, _, id, hash) inside db.change {
-  any history.record(_, actor_id, details) returned _ {
-    actor_id == access.staff_id(staff) and match details {
+claim before parties.save_token(staff, _, id, hash, event_id) inside db.change {
+  any history.record(_, actor_id, details) returned recorded {
+    recorded == event_id and actor_id == access.staff_id(staff) and match details {
       :token_issued(about) => about.party_id == id and hash is not none
       :token_revoked(about) => about.party_id == id and hash is none
       else => false

@@ -10,6 +10,7 @@ import server/owned
 import server/row
 import server/verbs { Verbs }
 import ./access { PartyId, Role }
+import ./history { EventId }
 
 pub fn add_routes(edit router: http.Router<Text>) {
   router.read("GET /parties", list_parties)
@@ -56,20 +57,33 @@ fn add_party(staff: Staff<Text>, edit tx: Tx, new: NewParty) -> Created<Party> {
 
 // The party's last token stops working.
 fn replace_token(staff: Staff<Text>, edit tx: Tx, id: PartyId) -> http.Response {
-  refuse_admin(id)
   token = auth.new_token()
-  save_token(staff, edit tx, id, token.hash)
+  change_token(staff, edit tx, id, token.hash)
   http.json_with_token(201, "token", token)
 }
 
 fn revoke_token(staff: Staff<Text>, edit tx: Tx, id: PartyId) {
-  refuse_admin(id)
-  save_token(staff, edit tx, id, none)
+  change_token(staff, edit tx, id, none)
 }
 
-fn save_token(staff: Staff<Text>, edit tx: Tx, id: PartyId, hash: [u8; 32]?) {
-  parties = access.parties_for_staff(staff)
-  tx.must_change("update {parties} set token_hash = {hash} where id = {id}")
+// It locks the party first, so that its newest event is always the one that took effect. A plain
+// `for update` would wait for any sale that refers to that party.
+fn change_token(staff: Staff<Text>, edit tx: Tx, id: PartyId, hash: [u8; 32]?) {
+  refuse_admin(id)
+  _ = error.found(tx.one<PartyId>("""
+    select id from {access.parties_for_staff(staff)} where id = {id} for no key update
+    """))
+
+  about = history.OfParty { party_id: id }
+  details: history.Details = if hash is none { :token_revoked(about) } else { :token_issued(about) }
+  save_token(staff, edit tx, id, hash, history.record(edit tx, access.staff_id(staff), details))
+}
+
+fn save_token(staff: Staff<Text>, edit tx: Tx, id: PartyId, hash: [u8; 32]?, event_id: EventId) {
+  tx.must_change("""
+    update {access.parties_for_staff(staff)} set token_hash = {hash}, token_event_id = {event_id}
+    where id = {id}
+    """)
 }
 
 // A stored token would let other staff act as the admin, even after ADMIN_TOKEN was changed.

@@ -1,6 +1,7 @@
 import keys
+import tasks
 import server/db
-import server/scenarios { anonymous }
+import server/scenarios { anonymous, kill, start }
 import server/test_db
 import ./characters { chars_with }
 import ./scenes { Actor, Bank, admin, enroll, with_bank, with_server, with_token }
@@ -110,6 +111,40 @@ test "a refused request for a token adds no event, and revoking one that's missi
   })
 }
 
+test "when a token is issued and revoked at once, the newest event says whether it works" {
+  with_server(() => {
+    (ann, sam, tia) = (enroll("Ann", :customer), enroll("Sam", :staff), enroll("Tia", :staff))
+    (issued, revocation) = simulate(
+      only: [],
+      () => tasks.all(
+        () => take_token(sam, ann.id),
+        () => tia.client.delete("/parties/{ann.id}/token").status(),
+      ),
+    )
+    both: List<Text> = [
+      token_event(sam, "token_issued", ann.id),
+      token_event(tia, "token_revoked", ann.id),
+    ]
+    works = issued.client.get("/overview").status() == 200
+    expect revocation == 204
+      and events().first_items(2) == if works { both } else { both.reversed() }
+  })
+}
+
+test "a revocation and its event are saved together, whatever fails, and a retry adds no other" {
+  set_time_limit(10m)
+  with_server(() => {
+    ann = enroll("Ann", :customer)
+    clerk = admin().with_header("idempotency-key", "revoke")
+    _ = simulate(() => clerk.delete("/parties/{ann.id}/token"))
+    kill()
+    start([])
+
+    expect (ann.client.get("/overview").status(), events().size) is (200, 1) | (401, 2)
+    expect clerk.delete("/parties/{ann.id}/token").status() == 204 and events().size == 2
+  })
+}
+
 fn is_refused(statement: sql.Statement) -> Bool {
   with db.Pool = db.new_pool(), db.Db = test_db.of_scene() {
     _ = db.execute(statement) catch error.Error { status: 500, .. } { return true }
@@ -129,6 +164,25 @@ test "the database refuses to set or clear a token without its event" {
     expect is_refused(db.unchecked("update party set token_hash = null where id = {ann.id}"))
     expect is_refused(db.unchecked("insert into party values (99, 'Cy', 'staff', 'stolen')"))
     expect ann.client.get("/overview").status() == 200
+  })
+}
+
+test "the database only takes an event of the right kind and party as a token's record" {
+  with_bank((Bank { ann, bo, .. }) => {
+    for (kind, party_id, is_wrong) in [
+      ("token_revoked", ann.id, true),
+      ("token_issued", bo.id, true),
+      ("token_issued", ann.id, false),
+    ] {
+      expect is_wrong == is_refused(db.unchecked("""
+        with added as (
+          insert into event (at, actor_id, details) values (now(), 1,
+            jsonb_build_object('kind', {kind}::text, 'party_id', {party_id}::bigint))
+          returning id)
+        update party set token_hash = 'new', token_event_id = (select id from added)
+        where id = {ann.id}
+        """))
+    }
   })
 }
 
