@@ -7,23 +7,11 @@ from contextlib import contextmanager
 from itertools import combinations
 
 from harness import (
-    ADMIN, DATA_TYPES, agreement, call, enroll, locked, sql, succeed, two_servers,
+    ADMIN, DATA_TYPES, add_accounts, add_app, agreement, call, changes_to, enroll, locked, sql,
+    succeed, two_servers,
 )
 
 LARGE = 600  # more accounts than the server changes at once
-
-
-def add_app(token, data_types=DATA_TYPES):
-    return succeed(token, "POST", "/apps", {"name": "App", "data_types": data_types})["id"]
-
-
-def add_accounts(count, holder):
-    ids = sql(f"""
-        with added as (
-          insert into account (number) select gen_random_uuid() from generate_series(1, {count})
-          returning id)
-        insert into holder select id, {holder} from added returning account_id""").split()
-    return sorted(int(id) for id in ids)
 
 
 def add_approved_app(token, provider, accounts, holder_token):
@@ -31,16 +19,6 @@ def add_approved_app(token, provider, accounts, holder_token):
     app = add_app(token)
     succeed(holder_token, "POST", f"/consents/{app}", agreement(provider, accounts))
     return app
-
-
-def changes_to(app, other_app, owner, owner_token, buyer, staff_token=ADMIN):
-    """Returns a request for each kind of change to a whole app."""
-    return {
-        "sale": (staff_token, "POST", f"/apps/{app}/sale", {"seller_id": owner, "buyer_id": buyer}),
-        "merger": (staff_token, "POST", f"/apps/{app}/merger", {"into_app_id": other_app}),
-        "narrowing": (owner_token, "PATCH", f"/apps/{app}", {"data_types": DATA_TYPES[:1]}),
-        "retirement": (owner_token, "DELETE", f"/apps/{app}"),
-    }
 
 
 def is_waiting_for_a_row():

@@ -52,9 +52,43 @@ def enroll(name, role):
     return party, succeed(ADMIN, "POST", f"/parties/{party}/token")["token"]
 
 
-def agreement(provider, accounts):
-    choices = [{"account_id": account, "data_types": DATA_TYPES} for account in accounts]
+def add_app(token, data_types=DATA_TYPES):
+    return succeed(token, "POST", "/apps", {"name": "App", "data_types": data_types})["id"]
+
+
+def add_accounts(count, holder):
+    ids = sql(f"""
+        with added as (
+          insert into account (number) select gen_random_uuid() from generate_series(1, {count})
+          returning id)
+        insert into holder select id, {holder} from added returning account_id""").split()
+    return sorted(int(id) for id in ids)
+
+
+def agreement(provider, accounts, data_types=DATA_TYPES):
+    choices = [{"account_id": account, "data_types": data_types} for account in accounts]
     return {"provider_id": provider, "accounts": choices}
+
+
+def changes_to(app, other_app, owner, owner_token, buyer, staff_token=ADMIN):
+    """Returns a request for each kind of change to a whole app."""
+    return {
+        "sale": (staff_token, "POST", f"/apps/{app}/sale", {"seller_id": owner, "buyer_id": buyer}),
+        "merger": (staff_token, "POST", f"/apps/{app}/merger", {"into_app_id": other_app}),
+        "narrowing": (owner_token, "PATCH", f"/apps/{app}", {"data_types": DATA_TYPES[:1]}),
+        "retirement": (owner_token, "DELETE", f"/apps/{app}"),
+    }
+
+
+def permitted(token, app, data_types=DATA_TYPES):
+    """Returns the accounts that the app may read, each of which has to share just these types."""
+    accounts, after = [], ""
+    while after is not None:
+        page = succeed(token, "GET", f"/apps/{app}/permissions?after={after}")
+        assert all(item["data_types"] == data_types for item in page["items"])
+        accounts += [item["account_id"] for item in page["items"]]
+        after = page.get("next")
+    return accounts
 
 
 def link_accounts(app, provider, count):

@@ -7,21 +7,11 @@ import time
 from concurrent.futures import ThreadPoolExecutor
 
 from harness import (
-    ADMIN, DATA_TYPES, agreement, call, enroll, link_accounts, locked, sql, succeed, timed,
-    two_servers,
+    ADMIN, DATA_TYPES, agreement, call, enroll, link_accounts, locked, permitted, sql, succeed,
+    timed, two_servers,
 )
 
 ACCOUNTS = int(os.environ.get("ACCOUNTS", 10_000))
-
-
-def permitted(token, app):
-    accounts, after = [], ""
-    while after is not None:
-        page = succeed(token, "GET", f"/apps/{app}/permissions?after={after}")
-        assert all(item["data_types"] == DATA_TYPES for item in page["items"])
-        accounts += [item["account_id"] for item in page["items"]]
-        after = page.get("next")
-    return accounts
 
 
 def check_skipped_accounts(app, token):
