@@ -142,12 +142,27 @@ def check_nothing_waits_for_a_sale(size):
     succeed(*writes["sale"])
 
 
+def check_withdrawing_beside(kind):
+    """A large withdrawal goes through during a long change to an app that has none of its accounts."""
+    (ann, ann_token), (bo, bo_token) = enroll("Ann", "customer"), enroll("Bo", "customer")
+    (acme, acme_token), (zeta, _) = enroll("Acme", "provider"), enroll("Zeta", "provider")
+    accounts, bos_app = add_accounts(LARGE, ann), add_app(acme_token)
+    app, other = add_approved_app(acme_token, acme, accounts, ann_token), add_app(acme_token)
+    with under_way(accounts[-1:], *changes_to(app, other, acme, acme_token, zeta)[kind]) as change:
+        for _ in range(4):
+            consent = agreement(acme, add_accounts(LARGE, bo))
+            assert call(bo_token, "POST", f"/consents/{bos_app}", consent)[0] == 200
+        assert call(bo_token, "DELETE", f"/consents/{bos_app}")[0] == 204
+        assert not change.done()
+
+
 with two_servers():
     check_idle_narrowing()
     check_what_providers_lock()
     check_revoking_a_busy_provider()
     for kind in ["sale", "merger", "narrowing", "retirement"]:
         check_tokens_during(kind)
+        check_withdrawing_beside(kind)
     check_reads_behind_waiting_changes()
     for size in [1, LARGE]:
         check_nothing_waits_for_a_sale(size)

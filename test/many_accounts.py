@@ -8,4 +8,5 @@ with two_servers():
     ann.store_consents(ann.apps, ann.accounts[:-500])
     for app in ann.apps:
         assert ann.agree(app, ann.accounts[-500:]) == 120_000
-    ann.check_withdrawal(*ann.apps[:2])
+    ann.check_withdrawal(ann.apps[0])
+    assert ann.permitted(ann.apps[1]) == ann.accounts

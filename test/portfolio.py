@@ -2,7 +2,9 @@
 import time
 from concurrent.futures import ThreadPoolExecutor
 
-from harness import add_accounts, add_app, agreement, call, enroll, permitted, sql
+from harness import (
+    ADMIN, add_accounts, add_app, agreement, call, changes_to, enroll, locked, permitted, sql, timed,
+)
 
 ALL_TYPES = ["details", "balances", "transactions", "standing_orders", "direct_debits", "statements"]
 AT_ONCE = 500  # about as many accounts as fit in one request
@@ -11,11 +13,16 @@ AT_ONCE = 500  # about as many accounts as fit in one request
 class Portfolio:
     """Ann holds the accounts, and Acme owns the apps. Nothing is approved yet."""
 
-    def __init__(self, accounts, apps):
+    def __init__(self, accounts, apps, other_holders=0):
         self.ann, self.ann_token = enroll("Ann", "customer")
         self.acme, self.acme_token = enroll("Acme", "provider")
         self.accounts = add_accounts(accounts, self.ann)
         self.apps = [add_app(self.acme_token, ALL_TYPES) for _ in range(apps)]
+        sql(f"""
+            with added as (
+              insert into party (name, role)
+              select 'Partner', 'customer' from generate_series(1, {other_holders}) returning id)
+            insert into holder select account_id, id from holder, added where customer_id = {self.ann}""")
 
     def store_consents(self, apps, accounts):
         """Has every holder approve everything, which is quicker by SQL than by requests."""
@@ -35,18 +42,25 @@ class Portfolio:
         return len(consent["approvals"])
 
     def permitted(self, app):
-        return permitted(self.acme_token, app, ALL_TYPES)
+        return permitted(ADMIN, app, ALL_TYPES)
 
-    def count_ended(self):
-        return int(sql(f"select count(*) from effect where customer_id = {self.ann} and outcome = 'ended'"))
+    def count_rows(self):
+        """Returns how many approvals there are, and how many entries in all of the histories."""
+        return [int(sql(f"select count(*) from {table}")) for table in ["approval", "effect"]]
 
-    def check_withdrawal(self, app, other_app):
-        """It ends just that consent, and another customer's reads go on meanwhile."""
+    def check_withdrawal(self, app):
+        """It ends all of that consent or none of it, and another customer's reads go on meanwhile."""
+        request = (self.ann_token, "DELETE", f"/consents/{app}")
+        approvals, entries = self.count_rows()
+        with locked("account", self.accounts[-1]):
+            assert call(*request)[0] == 503
+        assert self.count_rows() == [approvals, entries]
+
         cy, cy_token = enroll("Cy", "customer")
         add_accounts(1, cy)
-        ended, began, slowest = self.count_ended(), time.monotonic(), 0
+        began, slowest = time.monotonic(), 0
         with ThreadPoolExecutor(1) as pool:
-            withdrawal = pool.submit(call, self.ann_token, "DELETE", f"/consents/{app}")
+            withdrawal = pool.submit(call, *request)
             while not withdrawal.done():
                 asked = time.monotonic()
                 assert call(cy_token, "GET", "/overview")[0] == 200
@@ -55,5 +69,23 @@ class Portfolio:
 
         print(f"withdrawal: {time.monotonic() - began:.2f} s, slowest read: {slowest:.2f} s", flush=True)
         assert withdrawal.result()[0] == 204, withdrawal.result()
-        assert self.permitted(app) == [] and self.permitted(other_app) == self.accounts
-        assert self.count_ended() - ended == len(self.accounts) * len(ALL_TYPES)
+        ended = len(self.accounts) * len(ALL_TYPES)
+        assert self.count_rows() == [approvals - ended, entries + ended]
+        assert self.permitted(app) == [] and call(*request)[0] == 404
+
+    def check_other_requests(self, kept, absorbed, retired):
+        """Every other request on these accounts works too, and what it leaves can be withdrawn."""
+        for path in ["/overview", "/consents", "/history"]:
+            timed(path, self.ann_token, "GET", path)
+
+        first = self.accounts[0]
+        timed("withdrawing one", self.ann_token, "DELETE", f"/consents/{absorbed}/accounts/{first}")
+        di, zeta = enroll("Di", "customer")[0], enroll("Zeta", "provider")[0]
+        timed("joining", ADMIN, "POST", f"/accounts/{first}/holders", {"joining": [di]})
+        changed = {"retirement": retired, "narrowing": absorbed, "merger": absorbed, "sale": kept}
+        for kind, app in changed.items():
+            assert self.permitted(kept) == self.accounts[1:]
+            timed(kind, *changes_to(app, kept, self.acme, self.acme_token, zeta)[kind])
+
+        assert self.permitted(kept) == []
+        self.check_withdrawal(kept)
