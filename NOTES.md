@@ -38,7 +38,11 @@
 - While an app is being sold, merged, narrowed or retired, reads show things as they were. A write to
   that app or its accounts, even a withdrawal, may get 503 and has to be sent again. Tokens can
   still be replaced and revoked.
-- Only one such change to 500 or more accounts runs at a time, and another gets 503.
+- Only one such change to 500 or more accounts runs at a time, and another gets 503. A consent or a
+  withdrawal isn't one of those, however large. So a change to another app that has none of its
+  accounts never gets it refused.
+- Nothing limits a customer's apps or accounts. A withdrawal ends all of a consent or none of it.
+  While a large one runs, reads go on, but other writes to its app or its accounts may get 503.
 - A customer or a provider may send 1,000 writes an hour to each copy of the server. Withdrawing and
   retiring don't count.
 - An app may be narrowed 20 times an hour, and gets 429 after that.

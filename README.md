@@ -106,6 +106,8 @@ the top of src/main.stet):
     for a company that was already reading that data of that account.
   - A sale leaves no approval for that app counting.
   - Every holder has to approve, until a change says that they've left.
+- It reads just the approvals for the apps that the change names, or all of them for a change of
+  holders. The change would have left the rest alone, so the rules hold of the whole account.
 - The rows that such a change adds and removes are worked out exactly. That all of them are then
   saved, and that nothing else is written to those tables, is only tested.
 - A consent or a withdrawal takes that customer's own request, a narrowing or a retirement takes the
@@ -135,6 +137,9 @@ The server checks the first of these again whenever it reads an account.
 - The SQL, including its locks, and retries, crashes and tokens. The tests race changes against each
   other, and test/large.py runs two real copies on 10,000 accounts. test/busy.py stops a change to an
   app halfway, and checks what it holds up.
+- That a consent of any size can be withdrawn. test/many_*.py try many apps, many accounts and many
+  joint holders, and slow/large_customer.py tries every kind of request at a size that you give it.
+- Which account numbers are refused. src/accounts.tests tries every character in Unicode.
 - That a valid request is accepted and changes the accounts that it names, the overview's `pending`,
   the list of consents and the history. src/main.tests compares those with a plain model, over
   generated lists of every kind of change.
@@ -148,9 +153,25 @@ The server checks the first of these again whenever it reads an account.
   customer's or a colleague's, and act in their name. `GET /events` shows who issued it, and when.
 - **Rule 7 of NOTES.md doesn't cover gaps in ids, timing or a 503.** The ids of accounts and parties
   count up, so their gaps show how many were added in between. A 503 shows that someone is writing to
-  that app. A provider's requests take longer the more approvals there are, even those that don't let
-  it read.
+  that app. A provider's requests take longer the more approvals its app has, even those that don't
+  let it read, and the more holders an account has.
 - **A withdrawal may have to wait for a sale.** It gets 503 until a change to its app, or to one of
   its accounts, has ended. Until then the seller may still read.
 - A change to an app is one transaction, which takes about 15 s for each 100,000 linked accounts. It
-  has been run with a million, and is rolled back if it takes over 15 minutes.
+  has been run with a million, and is rolled back if it takes over 15 minutes. So is a withdrawal.
+- A consent's reply lists all of that customer's approvals for the app, and has to fit in a request's
+  256 MiB. Past about a million approvals, a further consent to that app gets 500 and saves nothing.
+  `GET /consents` gets 507 if its page doesn't fit. A withdrawal goes in batches, so it still works.
+
+These are the largest sizes that were run for one customer, on four cores:
+
+| Accounts | Apps | Data types | Holders of each | A consent for 500 accounts | Withdrawing from one app |
+|-:|-:|-:|-:|-:|-:|
+| 500 | 250 | 6 | 1 | 0.1 s | 0.1 s |
+| 500 | 4 | 6 | 201 | 1 s | 0.7 s |
+| 20,000 | 5 | 6 | 1 | 0.2 s on average | 2.5 s |
+| 150,000 | 1 | 6 | 1 | 2.4 s | Not run |
+| 400,000 | 1 | 6 | 1 | Gets 500 | 43 s |
+| 2,000,000 | 1 | 1 | 1 | Gets 500 | 51 s |
+
+The last three were loaded by SQL, and so were the joint holders' approvals.

@@ -20,7 +20,7 @@ pub fn add_routes(edit router: http.Router<Text>) {
   router.read("GET /apps", list_apps)
   router.query("GET /apps/:id", show_app)
   router.change("POST /apps", add_app)
-  router.with(register.whole_app_limits, group => {
+  router.with(register.large_change_limits, group => {
     group.change("PATCH /apps/:id", edit_app)
     group.change("DELETE /apps/:id", retire_app)
   })

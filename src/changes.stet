@@ -4,7 +4,7 @@ import error
 import ./access { PartyId }
 import ./apps { App, AppId, DataTypes }
 import ./register { AccountId }
-import ./sharing { Access, Account, DataType }
+import ./sharing { Access, Account, ApprovalKey, DataType }
 
 pub type Change =
   | consent(Consent)
@@ -16,11 +16,30 @@ pub type Change =
 
 pub data Consent { customer_id: PartyId, app: App, chosen: Map<AccountId, DataTypes>, now: Moment }
 
+// Whose approvals to load. An account may have them for any number of apps.
+pub type Scope = all_apps | apps(List<AppId>)
+
+pub spec fn Scope.covers(self, app_id: AppId) -> Bool {
+  if self is :apps(app_ids) { app_ids.has(app_id) } else { true }
+}
+
+pub fn Change.scope(self) -> Scope {
+  match self {
+    :consent(consent) => :apps([consent.app.id])
+    :withdrawal(_, app_id) | :sale(app_id) | :narrowing(app_id, _) => :apps([app_id])
+    :merger(absorbed, survivor) => :apps([absorbed.id, survivor.id])
+    :holders(_, _) => :all_apps
+  }
+}
+
 pub fn Change.apply(self, id: AccountId, edit account: Account) {
   claim if succeeds { @starts_no_other_sharing(id, old account, account) }
   claim if succeeds { @approves_for_nobody_else(id, old account, account) }
   claim if succeeds { @leaves_a_buyer_nothing(account) }
   claim if succeeds { @waits_for_every_holder(old account, account) }
+
+  // Other apps' approvals needn't be loaded, since it would leave them alone.
+  claim if succeeds { @stays_in_scope(old account, account) }
 
   // Only a consent or a change of holders is ever refused.
   claim succeeds or self is :consent(_) | :holders(_, _)
@@ -42,6 +61,34 @@ pub fn Change.apply(self, id: AccountId, edit account: Account) {
 table error_for(refusal: sharing.Refusal) -> error.Error {
   :not_a_holder  => error.not_found()  // as if the account didn't exist
   :not_asked_for => error.new(422, "The app doesn't ask for that data type.", code: "not_asked_for")
+}
+
+// If a change keeps the rules in the part of an account that's in its scope, it keeps them in the
+// whole.
+pub proof fn Change.scope_is_enough(
+  self,
+  id: AccountId,
+  before: Account,
+  after: Account,
+  loaded: Account,
+  saved: Account,
+) {
+  require @scope().picks(loaded, before) and @scope().picks(saved, after)
+  require @stays_in_scope(before, after) and @keeps_the_rules(id, loaded, saved)
+
+  claim @keeps_the_rules(id, before, after)
+}
+
+spec fn Change.stays_in_scope(self, before: Account, after: Account) -> Bool {
+  every key: ApprovalKey {
+    @scope().covers(key.app_id) or after.approvals.get(key) == before.approvals.get(key)
+  }
+}
+
+spec fn Scope.picks(self, part: Account, whole: Account) -> Bool {
+  identical(part.holders, whole.holders) and every key: ApprovalKey {
+    part.approvals.get(key) == if @covers(key.app_id) { whole.approvals.get(key) } else { none }
+  }
 }
 
 // The rules in SPEC.md, for a change that takes account `id` from `before` to `after`.

@@ -15,9 +15,11 @@ import ./sharing { DataType, Status }
 
 pub fn add_routes(edit router: http.Router<Text>) {
   router.query("GET /consents", list_consents)
-  router.change("POST /consents/:app_id", give)
-  router.change("DELETE /consents/:app_id", withdraw)
-  router.change("DELETE /consents/:app_id/accounts/:account_id", withdraw_account)
+  router.with(register.large_change_limits, group => {
+    group.change("POST /consents/:app_id", give)
+    group.change("DELETE /consents/:app_id", withdraw)
+    group.change("DELETE /consents/:app_id/accounts/:account_id", withdraw_account)
+  })
 }
 
 data Consent is Json { app_id: AppId, approvals: List<ShownApproval> }
@@ -105,9 +107,14 @@ fn withdraw_account(customer: Customer, edit tx: Tx, app_id: AppId, account_id: 
 // the sharing had stopped, while it went on through the surviving app.
 fn withdraw_from(edit tx: Tx, customer: Customer, app_id: AppId, approvals: sql.Rows<ApprovalRow>) {
   app = apps.lock(edit tx, app_id)
-  ids = tx.all<AccountId>("select distinct account_id from {approvals} where app_id = {app.id}")
+  given = approvals.where("app_id = {app.id}")
+  var ids = register.next_accounts(edit tx, given, AccountId(0))
   if ids.is_empty() { fail error.not_found() }
 
+  // However large it is, this isn't a long change, or any other app's sale could get it refused.
   event = history.record(edit tx, customer.id, :consent_withdrawn(OfApp { app_id }))
-  register.change(edit tx, event, ids, :withdrawal(customer.id, app.id))
+  while ids.last() is some(last) {
+    register.change(edit tx, event, ids, :withdrawal(customer.id, app.id))
+    ids = register.next_accounts(edit tx, given, last)
+  }
 }

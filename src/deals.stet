@@ -10,7 +10,7 @@ import ./history
 import ./register
 
 pub fn add_routes(edit router: http.Router<Text>) {
-  router.with(register.whole_app_limits, group => {
+  router.with(register.large_change_limits, group => {
     group.change("POST /apps/:id/sale", record_sale)
     group.change("POST /apps/:id/merger", record_merger)
   })

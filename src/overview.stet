@@ -49,7 +49,7 @@ fn show_account(_: Staff<Text>, edit tx: Tx, id: AccountId) -> AccountView {
 }
 
 fn view_of(edit tx: Tx, row: AccountRow) -> AccountView {
-  loaded = register.load(edit tx, [row.id])
+  loaded = register.load(edit tx, [row.id], :all_apps)
   account = loaded[row.id]
   approved_apps = apps.find_all(edit tx, account.approvals.map((key, _) => key.app_id))
   names =

@@ -28,7 +28,9 @@ spec fn is_exact(permission: Permission, accounts: Map<AccountId, Account>, app:
 // The same, of the app that this request was let in to and an account that it loaded.
 spec fn is_as_loaded(permission: Permission) -> Bool {
   any app_for returned app {
-    any register.load returned accounts { is_exact(permission, accounts, app) }
+    any register.load(_, _, scope) returned accounts {
+      scope.covers(app.id) and is_exact(permission, accounts, app)
+    }
   }
 }
 
@@ -57,7 +59,7 @@ fn list_permissions(
   while found.size <= wanted.limit {
     ids = register.accounts_approving(edit tx, app.id, after)
     after = ids.last() else break
-    found.append(permissions_in(register.load(edit tx, ids), app))
+    found.append(permissions_in(register.load(edit tx, ids, :apps([app.id])), app))
   }
 
   if found.size <= wanted.limit { return Page { items: found, next: none } }
@@ -92,7 +94,7 @@ fn show_permission(
   claim if succeeds { result.account_id == account_id and is_as_loaded(result) }
 
   app = app_for(user, edit tx, app_id)
-  loaded = register.load(edit tx, [account_id])
+  loaded = register.load(edit tx, [account_id], :apps([app.id]))
   Permission { account_id, data_types: loaded[account_id].shared_with(app) }
 }
 

@@ -10,7 +10,7 @@ import server/row_ids { Id }
 import server/tables
 import ./access { PartyId }
 import ./apps { AppId }
-import ./changes { Change }
+import ./changes { Change, Scope }
 import ./history { Effect, EventId, Outcome }
 import ./parties
 import ./sharing { Account, Approval, ApprovalKey, DataType }
@@ -82,8 +82,9 @@ pub fn open_account(edit tx: Tx, number: NewNumber) -> AccountRow {
     else fail error.conflict("An account already has that number.", code: "number_taken")
 }
 
-// Returns an account for each of `ids`. One that doesn't exist has no holders.
-pub fn load(edit tx: Tx, ids: [AccountId]) -> Map<AccountId, Account> {
+// Returns an account for each of `ids`, with all of its holders and just these apps' approvals. One
+// that doesn't exist has no holders.
+pub fn load(edit tx: Tx, ids: [AccountId], scope: Scope) -> Map<AccountId, Account> {
   var holders = Map.of(ids, id => (id, Set<PartyId>()))
   for row in tx.all<Holder>("""
     select * from {Holder.rows()} where account_id = any({ids}) order by customer_id
@@ -91,10 +92,11 @@ pub fn load(edit tx: Tx, ids: [AccountId]) -> Map<AccountId, Account> {
     holders[row.account_id].add(row.customer_id)
   }
 
+  var rows = ApprovalRow.rows().where("account_id = any({ids})")
+  if scope is :apps(app_ids) { rows = rows.where("app_id = any({app_ids})") }
+
   var approvals = Map.of(ids, id => (id, Map<ApprovalKey, Approval>()))
-  for row in tx.all<ApprovalRow>(
-    "select * from {ApprovalRow.rows()} where account_id = any({ids})"
-  ) {
+  for row in tx.all<ApprovalRow>("select * from {rows}") {
     approvals[row.account_id][row.key] = row.approval
   }
 
@@ -104,7 +106,11 @@ pub fn load(edit tx: Tx, ids: [AccountId]) -> Map<AccountId, Account> {
 // Locks the accounts, applies `wanted` to each, and saves the difference as the effects of
 // `event_id`. It fails with 404 if one of them doesn't exist.
 pub fn change(edit tx: Tx, event_id: EventId, ids: [AccountId], wanted: Change) {
-  claim before load(_, loading) { last lock(_, ids) returned locked and locked == loading }
+  claim before load(_, loading, scope) {
+    last lock(_, ids) returned locked
+      and in_batches(locked).has(loading)
+      and scope == wanted.scope()
+  }
 
   // What's saved is a step that keeps the rules, from the account as it was read under its lock.
   claim before Difference.add(_, id, before, after) {
@@ -114,33 +120,77 @@ pub fn change(edit tx: Tx, event_id: EventId, ids: [AccountId], wanted: Change) 
       and wanted.keeps_the_rules(id, before, after)
   }
 
-  claim if succeeds { Difference.save returned _ }
-
-  locked = lock(edit tx, ids)
-  var difference = Difference { event_id }
-  for id, before in load(edit tx, locked) {
-    var after = copy before
-    wanted.apply(id, edit after)
-    difference.add(id, before, after)
+  claim if succeeds {
+    last lock returned locked and Difference.save.calls.size == in_batches(locked).size
   }
 
-  difference.save(edit tx)
+  for batch in in_batches(lock(edit tx, ids)) {
+    var difference = Difference { event_id }
+    for id, before in load(edit tx, batch, wanted.scope()) {
+      var after = copy before
+      wanted.apply(id, edit after)
+      difference.add(id, before, after)
+    }
+
+    difference.save(edit tx)
+  }
 }
 
-// Returns the ids in order, which is how they're locked.
-fn lock(edit tx: Tx, ids: [AccountId]) -> List<AccountId> {
-  locked = tx.all<AccountId>("""
-    select id from {Accounts.rows()} where id = any({ids}) order by id for no key update
+data Locked is Row { id: AccountId, holder_count: Int }
+
+// Returns the accounts in order, which is how they're locked.
+fn lock(edit tx: Tx, ids: [AccountId]) -> List<Locked> {
+  locked = tx.all<Locked>("""
+    select id,
+      (select count(*) from {Holder.rows()} where holder.account_id = account.id) as holder_count
+    from {Accounts.rows()} where id = any({ids}) order by id for no key update
     """)
   if locked.size != Set.of(ids).size { fail error.not_found() }
   locked
 }
 
-// For the routes that call `change_for_app`, which may change every account in the bank.
-pub const whole_app_limits = http.Options { time_limit: 15m, cpu: 60s }
+const holders_at_once = 1000
 
-// A popular app has too many accounts to load at once.
-const batch_size = 500
+// A holder has only a few approvals for each app, so this limits how many rows are in memory. An
+// account that has more holders than that is a batch by itself.
+fn in_batches(accounts: [Locked]) -> List<List<AccountId>> {
+  claim result.flat_map(batch => batch) == accounts.map(account => account.id)
+
+  var batches = List<List<AccountId>>(), batch = List<AccountId>(), holders = 0
+  for at, account in accounts {
+    invariant batches.flat_map(each => each) + batch == accounts[..at].map(each => each.id)
+
+    if not batch.is_empty() and holders + account.holder_count > holders_at_once {
+      batches.push(batch)
+      batch = []
+      holders = 0
+    }
+
+    batch.push(account.id)
+    holders += account.holder_count
+  }
+
+  batches.push(batch)
+  batches
+}
+
+// For the routes that may change very many accounts, such as all of an app's or a customer's.
+pub const large_change_limits = http.Options { time_limit: 15m, cpu: 60s }
+
+// A popular app, or a large customer, has too many accounts to list at once.
+const page_size = 500
+
+// Returns the next few accounts that have any of these approvals, in the order that they're locked.
+pub fn next_accounts(
+  edit tx: Tx,
+  approvals: sql.Rows<ApprovalRow>,
+  after: AccountId,
+) -> List<AccountId> {
+  tx.all<AccountId>("""
+    select distinct account_id from {approvals} where account_id > {after}
+    order by account_id limit {page_size}
+    """)
+}
 
 // Like `change`, for every account that has an approval for this app, unless `wanted` spares it.
 // The caller has to hold the app's lock, which keeps any more from being added.
@@ -148,15 +198,12 @@ pub fn change_for_app(edit tx: Tx, event_id: EventId, app_id: AppId, wanted: Cha
   // If it locked accounts that it doesn't alter, a provider could keep them from withdrawing, by
   // dropping a data type that nobody has approved over and over.
   spared: List<DataType> = if wanted is :narrowing(_, kept) { kept } else { [] }
+  approvals = ApprovalRow.rows().where("app_id = {app_id} and data_type <> all({spared}::text[])")
   var after = AccountId(0)
   loop {
-    ids = tx.all<AccountId>("""
-      select distinct account_id from {ApprovalRow.rows()}
-      where app_id = {app_id} and data_type <> all({spared}::text[]) and account_id > {after}
-      order by account_id limit {batch_size}
-      """)
+    ids = next_accounts(edit tx, approvals.read_only(), after)
     after = ids.last() else return
-    if ids.size == batch_size { begin_long_change(edit tx) }
+    if ids.size == page_size { begin_long_change(edit tx) }
     change(edit tx, event_id, ids, wanted)
   }
 }
