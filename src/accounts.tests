@@ -110,7 +110,7 @@ test "an account can't be opened again under a number that only looks the same" 
   with_bank((Bank { ann, .. }) => {
     for number in ["1001 ", " 1001", "1001\u{a0}", "1001\u{200b}", "10\u{a0}01", "10\u{200b}01"] {
       refusal = try_open(number, ann)
-      expect refusal.status() == 400 and refusal.contains("number")
+      expect refusal.status() == 400 and refusal.text_at("field") == "number"
     }
 
     taken = try_open("1001", ann)
