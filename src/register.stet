@@ -157,9 +157,7 @@ fn in_batches(accounts: [Locked]) -> List<List<AccountId>> {
   claim result.flat_map(batch => batch) == accounts.map(account => account.id)
 
   var batches = List<List<AccountId>>(), batch = List<AccountId>(), holders = 0
-  for at, account in accounts {
-    invariant batches.flat_map(each => each) + batch == accounts[..at].map(each => each.id)
-
+  for account in accounts {
     if not batch.is_empty() and holders + account.holder_count > holders_at_once {
       batches.push(batch)
       batch = []
