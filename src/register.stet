@@ -120,8 +120,11 @@ pub fn change(edit tx: Tx, event_id: EventId, ids: [AccountId], wanted: Change) 
       and wanted.keeps_the_rules(id, before, after)
   }
 
+  // Every batch is saved.
   claim if succeeds {
-    last lock returned locked and Difference.save.calls.size == in_batches(locked).size
+    last lock returned locked
+      and Difference.save.calls.size == in_batches(locked).size
+      and Difference.save never failed
   }
 
   for batch in in_batches(lock(edit tx, ids)) {
