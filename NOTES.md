@@ -1,5 +1,11 @@
 # Notes
 
+## Open questions
+- Should a holder's end outlast them if the pairing isn't being shared when they leave, as when a
+  newcomer replaces them? For now it doesn't. Nothing is cut back, and sharing waits for an approval.
+- May a merger replace an expired approval for the survivor with one that counts for the absorbed
+  app? For now it does, as after a withdrawal. The company reads no longer than it would have.
+
 ## What must always hold
 1. Combining my consents never lets an app see a pairing of account and data type that wasn't
    already permitted.
@@ -8,9 +14,15 @@
 4. Only a holder's own approval starts sharing. Nothing that staff record or a provider changes does.
 5. When I withdraw or leave an account, my approval is gone, and never comes back by itself.
 6. My overview shows every company that can see my accounts, and on whose approval.
-7. Other customers learn nothing about my accounts, and a provider learns only what it may read now.
+7. Other customers learn nothing about my accounts, and a provider learns only what it may read now,
+   and until when.
 8. Whatever consent the register has accepted from me, I can withdraw.
 9. Nobody's token is issued or revoked without a record of who did it, and when.
+10. Once my approval has run out, nothing is shared on it until I myself renew it or agree again.
+11. Nothing that staff record or a provider changes lets a company read my data for longer than it
+    otherwise could.
+12. A renewal never brings back an approval that was suspended or withdrawn, and never touches anyone
+    else's.
 
 ## Other rules
 - Joint holders are equals. Each approves for themselves, and any one can stop the sharing.
@@ -28,7 +40,23 @@
   sale names its seller in the same way.
 - A consent is saved for all of the accounts that it lists, or for none. Someone else's account gets
   404, as if it didn't exist, even if another of them would get 422.
-- Consents don't expire.
+- An approval stops counting at the instant of its end, and that adds no event or history entry. An
+  expired one can be withdrawn, and a narrowing or a retirement ends it. A suspended one keeps its
+  reason and its end.
+- An `expires_at` of null is the same as none. An end is kept to the microsecond, and one after the
+  year 9999 in UTC gets 400, since RFC 3339 can't show it.
+- `CONSENT_TERM` caps each new end, and is the default one. It never alters a stored approval.
+- An end gets its 422 after any 404 or 409 for the app, the company or an account, and before the 404
+  for having nothing to renew.
+- A renewal gives all of a customer's active and expired approvals for the app the new end, even an
+  earlier one. It's saved whole or not at all, at any size.
+- Each joint holder has their own end, and sharing stops at the earliest. One whose approval has
+  expired hasn't approved. If holders leave and a pairing goes on being shared, the others' approvals
+  are cut back to when it would have stopped.
+- An approval that a merger moves and leaves active ends when the absorbed app's sharing would have.
+  An expired one arrives as `app_merged`.
+- A consent that's repeated under its `idempotency-key` gets its first reply, even if it has since
+  run out. Neither that nor a repeated renewal moves an end.
 - Withdrawing a consent that one doesn't have gets 404, or 409 if the app has been retired or merged.
   After a merger, it's to be withdrawn from the app that `merged_into` names.
 - A merged or retired app can still be looked up, but never changes again.
@@ -38,9 +66,9 @@
 - While an app is being sold, merged, narrowed or retired, reads show things as they were. A write to
   that app or its accounts, even a withdrawal, may get 503 and has to be sent again. Tokens can
   still be replaced and revoked.
-- Only one such change to 500 or more accounts runs at a time, and another gets 503. A consent or a
-  withdrawal isn't one of those, however large. So a change to another app that has none of its
-  accounts never gets it refused.
+- Only one such change to 500 or more accounts runs at a time, and another gets 503. A consent, a
+  renewal or a withdrawal isn't one of those, however large. So a change to another app that has none
+  of its accounts never gets it refused.
 - Nothing limits a customer's apps or accounts. A withdrawal ends all of a consent or none of it.
   While a large one runs, reads go on, but other writes to its app or its accounts may get 503.
 - A customer or a provider may send 1,000 writes an hour to each copy of the server. Withdrawing and
