@@ -3,6 +3,7 @@
 import error
 import ./access { PartyId }
 import ./apps { App, AppId, DataTypes }
+import ./ends { Period }
 import ./register { AccountId }
 import ./sharing { Access, Account, ApprovalKey, DataType }
 
@@ -14,7 +15,12 @@ pub type Change =
   | narrowing(AppId, kept: List<DataType>)
   | merger(absorbed: App, survivor: App)
 
-pub data Consent { customer_id: PartyId, app: App, chosen: Map<AccountId, DataTypes>, now: Moment }
+pub data Consent {
+  customer_id: PartyId,
+  app: App,
+  chosen: Map<AccountId, DataTypes>,
+  period: Period,
+}
 
 // Whose approvals to load. An account may have them for any number of apps.
 pub type Scope = all_apps | apps(List<AppId>)
@@ -45,8 +51,10 @@ pub fn Change.apply(self, id: AccountId, edit account: Account) {
   claim succeeds or self is :consent(_) | :holders(_, _)
 
   match self {
-    :consent(Consent { customer_id, app, chosen, now }) => {
-      account.approve(customer_id, app, chosen[id], now) catch refusal { fail error_for(refusal) }
+    :consent(Consent { customer_id, app, chosen, period }) => {
+      account.approve(customer_id, app, chosen[id], period) catch refusal {
+        fail error_for(refusal)
+      }
     }
     :withdrawal(customer_id, app_id) => account.withdraw(customer_id, app_id)
     :holders(joining, leaving) => account.change_holders(joining, leaving) catch refusal {

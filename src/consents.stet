@@ -2,6 +2,7 @@
 import error
 import json { Json }
 import sql { Row }
+import time { Timestamp }
 import server/db { Page, Tx }
 import server/http
 import server/owned
@@ -9,6 +10,7 @@ import server/verbs { Verbs }
 import ./access { Customer, PartyId }
 import ./apps { AppId, DataTypes }
 import ./changes
+import ./ends { Period }
 import ./history { OfApp }
 import ./register { AccountId, ApprovalRow }
 import ./sharing { DataType, Status }
@@ -30,6 +32,7 @@ data ShownApproval is Json, Row {
   provider_id: PartyId,
   status: Status,
   given_at: Moment,
+  expires_at: Moment?,
 }
 
 data ConsentedApp is Row { app_id: AppId }
@@ -37,14 +40,20 @@ data ConsentedApp is Row { app_id: AppId }
 fn list_consents(customer: Customer, edit tx: Tx, paging: owned.Wanted<100>) -> Page<Consent> {
   rows: sql.Rows<ConsentedApp> = "select distinct app_id from {register.approvals_by(customer)}"
   page = tx.page<ConsentedApp>(rows, "app_id", paging.page())
-  Page { items: page.items.map(row => consent_to(edit tx, customer, row.app_id)), next: page.next }
+  now = Clock.now()
+  items = page.items.map(row => consent_to(edit tx, customer, row.app_id, now))
+  Page { items, next: page.next }
 }
 
-fn consent_to(edit tx: Tx, customer: Customer, app_id: AppId) -> Consent {
-  approvals = tx.all<ShownApproval>("""
+fn consent_to(edit tx: Tx, customer: Customer, app_id: AppId, now: Moment) -> Consent {
+  var approvals = tx.all<ShownApproval>("""
     select * from {register.approvals_by(customer)} where app_id = {app_id}
     order by account_id, data_type
     """)
+  for edit approval in approvals {
+    approval.status = sharing.status_at(now, approval.status, approval.expires_at)
+  }
+
   Consent { app_id, approvals }
 }
 
@@ -52,7 +61,7 @@ data Choice is Json { account_id: AccountId, data_types: DataTypes }
 type Choices = List<Choice> where not it.is_empty(), "must have at least one account"
 
 // It names the company, so that a sale which the customer hasn't seen can't redirect it.
-data Agreement is Json { provider_id: PartyId, accounts: Choices }
+data Agreement is Json { provider_id: PartyId, accounts: Choices, expires_at: Timestamp? = none }
 
 // This is also how a joint holder approves, and how a customer agrees again. Their approvals on
 // other accounts stay as they are.
@@ -80,10 +89,16 @@ fn give(customer: Customer, edit tx: Tx, app_id: AppId, agreement: Agreement) ->
   app.check_owner(agreement.provider_id)
   check_holds(edit tx, customer, chosen.keys())
 
-  consent = changes.Consent { customer_id: customer.id, app, chosen, now: Clock.now() }
+  period = period_until(agreement.expires_at)
+  consent = changes.Consent { customer_id: customer.id, app, chosen, period }
   event = history.record(edit tx, customer.id, :consent_given(OfApp { app_id }))
   register.change(edit tx, event, chosen.keys(), :consent(consent))
-  consent_to(edit tx, customer, app_id)
+  consent_to(edit tx, customer, app_id, Clock.now())
+}
+
+// A request's end is a `Timestamp`, since a `Moment` could be too late for RFC 3339 to show.
+fn period_until(wanted: Timestamp?) -> Period {
+  ends.period_for(wanted.map(end => end.moment()), Clock.now())
 }
 
 // Someone else's account has to look like one that doesn't exist. So it's refused before any other

@@ -168,5 +168,7 @@ pub Migrations is db.Schema {
               = case when new.token_hash is null then 'token_revoked' else 'token_issued' end)
         """,
     ),
+    // An older build would go on sharing what has run out, so it mustn't start.
+    db.step("add_approval_end", "alter table approval add expires_at timestamptz").block_rollback(),
   ]
 }

@@ -8,7 +8,7 @@ import server/verbs { Verbs }
 import ./access { Customer, Named, PartyId }
 import ./apps { App, AppId }
 import ./register { AccountId, AccountRow }
-import ./sharing { Account, ApprovalKey, DataType, Standing, Status, access_of }
+import ./sharing { Account, ApprovalKey, DataType, Standing, Status, access_of, status_at }
 
 pub fn add_routes(edit router: http.Router<Text>) {
   router.query("GET /overview", show_overview)
@@ -34,22 +34,24 @@ data AccessView is Json {
 }
 
 data AppName is Json { id: AppId, name: Text }
-data Approver is Json { id: PartyId, name: Text, given_at: Moment }
+data Approver is Json { id: PartyId, name: Text, given_at: Moment, expires_at: Moment? }
 
 // `suspended` says why their earlier approval no longer counts, if they gave one.
 data Awaited is Json { id: PartyId, name: Text, suspended: Status? }
 
 fn show_overview(customer: Customer, edit tx: Tx, paging: owned.Wanted<50>) -> Page<AccountView> {
   page = tx.page<AccountRow>(register.accounts_held_by(customer), "id", paging.page())
-  Page { items: page.items.map(row => view_of(edit tx, row)), next: page.next }
+  now = Clock.now()
+  Page { items: page.items.map(row => view_of(edit tx, row, now)), next: page.next }
 }
 
 fn show_account(_: Staff<Text>, edit tx: Tx, id: AccountId) -> AccountView {
-  view_of(edit tx, error.found(tx.find<AccountRow>(register.accounts(), id)))
+  row = error.found(tx.find<AccountRow>(register.accounts(), id))
+  view_of(edit tx, row, Clock.now())
 }
 
-fn view_of(edit tx: Tx, row: AccountRow) -> AccountView {
-  loaded = register.load(edit tx, [row.id], :all_apps)
+fn view_of(edit tx: Tx, row: AccountRow, now: Moment) -> AccountView {
+  loaded = register.load(edit tx, [row.id], :all_apps, now)
   account = loaded[row.id]
   approved_apps = apps.find_all(edit tx, account.approvals.map((key, _) => key.app_id))
   names =
@@ -135,11 +137,17 @@ fn access_view(
     data_type,
     approved_by: standing.approved_by.map(id => {
       approval = account.approvals[ApprovalKey { app_id: app.id, data_type, customer_id: id }]
-      Approver { id, name: names[id].name, given_at: approval.given_at }
+      Approver {
+        id,
+        name: names[id].name,
+        given_at: approval.given_at,
+        expires_at: approval.expires_at,
+      }
     }),
     waiting_for: standing.waiting_for.map(id => {
       earlier = account.approvals.get(ApprovalKey { app_id: app.id, data_type, customer_id: id })
-      Awaited { id, name: names[id].name, suspended: earlier?.status }
+      suspended = earlier.map(given => status_at(account.now, given.status, given.expires_at))
+      Awaited { id, name: names[id].name, suspended }
     }),
   }
 }

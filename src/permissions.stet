@@ -28,7 +28,7 @@ spec fn is_exact(permission: Permission, accounts: Map<AccountId, Account>, app:
 // The same, of the app that this request was let in to and an account that it loaded.
 spec fn is_as_loaded(permission: Permission) -> Bool {
   any app_for returned app {
-    any register.load(_, _, scope) returned accounts {
+    any register.load(_, _, scope, _) returned accounts {
       scope.covers(app.id) and is_exact(permission, accounts, app)
     }
   }
@@ -50,6 +50,7 @@ fn list_permissions(
   }
 
   app = app_for(user, edit tx, app_id)
+  now = Clock.now()
   wanted = paging.page()
   start = (wanted.after else "0").to_int()
     else fail error.bad_request("after has to be the value of next from an earlier page.")
@@ -57,9 +58,9 @@ fn list_permissions(
   // One more than the limit shows that there's another page.
   var found = List<Permission>(), after = AccountId(start)
   while found.size <= wanted.limit {
-    ids = register.accounts_approving(edit tx, app.id, after)
+    ids = register.accounts_approving(edit tx, app.id, after, now)
     after = ids.last() else break
-    found.append(permissions_in(register.load(edit tx, ids, :apps([app.id])), app))
+    found.append(permissions_in(register.load(edit tx, ids, :apps([app.id]), now), app))
   }
 
   if found.size <= wanted.limit { return Page { items: found, next: none } }
@@ -94,7 +95,7 @@ fn show_permission(
   claim if succeeds { result.account_id == account_id and is_as_loaded(result) }
 
   app = app_for(user, edit tx, app_id)
-  loaded = register.load(edit tx, [account_id], :apps([app.id]))
+  loaded = register.load(edit tx, [account_id], :apps([app.id]), Clock.now())
   Permission { account_id, data_types: loaded[account_id].shared_with(app) }
 }
 

@@ -63,12 +63,18 @@ pub fn approvals_by(customer: access.Customer) -> sql.Rows<ApprovalRow> {
   ApprovalRow.rows().where("customer_id = {customer.id}").read_only()
 }
 
-// Returns the next few accounts on which anyone has an active approval for this app. No other
+// Returns the next few accounts on which anyone has an approval that counts for this app. No other
 // account can be shared with it, and `Account.shares` decides which of these are.
-pub fn accounts_approving(edit tx: Tx, app_id: AppId, after: AccountId) -> List<AccountId> {
+pub fn accounts_approving(
+  edit tx: Tx,
+  app_id: AppId,
+  after: AccountId,
+  now: Moment,
+) -> List<AccountId> {
   tx.all<AccountId>("""
     select distinct account_id from {ApprovalRow.rows()}
     where app_id = {app_id} and status = 'active' and account_id > {after}
+      and (expires_at is null or expires_at > {now})
     order by account_id limit 128
     """)
 }
@@ -84,7 +90,7 @@ pub fn open_account(edit tx: Tx, number: NewNumber) -> AccountRow {
 
 // Returns an account for each of `ids`, with all of its holders and just these apps' approvals. One
 // that doesn't exist has no holders.
-pub fn load(edit tx: Tx, ids: [AccountId], scope: Scope) -> Map<AccountId, Account> {
+pub fn load(edit tx: Tx, ids: [AccountId], scope: Scope, now: Moment) -> Map<AccountId, Account> {
   var holders = Map.of(ids, id => (id, Set<PartyId>()))
   for row in tx.all<Holder>("""
     select * from {Holder.rows()} where account_id = any({ids}) order by customer_id
@@ -100,13 +106,13 @@ pub fn load(edit tx: Tx, ids: [AccountId], scope: Scope) -> Map<AccountId, Accou
     approvals[row.account_id][row.key] = row.approval
   }
 
-  Map.of(ids, id => (id, Account(holders[id], approvals[id])))
+  Map.of(ids, id => (id, Account(holders[id], approvals[id], now)))
 }
 
 // Locks the accounts, applies `wanted` to each, and saves the difference as the effects of
 // `event_id`. It fails with 404 if one of them doesn't exist.
 pub fn change(edit tx: Tx, event_id: EventId, ids: [AccountId], wanted: Change) {
-  claim before load(_, loading, scope) {
+  claim before load(_, loading, scope, _) {
     last lock(_, ids) returned locked
       and in_batches(locked).has(loading)
       and scope == wanted.scope()
@@ -129,7 +135,7 @@ pub fn change(edit tx: Tx, event_id: EventId, ids: [AccountId], wanted: Change) 
 
   for batch in in_batches(lock(edit tx, ids)) {
     var difference = Difference { event_id }
-    for id, before in load(edit tx, batch, wanted.scope()) {
+    for id, before in load(edit tx, batch, wanted.scope(), Clock.now()) {
       var after = copy before
       wanted.apply(id, edit after)
       difference.add(id, before, after)

@@ -54,16 +54,24 @@ pub fn try_consent(
   app_id: Int,
   provider: Actor,
   accounts: [(Int, List<DataType>)],
+  until: Moment? = none,
 ) -> Reply {
   choices = accounts.map(((account_id, data_types)) => Choice { account_id, data_types })
-  body = json.object().put("provider_id", provider.id).put("accounts", choices).finish()
-  customer.client.post("/consents/{app_id}", body)
+  body = Agreement { provider_id: provider.id, accounts: choices, expires_at: until }
+  customer.client.post("/consents/{app_id}", json.encode(body))
 }
 
+data Agreement is json.Json { provider_id: Int, accounts: List<Choice>, expires_at: Moment? }
 data Choice is json.Json { account_id: Int, data_types: List<DataType> }
 
-pub fn consent(customer: Actor, app_id: Int, provider: Actor, accounts: [(Int, List<DataType>)]) {
-  expect try_consent(customer, app_id, provider, accounts).status() == 200
+pub fn consent(
+  customer: Actor,
+  app_id: Int,
+  provider: Actor,
+  accounts: [(Int, List<DataType>)],
+  until: Moment? = none,
+) {
+  expect try_consent(customer, app_id, provider, accounts, until).status() == 200
 }
 
 // Returns the customer's approvals, each as "APP ACCOUNT TYPE STATUS".

@@ -7,6 +7,7 @@ import json { Json }
 import sql { Row }
 import ./access { PartyId }
 import ./apps { App, AppId }
+import ./ends { Period, is_before }
 
 pub type DataType = details | balances | transactions | standing_orders | direct_debits | statements
 pub DataType is Json
@@ -21,18 +22,29 @@ pub fn access_of(app: App, data_type: DataType) -> Access {
 
 pub data ApprovalKey is Row { app_id: AppId, data_type: DataType, customer_id: PartyId }
 
-// Only an active approval counts. The others are suspended, for the reason that they name, until
-// the customer agrees again.
-pub type Status = active | app_sold | app_merged | holder_left
+// Only an active approval counts. An expired one is stored as active, and `status_at` tells them
+// apart. The others are suspended, for the reason that they name, until the customer agrees again.
+pub type Status = active | expired | app_sold | app_merged | holder_left
 pub Status is Json
 pub Status is Row
 
-// `provider_id` is the company that the customer agreed to.
-pub data Approval is Row { provider_id: PartyId, status: Status, given_at: Moment }
+pub fn status_at(time: Moment, stored: Status, expires_at: Moment?) -> Status {
+  if stored is :active and not is_before(time, expires_at) { :expired } else { stored }
+}
 
+// `provider_id` is the company that the customer agreed to.
+pub data Approval is Row {
+  provider_id: PartyId,
+  status: Status,
+  given_at: Moment,
+  expires_at: Moment?,
+}
+
+// An account as it stands at the instant `now`, which decides what has run out.
 pub type Account {
   pub readonly holders: Set<PartyId>,
   pub readonly approvals: Map<ApprovalKey, Approval>,
+  pub readonly now: Moment,
 }
   // Whoever has left has no approval here, and whoever joins starts with none.
   claim every key, _ in @approvals { @holders.has(key.customer_id) }
@@ -55,10 +67,11 @@ pub type Account {
 pub fn Account.new(
   take holders: Set<PartyId>,
   take approvals: Map<ApprovalKey, Approval>,
+  now: Moment,
 ) -> Account {
   require approvals.all((key, _) => holders.has(key.customer_id))
 
-  Account { holders, approvals }
+  Account { holders, approvals, now }
 }
 
 pub fn Account.is_approved_by(self, customer_id: PartyId, access: Access) -> Bool {
@@ -66,16 +79,19 @@ pub fn Account.is_approved_by(self, customer_id: PartyId, access: Access) -> Boo
   @approvals.get(key) is some(approval)
     and approval.status is :active
     and approval.provider_id == access.provider_id
+    and is_before(@now, approval.expires_at)
 }
 
 pub fn Account.shares(self, access: Access) -> Bool {
-  // Every current holder has an active approval of this data type, for this app and this company.
+  // Every current holder has an active approval of this data type, for this app and this company,
+  // and none of those has reached its end.
   claim every customer_id in @holders {
     if result {
       key = ApprovalKey { app_id: access.app_id, data_type: access.data_type, customer_id }
       @approvals.has(key)
         and @approvals[key].status == :active
         and @approvals[key].provider_id == access.provider_id
+        and if @approvals[key].expires_at is some(end) { @now < end }
     }
   }
 
@@ -157,7 +173,7 @@ pub fn Account.approve(
   customer_id: PartyId,
   app: App,
   data_types: [DataType],
-  now: Moment,
+  period: Period,
 ) {
   claim succeeds
     == (@holders.has(customer_id) and every wanted in data_types { app.data_types.has(wanted) })
@@ -187,7 +203,8 @@ pub fn Account.approve(
     @approvals[ApprovalKey { app_id: app.id, data_type, customer_id }] = Approval {
       provider_id: app.provider_id,
       status: :active,
-      given_at: now,
+      given_at: period.given_at,
+      expires_at: period.expires_at,
     }
   }
 }

@@ -13,10 +13,10 @@ fn app_of(id: Int, provider_id: PartyId) -> App {
   }
 }
 
-fn held_by(holders: [PartyId]) -> Account { Account(Set.of(holders), Map()) }
+fn held_by(holders: [PartyId]) -> Account { Account(Set.of(holders), Map(), Moment.epoch()) }
 
 fn Account.agree(edit self, customer_id: PartyId, app: App, data_types: [DataType]) {
-  @approve(customer_id, app, data_types, Moment.epoch())
+  @approve(customer_id, app, data_types, Period { given_at: @now, expires_at: none })
 }
 
 test "a joint account shares only the data types that both holders approve" {
@@ -42,3 +42,13 @@ test "only a holder approves, and only what the app asks for" {
 }
 
 expect held_by([]).shared_with(app_of(1, acme)).is_empty()
+
+test "an approval stops counting at the very instant of its end" {
+  (budget, end) = (app_of(1, acme), Moment.epoch() + 1h)
+  var sole = held_by([ann])
+  sole.approve(ann, budget, [:balances], Period { given_at: sole.now, expires_at: end })
+  expect Account(sole.holders, sole.approvals, end - 1us).shared_with(budget) == [:balances]
+  expect Account(sole.holders, sole.approvals, end).shared_with(budget).is_empty()
+  expect status_at(end - 1us, :active, end) == :active and status_at(end, :active, end) == :expired
+  expect status_at(end, :app_sold, end) == :app_sold
+}

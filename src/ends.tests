@@ -1,0 +1,73 @@
+// Approvals that run out.
+import keys
+import server/scenarios { kill, start, wait }
+import ./scenes { Bank, admin, approvals_of, consent, permitted, try_consent, with_bank }
+
+with scenarios
+with Keys, keys.KeyChecks = scenes.server_keys()
+
+fn three_ends() -> (Moment, Moment, Moment) {
+  now = Clock.now()
+  (now + 1m, now + 2m, now + 3m)
+}
+
+fn wait_until(time: Moment) { wait(time - Clock.now()) }
+
+test "an approval runs out while no server is running, and that isn't recorded" {
+  with_bank((Bank { ann, acme, budget, own, .. }) => {
+    (t1, _, _) = three_ends()
+    consent(ann, budget, acme, [(own, [:balances])], until: t1)
+    expect permitted(acme, budget) == ["1 balances"]
+    expect ann.client.get("/consents").text_at("items.0.approvals.0.expires_at") == "{t1}"
+    records = (admin().get("/events").body, ann.client.get("/history").body)
+
+    kill()
+    wait_until(t1)
+    start([])
+    expect permitted(acme, budget).is_empty()
+    expect acme.client.get("/apps/{budget}/permissions/{own}").body
+      == `{"account_id":1,"data_types":[]}`
+    expect approvals_of(ann) == ["1 1 balances expired"]
+
+    overview = ann.client.get("/overview")
+    expect overview.json_at("items.0.shared") == "[]"
+    expect overview.json_at("items.0.pending.0.waiting_for")
+      == `[{"id":2,"name":"Ann","suspended":"expired"}]`
+    expect (admin().get("/events").body, ann.client.get("/history").body) == records
+
+    expect ann.client.delete("/consents/{budget}").status() == 204
+    expect approvals_of(ann).is_empty()
+  })
+}
+
+test "an end has to be an RFC 3339 time in the future, and is shown in UTC" {
+  with_bank((Bank { ann, bo, acme, budget, own, .. }) => {
+    for malformed in [
+      `"soon"`,
+      `""`,
+      `1900000000`,
+      `"2030-01-01"`,
+      `"2030-01-01T00:00:00"`,
+      `"2030-02-30T00:00:00Z"`,
+      `"9999-12-31T23:59:59-05:00"`,
+    ] {
+      expect ann.client.post("/consents/{budget}", agreement_until(malformed)).status() == 400
+    }
+
+    past = try_consent(ann, budget, acme, [(own, [:balances])], until: Clock.now())
+    expect past.status() == 422 and past.text_at("code") == "already_past"
+    expect try_consent(bo, budget, acme, [(own, [:balances])], until: Clock.now()).status() == 404
+    expect approvals_of(ann).is_empty()
+
+    given = ann.client.post("/consents/{budget}", agreement_until(`"2030-01-01T02:00:00+02:00"`))
+    expect given.text_at("approvals.0.expires_at") == "2030-01-01T00:00:00.000Z"
+    endless = ann.client.post("/consents/{budget}", agreement_until("null"))
+    expect endless.status() == 200 and not endless.contains("expires_at")
+  })
+}
+
+// Ann's own balances, for Acme. `end` is JSON.
+fn agreement_until(end: Str) -> Text {
+  accounts = `[{"account_id":1,"data_types":["balances"]}]`
+  "\{\"provider_id\":4,\"accounts\":{accounts},\"expires_at\":{end}}"
+}
