@@ -170,5 +170,6 @@ pub Migrations is db.Schema {
     ),
     // An older build would go on sharing what has run out, so it mustn't start.
     db.step("add_approval_end", "alter table approval add expires_at timestamptz").block_rollback(),
+    db.step("add_effect_end", "alter table effect add expires_at timestamptz"),
   ]
 }

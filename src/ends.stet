@@ -5,6 +5,14 @@ pub fn is_before(time: Moment, end: Moment?) -> Bool {
   if end is some(last) { time < last } else { true }
 }
 
+pub fn earliest(ends: [Moment?]) -> Moment? {
+  claim every time: Moment {
+    is_before(time, result) == every end in ends { is_before(time, end) }
+  }
+
+  ends.filter_map(end => end).min()
+}
+
 // When a customer agreed, and until when.
 pub data Period { given_at: Moment, expires_at: Moment? }
 

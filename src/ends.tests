@@ -1,7 +1,9 @@
 // Approvals that run out.
 import keys
 import server/scenarios { kill, start, wait }
-import ./scenes { Bank, admin, approvals_of, consent, permitted, try_consent, with_bank }
+import ./scenes {
+  Bank, admin, approvals_of, consent, permitted, shared_until, try_consent, with_bank,
+}
 
 with scenarios
 with Keys, keys.KeyChecks = scenes.server_keys()
@@ -17,7 +19,9 @@ test "an approval runs out while no server is running, and that isn't recorded" 
   with_bank((Bank { ann, acme, budget, own, .. }) => {
     (t1, _, _) = three_ends()
     consent(ann, budget, acme, [(own, [:balances])], until: t1)
-    expect permitted(acme, budget) == ["1 balances"]
+    expect permitted(acme, budget) == ["1 balances"] and shared_until(budget, own) == t1
+    expect ann.client.get("/overview").text_at("items.0.shared.0.shared_until") == "{t1}"
+    expect ann.client.get("/history").text_at("items.0.expires_at") == "{t1}"
     expect ann.client.get("/consents").text_at("items.0.approvals.0.expires_at") == "{t1}"
     records = (admin().get("/events").body, ann.client.get("/history").body)
 

@@ -59,12 +59,14 @@ pub Outcome is Json
 pub Outcome is Row
 
 // What an event did to one approval. `provider_id` is the company that the approval was given to.
+// It only has an `expires_at` if it leaves the approval active.
 pub data Effect is Row {
   event_id: EventId,
   account_id: AccountId,
   key: ApprovalKey,
   provider_id: PartyId,
   outcome: Outcome,
+  expires_at: Moment?,
 }
 
 Effect is tables.Shared { name = "effect" }
@@ -101,6 +103,7 @@ data Entry is Json, Row {
   provider_id: PartyId,
   data_type: DataType,
   outcome: Outcome,
+  expires_at: Moment?,
 }
 
 // This doesn't use `db.page`, whose `next` would show the serial number that entries are sorted by.
@@ -115,7 +118,7 @@ fn list_own_history(customer: Customer, edit tx: Tx, paging: owned.Wanted<100>) 
 
   var entries = tx.all<Entry>("""
     select public_id as id, at, details ->> 'kind' as cause,
-      account_id, app_id, provider_id, data_type, outcome
+      account_id, app_id, provider_id, data_type, outcome, expires_at
     from {effects} join {Event.rows()} on event.id = effect.event_id
     where effect.id < {before} order by effect.id desc limit {wanted.limit + 1}
     """)

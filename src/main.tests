@@ -10,8 +10,11 @@ import ./sharing { DataType }
 with scenarios
 with Keys, keys.KeyChecks = scenes.server_keys()
 
+type Minutes = Int where 0 <= it <= 9
+
 type Action =
   | agree(Who, WhichApp, WhichAccount, Kinds)
+  | agree_for(Minutes, Who, WhichApp, WhichAccount, Kinds)
   | all_agree(WhichApp, WhichAccount, Kinds)
   | agree_on_both(Who, WhichApp, Kinds, Kinds)
   | withdraw(Who, WhichApp)
@@ -23,6 +26,7 @@ type Action =
   | ask_for(WhichApp, Kinds)
   | retire(WhichApp)
   | crash
+  | pass(Minutes)
 
 type Actions = List<Action> where it.size <= 14
 
@@ -33,10 +37,13 @@ type Cast = Map<Int, Actor>
 // action has a minute of its own, so that a time in a reply says which action it came from.
 fn act(edit expected: Model, cast: Cast, action: Action) {
   wait(Duration.from_seconds(60 - Clock.now().seconds() % 60))
-  expected.now = to_minute(time.format(Clock.now()))
+  expected.now = minute_of(Clock.now())
   match action {
     :agree(who, app, account, kinds) => {
       agree(edit expected, cast, who, app, [(account, types_in(kinds))])
+    }
+    :agree_for(minutes, who, app, account, kinds) => {
+      agree(edit expected, cast, who, app, [(account, types_in(kinds))], end_after(minutes))
     }
     :agree_on_both(who, app, first, second) => {
       agree(edit expected, cast, who, app, [(1, types_in(first)), (2, types_in(second))])
@@ -79,12 +86,25 @@ fn act(edit expected: Model, cast: Cast, action: Action) {
       kill()
       start([])
     }
+    :pass(minutes) => wait(1m * minutes)
   }
 }
 
-fn agree(edit expected: Model, cast: Cast, who: Int, app: Int, choices: [(Int, List<DataType>)]) {
-  reply = scenes.try_consent(cast[who], app, cast[expected.owner_of(app)], choices)
-  expect reply.status() == expected.agree(who, app, choices)
+// An end is at the very start of some action's minute.
+fn end_after(minutes: Minutes) -> Moment { Clock.now().round_down(1m) + 1m * minutes }
+
+fn minute_of(moment: Moment) -> Text { to_minute(time.format(moment)) }
+
+fn agree(
+  edit expected: Model,
+  cast: Cast,
+  who: Int,
+  app: Int,
+  choices: [(Int, List<DataType>)],
+  end: Moment? = none,
+) {
+  reply = scenes.try_consent(cast[who], app, cast[expected.owner_of(app)], choices, end)
+  expect reply.status() == expected.agree(who, app, choices, end.map(minute_of))
 }
 
 fn change_holders(edit expected: Model, cast: Cast, account: Int, joining: [Int], leaving: [Int]) {
@@ -109,7 +129,9 @@ fn history_of(customer: Actor) -> List<Text> {
     for entry in page.at("items").items() {
       when = "{entry.at("at").text()} {entry.at("cause").text()}"
       ids = ["account_id", "app_id", "provider_id"].map(name => "{entry.at(name).int()}").join(" ")
-      lines.push("{when} {ids} {entry.at("data_type").text()} {entry.at("outcome").text()}")
+      var line = "{when} {ids} {entry.at("data_type").text()} {entry.at("outcome").text()}"
+      if entry.at("expires_at").opt_text() is some(end) { line.add(" until {end}") }
+      lines.push(line)
     }
 
     after = page.at("next").opt_text() else break

@@ -16,8 +16,9 @@ pub table types_in(kinds: Kinds) -> List<DataType> {
   :both         => [:balances, :transactions]
 }
 
-// A customer's yes to a company. It counts unless it's `suspended`, which says why.
-data Yes { key: YesKey, company: Int, given_at: Text, suspended: Text? = none }
+// A customer's yes to a company. It counts until its `end`, unless it's `suspended`, which says
+// why.
+data Yes { key: YesKey, company: Int, given_at: Text, end: Text?, suspended: Text? = none }
 data YesKey { who: Int, app: Int, account: Int, data_type: DataType }
 
 pub data ModelApp {
@@ -49,18 +50,36 @@ pub fn Model.holders_of(self, account: Int) -> List<Int> {
 
 fn Model.find(self, key: YesKey) -> Yes? { copy @yeses.first_where(yes => yes.key == key) }
 
-fn Model.counts(self, key: YesKey) -> Bool { @find(key) is some(yes) and yes.suspended is none }
+fn Model.has_passed(self, end: Text?) -> Bool { end is some(time) and time <= @now }
+
+fn Model.status_of(self, yes: Yes) -> Text {
+  yes.suspended else if @has_passed(yes.end) { "expired" } else { "active" }
+}
+
+fn Model.counts(self, key: YesKey) -> Bool {
+  @find(key) is some(yes) and @status_of(yes) == "active"
+}
 
 fn Model.sees(self, app: Int, account: Int, data_type: DataType) -> Bool {
   holders = @holders_of(account)
   holders.size > 0 and holders.all(who => @counts(YesKey { who, app, account, data_type }))
 }
 
+fn Model.seen_until(self, app: Int, account: Int, data_types: [DataType]) -> Text? {
+  ends = @yeses
+    .filter(yes => yes.key.app == app and yes.key.account == account)
+    .filter(yes => data_types.has(yes.key.data_type))
+    .filter_map(yes => copy yes.end)
+  copy ends.sorted().first()
+}
+
 fn Model.is_seen(self, yes: Yes) -> Bool { @sees(yes.key.app, yes.key.account, yes.key.data_type) }
 
 fn Model.note(edit self, cause: Str, yes: Yes, outcome: Str) {
   YesKey { who, app, account, data_type } = yes.key
-  @history.push((who, "{@now} {cause} {account} {app} {yes.company} {data_type.name} {outcome}"))
+  var entry = "{@now} {cause} {account} {app} {yes.company} {data_type.name} {outcome}"
+  if outcome == "approved" and yes.end is some(end) { entry.add(" until {end}") }
+  @history.push((who, entry))
 }
 
 fn Model.put(edit self, cause: Str, yes: Yes) {
@@ -76,11 +95,18 @@ fn Model.end(edit self, cause: Str, is_ended: fn(YesKey) -> Bool) {
 }
 
 // Each choice is an account and its data types. If one is refused, none is saved.
-pub fn Model.agree(edit self, who: Int, app: Int, choices: [(Int, List<DataType>)]) -> Int {
+pub fn Model.agree(
+  edit self,
+  who: Int,
+  app: Int,
+  choices: [(Int, List<DataType>)],
+  end: Text?,
+) -> Int {
   target = copy @apps[app - 1]
   if not target.is_live { return 409 }
   if not choices.all(choice => @holders.has((choice.0, who))) { return 404 }
   if not choices.all(choice => choice.1.all(wanted => target.asks_for.has(wanted))) { return 422 }
+  if @has_passed(end) { return 422 }
 
   for (account, wanted) in choices {
     @end(
@@ -90,7 +116,7 @@ pub fn Model.agree(edit self, who: Int, app: Int, choices: [(Int, List<DataType>
     )
     for data_type in wanted {
       key = YesKey { who, app, account, data_type }
-      @put("consent_given", Yes { key, company: target.owner, given_at: @now })
+      @put("consent_given", Yes { key, company: target.owner, given_at: @now, end })
     }
   }
 
@@ -166,11 +192,12 @@ pub fn name_of(party: Int) -> Str { ["Ann", "Bo", "Cy", "Acme", "Zeta"][party - 
 
 fn page_of(items: [Text]) -> Text { "\{\"items\":[{items.join(",")}]}" }
 
-data Permission is Json { account_id: Int, data_types: List<DataType> }
+data Permission is Json { account_id: Int, data_types: List<DataType>, shared_until: Text? }
 
 pub fn Model.permission(self, app: Int, account_id: Int) -> Text {
   data_types = DataType.all.filter(data_type => @sees(app, account_id, data_type))
-  json.encode(Permission { account_id, data_types })
+  shared_until = @seen_until(app, account_id, data_types)
+  json.encode(Permission { account_id, data_types, shared_until })
 }
 
 pub fn Model.accounts_seen_by(self, app: Int) -> List<Int> {
@@ -189,6 +216,7 @@ data Approval {
   provider_id: Int,
   status: Text,
   given_at: Text,
+  expires_at: Text?,
 }
 
 pub fn Model.consents(self, who: Int) -> Text {
@@ -200,8 +228,9 @@ pub fn Model.consents(self, who: Int) -> Text {
         account_id: yes.key.account,
         data_type: yes.key.data_type,
         provider_id: yes.company,
-        status: yes.suspended else "active",
+        status: @status_of(yes),
         given_at: yes.given_at,
+        expires_at: yes.end,
       })
 
     if approvals.is_empty() { return none }
@@ -209,12 +238,19 @@ pub fn Model.consents(self, who: Int) -> Text {
   }))
 }
 
-data Named { id: Int, name: Text, given_at: Text? = none, suspended: Text? = none }
+data Named {
+  id: Int,
+  name: Text,
+  given_at: Text? = none,
+  expires_at: Text? = none,
+  suspended: Text? = none,
+}
 
 data AccessView {
   company: Named,
   app: Named,
   data_type: DataType,
+  shared_until: Text? = none,
   approved_by: List<Named> = [],
   waiting_for: List<Named> = [],
 }
@@ -243,14 +279,22 @@ fn Model.account_view(self, account: Int) -> AccountView {
       var entry = AccessView { company, app: Named { id: app, name: "App {app}" }, data_type }
       for who in holders {
         found = @find(YesKey { who, app, account, data_type })
-        if found is some(yes) and yes.suspended is none {
-          entry.approved_by.push(Named { ..named(who), given_at: yes.given_at })
+        if found is some(yes) and @counts(yes.key) {
+          entry.approved_by.push(Named {
+            ..named(who),
+            given_at: yes.given_at,
+            expires_at: yes.end,
+          })
         } else {
-          entry.waiting_for.push(Named { ..named(who), suspended: found?.suspended })
+          entry.waiting_for.push(Named {
+            ..named(who),
+            suspended: found.map(yes => @status_of(yes)),
+          })
         }
       }
 
       if @sees(app, account, data_type) {
+        entry.shared_until = @seen_until(app, account, [data_type])
         view.shared.push(entry)
       } else if holders.any(who => @find(YesKey { who, app, account, data_type }) is not none) {
         view.pending.push(entry)
@@ -261,8 +305,8 @@ fn Model.account_view(self, account: Int) -> AccountView {
   view
 }
 
-// Returns each entry as "TIME CAUSE ACCOUNT APP COMPANY TYPE OUTCOME", in sorted order, since the
-// entries of one change may come in any.
+// Returns each entry as "TIME CAUSE ACCOUNT APP COMPANY TYPE OUTCOME", with any end after that.
+// They're sorted, since the entries of one change may come in any order.
 pub fn Model.history_of(self, who: Int) -> List<Text> {
   @history.filter(pair => pair.0 == who).map(pair => copy pair.1).sorted()
 }

@@ -29,6 +29,7 @@ data AccessView is Json {
   company: Named,
   app: AppName,
   data_type: DataType,
+  shared_until: Moment?,
   approved_by: List<Approver>,
   waiting_for: List<Awaited>,
 }
@@ -135,6 +136,7 @@ fn access_view(
     company: names[app.provider_id],
     app: AppName { id: app.id, name: app.name },
     data_type,
+    shared_until: if standing.is_shared { account.shared_until(standing.access) } else { none },
     approved_by: standing.approved_by.map(id => {
       approval = account.approvals[ApprovalKey { app_id: app.id, data_type, customer_id: id }]
       Approver {

@@ -8,20 +8,22 @@ import server/owned
 import server/verbs { Verbs }
 import ./access
 import ./apps { App, AppId }
+import ./ends
 import ./register { AccountId }
-import ./sharing { Account, DataType }
+import ./sharing { Account, DataType, access_of }
 
 pub fn add_routes(edit router: http.Router<Text>) {
   router.query("GET /apps/:app_id/permissions", list_permissions)
   router.query("GET /apps/:app_id/permissions/:account_id", show_permission)
 }
 
-data Permission is Json { account_id: AccountId, data_types: List<DataType> }
+// `shared_until` is when the first of these data types will stop being shared.
+data Permission is Json { account_id: AccountId, data_types: List<DataType>, shared_until: Moment? }
 
 // `permission` has just what the app may read of its account, which is one of `accounts`.
 spec fn is_exact(permission: Permission, accounts: Map<AccountId, Account>, app: App) -> Bool {
   accounts.get(permission.account_id) is some(account) and every data_type: DataType {
-    permission.data_types.has(data_type) == account.shares(sharing.access_of(app, data_type))
+    permission.data_types.has(data_type) == account.shares(access_of(app, data_type))
   }
 }
 
@@ -82,8 +84,15 @@ fn permissions_in(accounts: Map<AccountId, Account>, app: App) -> List<Permissio
   }
 
   accounts
-    .map((account_id, account) => Permission { account_id, data_types: account.shared_with(app) })
+    .map((account_id, account) => permission_for(account_id, account, app))
     .filter(permission => not permission.data_types.is_empty())
+}
+
+fn permission_for(account_id: AccountId, account: Account, app: App) -> Permission {
+  data_types = account.shared_with(app)
+  shared_until =
+    ends.earliest(data_types.map(data_type => account.shared_until(access_of(app, data_type))))
+  Permission { account_id, data_types, shared_until }
 }
 
 fn show_permission(
@@ -96,7 +105,7 @@ fn show_permission(
 
   app = app_for(user, edit tx, app_id)
   loaded = register.load(edit tx, [account_id], :apps([app.id]), Clock.now())
-  Permission { account_id, data_types: loaded[account_id].shared_with(app) }
+  permission_for(account_id, loaded[account_id], app)
 }
 
 fn app_for(user: MaybeStaff<Text>, edit tx: Tx, app_id: AppId) -> App {

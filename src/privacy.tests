@@ -94,3 +94,23 @@ fn share_new_account(
   for holder in holders { consent(holder, app, owner, [(account, [:balances])]) }
   scenes.admin().get("/accounts/{account}")
 }
+
+test "a provider learns no end but the one at which it has to stop reading" {
+  set_time_limit(10m)
+  two_worlds.run(with_server, worlds => {
+    Bank { ann, bo, acme, budget, own, joint, .. } = new_bank()
+    hour = Clock.now().round_down(1h)
+    consent(ann, budget, acme, [(joint, [:balances])])
+    consent(bo, budget, acme, [(joint, [:balances])], until: hour + 48h)
+    pending = open_account("1003", [ann, bo])
+
+    _ = worlds.secretly(owner: ann.client, outsiders: [acme.client], () => {
+      consent(ann, budget, acme, [(own, [:balances])], until: hour + 5m)
+      consent(ann, budget, acme, [(pending, [:balances])], until: hour + 24h)
+      try_consent(ann, budget, acme, [(joint, [:balances, :transactions])], until: hour + 72h)
+    })
+
+    scenarios.wait(5m)
+    worlds.also_get(["/apps/{budget}/permissions?limit=1"])
+  })
+}

@@ -258,7 +258,8 @@ fn Difference.add(edit self, account_id: AccountId, before: Account, after: Acco
 fn Difference.add_effect(edit self, row: ApprovalRow, outcome: Outcome) {
   ApprovalRow { account_id, key, approval } = row
   provider_id = approval.provider_id
-  @effects.push(Effect { event_id: @event_id, account_id, key, provider_id, outcome })
+  expires_at = if outcome is :approved { approval.expires_at } else { none }
+  @effects.push(Effect { event_id: @event_id, account_id, key, provider_id, outcome, expires_at })
 }
 
 fn holders_only_in(account_id: AccountId, one: Account, other: Account) -> List<Holder> {

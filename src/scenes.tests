@@ -2,6 +2,7 @@
 // and clock.
 import json
 import keys { FakeKeys }
+import time
 import server/db { Schema }
 import server/scenarios { Reply, TestClient, as_user }
 import server/test_db
@@ -114,6 +115,13 @@ pub fn permitted(owner: Actor, app_id: Int) -> List<Text> {
   }
 
   lines
+}
+
+// Returns the end of the app's permission for the account, which has to be shared.
+pub fn shared_until(app_id: Int, account_id: Int) -> Moment? {
+  permission = json.parse(admin().get("/apps/{app_id}/permissions/{account_id}").body)
+  expect permission.at("data_types").items().count() > 0
+  permission.at("shared_until").opt_text().map(text => time.parse(text) else panic("not a time"))
 }
 
 pub fn try_change_holders(account_id: Int, joining: [Actor] = [], leaving: [Actor] = []) -> Reply {

@@ -102,6 +102,14 @@ pub fn Account.shares(self, access: Access) -> Bool {
   not @holders.is_empty() and @holders.all(holder => @is_approved_by(holder, access))
 }
 
+// Returns when the sharing of `access` will stop, which only means something if it's shared.
+pub fn Account.shared_until(self, access: Access) -> Moment? {
+  ends.earliest(@holders.map(customer_id => {
+    key = ApprovalKey { app_id: access.app_id, data_type: access.data_type, customer_id }
+    @approvals.get(key)?.expires_at
+  }))
+}
+
 // Returns what the app may read, under its present owner.
 pub fn Account.shared_with(self, app: App) -> List<DataType> {
   claim every data_type: DataType {
