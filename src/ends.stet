@@ -5,12 +5,18 @@ pub fn is_before(time: Moment, end: Moment?) -> Bool {
   if end is some(last) { time < last } else { true }
 }
 
+pub fn earlier(one: Moment?, other: Moment?) -> Moment? {
+  min(one else return other, other else return one)
+}
+
 pub fn earliest(ends: [Moment?]) -> Moment? {
   claim every time: Moment {
     is_before(time, result) == every end in ends { is_before(time, end) }
   }
 
-  ends.filter_map(end => end).min()
+  var first: Moment? = none
+  for end in ends { first = earlier(first, end) }
+  first
 }
 
 // When a customer agreed, and until when.

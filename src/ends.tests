@@ -22,7 +22,7 @@ test "an approval runs out while no server is running, and that isn't recorded" 
     expect permitted(acme, budget) == ["1 balances"] and shared_until(budget, own) == t1
     expect ann.client.get("/overview").text_at("items.0.shared.0.shared_until") == "{t1}"
     expect ann.client.get("/history").text_at("items.0.expires_at") == "{t1}"
-    expect ann.client.get("/consents").text_at("items.0.approvals.0.expires_at") == "{t1}"
+    expect approvals_of(ann) == ["1 1 balances active until {t1}"]
     records = (admin().get("/events").body, ann.client.get("/history").body)
 
     kill()
@@ -31,7 +31,7 @@ test "an approval runs out while no server is running, and that isn't recorded" 
     expect permitted(acme, budget).is_empty()
     expect acme.client.get("/apps/{budget}/permissions/{own}").body
       == `{"account_id":1,"data_types":[]}`
-    expect approvals_of(ann) == ["1 1 balances expired"]
+    expect approvals_of(ann) == ["1 1 balances expired until {t1}"]
 
     overview = ann.client.get("/overview")
     expect overview.json_at("items.0.shared") == "[]"
@@ -74,4 +74,48 @@ test "an end has to be an RFC 3339 time in the future, and is shown in UTC" {
 fn agreement_until(end: Str) -> Text {
   accounts = `[{"account_id":1,"data_types":["balances"]}]`
   "\{\"provider_id\":4,\"accounts\":{accounts},\"expires_at\":{end}}"
+}
+
+test "when a holder leaves before their end, the other's approval is cut back to it" {
+  with_bank((Bank { ann, bo, acme, budget, joint, .. }) => {
+    (t1, _, _) = three_ends()
+    given = try_consent(ann, budget, acme, [(joint, [:balances, :transactions])])
+    consent(bo, budget, acme, [(joint, [:balances])], until: t1)
+    wait(1s)
+    scenes.change_holders(joint, leaving: [bo])
+    expect shared_until(budget, joint) == t1
+    expect approvals_of(ann) == ["1 2 balances active until {t1}", "1 2 transactions holder_left"]
+    expect ann.client.get("/consents").text_at("items.0.approvals.0.given_at")
+      == given.text_at("approvals.0.given_at")
+  })
+}
+
+test "only an approval that's cut back gets a history entry" {
+  with_bank((Bank { ann, bo, acme, budget, joint, .. }) => {
+    (t1, _, _) = three_ends()
+    cy = scenes.enroll("Cy", :customer)
+    scenes.change_holders(joint, joining: [cy])
+    consent(ann, budget, acme, [(joint, [:balances])])
+    for holder in [bo, cy] {
+      consent(holder, budget, acme, [(joint, [:balances])], until: t1)
+    }
+
+    scenes.change_holders(joint, leaving: [bo])
+
+    history = ann.client.get("/history")
+    expect ["outcome", "cause", "expires_at"].map(field => history.text_at("items.0.{field}"))
+      == ["shortened", "holders_changed", "{t1}"]
+    expect cy.client.get("/history").int_at("items.size") == 1
+  })
+}
+
+test "when a holder leaves after their end, sharing doesn't start again" {
+  with_bank((Bank { ann, bo, acme, budget, joint, .. }) => {
+    (t1, _, _) = three_ends()
+    consent(ann, budget, acme, [(joint, [:balances])])
+    consent(bo, budget, acme, [(joint, [:balances])], until: t1)
+    wait_until(t1)
+    scenes.change_holders(joint, leaving: [bo])
+    expect permitted(acme, budget).is_empty() and approvals_of(ann) == ["1 2 balances holder_left"]
+  })
 }

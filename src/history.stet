@@ -54,7 +54,7 @@ data Event is Json, Row {
 
 Event is tables.Shared { name = "event" }
 
-pub type Outcome = approved | suspended | ended
+pub type Outcome = approved | shortened | suspended | ended
 pub Outcome is Json
 pub Outcome is Row
 

@@ -86,7 +86,10 @@ fn act(edit expected: Model, cast: Cast, action: Action) {
       kill()
       start([])
     }
-    :pass(minutes) => wait(1m * minutes)
+    :pass(minutes) => {
+      wait(1m * minutes)
+      expected.now = minute_of(Clock.now())
+    }
   }
 }
 
@@ -243,4 +246,18 @@ test "a consent for two accounts agrees with the model when either is refused" {
   who = each(2, 3, 4)
   (first, second) = each((Kinds.both, Kinds.balances), (:balances, :both))
   compare([:swap(1, 4, 2), :ask_for(1, :balances), :agree_on_both(who, 1, first, second)])
+}
+
+// Ann's end comes first, then Bo's and then Cy's. The wait decides how many of them have passed.
+test "a change of holders agrees with the model, whoever's approval has run out" {
+  set_time_limit(10m)
+  compare([
+    :join_or_leave(4, 2),
+    :agree_for(5, 2, 1, 2, :both),
+    :agree_for(5, 3, 1, 2, :balances),
+    :agree_for(9, 4, 1, 2, :both),
+    :pass(each(0, 1, 2)),
+    :join_or_leave(each(2, 3, 4), 2),
+    :swap(2, 2, 3),
+  ])
 }

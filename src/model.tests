@@ -75,18 +75,22 @@ fn Model.seen_until(self, app: Int, account: Int, data_types: [DataType]) -> Tex
 
 fn Model.is_seen(self, yes: Yes) -> Bool { @sees(yes.key.app, yes.key.account, yes.key.data_type) }
 
+fn Model.stop_of(self, yes: Yes) -> Text? {
+  @seen_until(yes.key.app, yes.key.account, [yes.key.data_type])
+}
+
 fn Model.note(edit self, cause: Str, yes: Yes, outcome: Str) {
   YesKey { who, app, account, data_type } = yes.key
   var entry = "{@now} {cause} {account} {app} {yes.company} {data_type.name} {outcome}"
-  if outcome == "approved" and yes.end is some(end) { entry.add(" until {end}") }
+  if outcome is "approved" | "shortened" and yes.end is some(end) { entry.add(" until {end}") }
   @history.push((who, entry))
 }
 
-fn Model.put(edit self, cause: Str, yes: Yes) {
+fn Model.put(edit self, cause: Str, yes: Yes, outcome: Str = "approved") {
   if @yeses.has(yes) { return }
   @yeses.retain(other => other.key != yes.key)
   @yeses.push(yes)
-  @note(cause, yes, if yes.suspended is none { "approved" } else { "suspended" })
+  @note(cause, yes, if yes.suspended is none { outcome } else { "suspended" })
 }
 
 fn Model.end(edit self, cause: Str, is_ended: fn(YesKey) -> Bool) {
@@ -140,6 +144,10 @@ pub fn Model.change_holders(edit self, account: Int, joining: [Int], leaving: [I
   @end("holders_changed", key => key.account == account and leaving.has(key.who))
   for yes in @yeses.filter(yes => @is_seen(yes) and not before.is_seen(yes)) {
     @put("holders_changed", Yes { ..yes, suspended: "holder_left" })
+  }
+
+  for yes in @yeses.filter(yes => yes.key.account == account and @is_seen(yes)) {
+    @put("holders_changed", Yes { ..yes, end: before.stop_of(yes) }, "shortened")
   }
 
   204

@@ -133,8 +133,10 @@ pub fn change(edit tx: Tx, event_id: EventId, ids: [AccountId], wanted: Change) 
       and Difference.save never failed
   }
 
+  // All that a change of holders does to an approval that stays active is to cut it back.
+  if_active: Outcome = if wanted is :holders(_, _) { :shortened } else { :approved }
   for batch in in_batches(lock(edit tx, ids)) {
-    var difference = Difference { event_id }
+    var difference = Difference { event_id, if_active }
     for id, before in load(edit tx, batch, wanted.scope(), Clock.now()) {
       var after = copy before
       wanted.apply(id, edit after)
@@ -226,6 +228,7 @@ fn begin_long_change(edit tx: Tx) {
 // The rows to delete and to insert. An approval that has changed is in both lists.
 type Difference {
   event_id: EventId,
+  if_active: Outcome,  // what the history says of an approval that's saved as active
   effects: List<Effect> = [],
   old_holders: List<Holder> = [],
   new_holders: List<Holder> = [],
@@ -250,7 +253,7 @@ fn Difference.add(edit self, account_id: AccountId, before: Account, after: Acco
   }
 
   for row in approvals_only_in(account_id, after, before) {
-    @add_effect(row, if row.approval.status is :active { :approved } else { :suspended })
+    @add_effect(row, if row.approval.status is :active { @if_active } else { :suspended })
     @new_approvals.push(row)
   }
 }
@@ -258,7 +261,7 @@ fn Difference.add(edit self, account_id: AccountId, before: Account, after: Acco
 fn Difference.add_effect(edit self, row: ApprovalRow, outcome: Outcome) {
   ApprovalRow { account_id, key, approval } = row
   provider_id = approval.provider_id
-  expires_at = if outcome is :approved { approval.expires_at } else { none }
+  expires_at = if outcome is :approved | :shortened { approval.expires_at } else { none }
   @effects.push(Effect { event_id: @event_id, account_id, key, provider_id, outcome, expires_at })
 }
 

@@ -75,14 +75,16 @@ pub fn consent(
   expect try_consent(customer, app_id, provider, accounts, until).status() == 200
 }
 
-// Returns the customer's approvals, each as "APP ACCOUNT TYPE STATUS".
+// Returns the customer's approvals, each as "APP ACCOUNT TYPE STATUS", and then any "until END".
 pub fn approvals_of(customer: Actor) -> List<Text> {
   var lines = List<Text>()
   page = json.parse(customer.client.get("/consents").body)
   for item in page.at("items").items() {
     for approval in item.at("approvals").items() {
       pairing = "{approval.at("account_id").int()} {approval.at("data_type").text()}"
-      lines.push("{item.at("app_id").int()} {pairing} {approval.at("status").text()}")
+      var line = "{item.at("app_id").int()} {pairing} {approval.at("status").text()}"
+      if approval.at("expires_at").opt_text() is some(end) { line.add(" until {end}") }
+      lines.push(line)
     }
   }
 

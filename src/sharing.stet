@@ -236,6 +236,7 @@ pub type HolderRefusal = already_a_holder | not_a_holder
 
 // Whoever joins has approved nothing, so all sharing waits for them. Whoever leaves takes their
 // approvals along. If they were all that held an access back, the others have to agree to it again.
+// If their end was the earliest, the others' are cut back to it.
 pub fn Account.change_holders(edit self, joining: [PartyId], leaving: [PartyId]) {
   claim succeeds
     == (joining.all(id => not (old @holders).has(id)) and leaving.all(id => (old @holders).has(id)))
@@ -258,12 +259,20 @@ pub fn Account.change_holders(edit self, joining: [PartyId], leaving: [PartyId])
   }
 
   // Otherwise one is suspended if, and only if, it's for something that would start to be shared.
+  // One for something that was shared ends when that would have stopped.
   claim every key, was in old @approvals {
     access = access_approved(key, was)
     would_start = not (old self).shares(access)
       and every holder in @holders { (old self).is_approved_by(holder, access) }
     if succeeds and joining.is_empty() and @approvals.has(key) {
-      @approvals[key] == if would_start { Approval { ..was, status: :holder_left } } else { was }
+      @approvals[key]
+        == if would_start {
+          Approval { ..was, status: :holder_left }
+        } else if (old self).shares(access) {
+          Approval { ..was, expires_at: (old self).shared_until(access) }
+        } else {
+          was
+        }
     }
   }
 
@@ -310,6 +319,17 @@ pub fn Account.change_holders(edit self, joining: [PartyId], leaving: [PartyId])
   }
 
   @suspend_unless_shared_in(before)
+  @cut_back_to(before)
+}
+
+// Has whatever is shared stop no later than it would have in `before`.
+fn Account.cut_back_to(edit self, before: Account) {
+  stops = Map.of(@all_shared().keys(), access => (access, before.shared_until(access)))
+  for key, edit approval in @approvals {
+    if stops.get(access_approved(key, approval)) is some(stop) {
+      approval.expires_at = ends.earlier(approval.expires_at, stop)
+    }
+  }
 }
 
 fn Account.suspend_unless_shared_in(edit self, before: Account) {
@@ -326,7 +346,8 @@ fn Account.suspend_unless_shared_in(edit self, before: Account) {
   }
 
   changed = copy self
-  started = @shared_since(before)
+  var started = @all_shared()
+  started.retain(access => not before.shares(access))
   for key, approval in changed.approvals {
     invariant identical(@holders, changed.holders)
     invariant every each: ApprovalKey { @approvals.has(each) == changed.approvals.has(each) }
@@ -353,15 +374,12 @@ fn Account.suspend_unless_shared_in(edit self, before: Account) {
   }
 }
 
-// Returns what's shared now and wasn't in `before`. It asks the holders once about each access, and
-// not once for each approval.
-fn Account.shared_since(self, before: Account) -> Set<Access> {
-  claim every access: Access {
-    result.has(access) == (@shares(access) and not before.shares(access))
-  }
+// It asks the holders once about each access, and not once for each approval.
+fn Account.all_shared(self) -> Set<Access> {
+  claim every access: Access { result.has(access) == @shares(access) }
 
   var accesses = Set.of(@approvals.map((key, approval) => access_approved(key, approval)))
-  accesses.retain(access => @shares(access) and not before.shares(access))
+  accesses.retain(access => @shares(access))
   accesses
 }
 
