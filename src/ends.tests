@@ -119,3 +119,40 @@ test "when a holder leaves after their end, sharing doesn't start again" {
     expect permitted(acme, budget).is_empty() and approvals_of(ann) == ["1 2 balances holder_left"]
   })
 }
+
+test "a merger doesn't share a joint account for longer than the absorbed app would have" {
+  with_bank((Bank { ann, bo, acme, budget, joint, .. }) => {
+    (t1, t2, t3) = three_ends()
+    saver = scenes.add_app(acme, "Saver", [:balances])
+    consent(ann, budget, acme, [(joint, [:balances])], until: t1)
+    consent(ann, saver, acme, [(joint, [:balances])], until: t3)
+    consent(bo, budget, acme, [(joint, [:balances])], until: t2)
+
+    is_late = each(false, true)
+    if is_late { wait_until(t1) }
+    scenes.merge(budget, saver)
+    expect approvals_of(ann) == ["2 2 balances active until {t3}"]
+    if is_late {
+      expect approvals_of(bo) == ["2 2 balances app_merged until {t2}"]
+      expect permitted(acme, saver).is_empty()
+    } else {
+      expect approvals_of(bo) == ["2 2 balances active until {t1}"]
+      expect shared_until(saver, joint) == t1
+    }
+  })
+}
+
+test "a permission has the earliest end among its data types" {
+  with_bank((Bank { ann, acme, budget, own, .. }) => {
+    (t1, _, t3) = three_ends()
+    saver = scenes.add_app(acme, "Saver", [:balances, :transactions])
+    consent(ann, budget, acme, [(own, [:transactions])], until: t1)
+    consent(ann, saver, acme, [(own, [:balances])], until: t3)
+    scenes.merge(budget, saver)
+    expect permitted(acme, saver) == ["1 balances", "1 transactions"]
+    expect shared_until(saver, own) == t1
+
+    wait_until(t1)
+    expect permitted(acme, saver) == ["1 balances"] and shared_until(saver, own) == t3
+  })
+}

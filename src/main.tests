@@ -261,3 +261,22 @@ test "a change of holders agrees with the model, whoever's approval has run out"
     :swap(2, 2, 3),
   ])
 }
+
+// Ann's end for the second app comes first, then hers for the first app, and then Bo's.
+test "each change to an app agrees with the model, whichever approvals have run out" {
+  set_time_limit(10m)
+  compare([
+    :agree_for(4, 2, 2, 2, :balances),
+    :agree_for(4, 2, 1, 2, :both),
+    :agree_for(4, 3, 1, 2, :both),
+    :pass(each(0, 1, 2)),
+    each(
+      Action.merge(1, 2),
+      :merge(2, 1),
+      :merge(1, 3),
+      :sell(1),
+      :ask_for(1, :balances),
+      :retire(1),
+    ),
+  ])
+}

@@ -175,7 +175,11 @@ pub fn Model.merge(edit self, from: Int, into: Int) -> Int {
     key = YesKey { ..yes.key, app: into }
     if not survivor.asks_for.has(key.data_type) or before.counts(key) { continue }
     was_read = before.is_seen(yes) and absorbed.owner == survivor.owner
-    @put("app_merged", Yes { ..yes, key, suspended: if was_read { none } else { "app_merged" } })
+    if was_read {
+      @put("app_merged", Yes { ..yes, key, end: before.stop_of(yes) })
+    } else {
+      @put("app_merged", Yes { ..yes, key, suspended: "app_merged" })
+    }
   }
 
   200

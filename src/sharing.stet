@@ -430,7 +430,8 @@ pub fn Account.narrow_app(edit self, app_id: AppId, kept: [DataType]) {
 // Moves the approvals for `absorbed` to `survivor`, and ends those for data types that it doesn't
 // ask for. One stays active only if its company was already reading that data. Otherwise the
 // survivor's owner would get what was given to another, or two holders' halves would add up to a
-// whole.
+// whole. It ends when that reading would have stopped, since the holder whose end came first may
+// have a later one for the survivor.
 pub fn Account.merge_apps(edit self, absorbed: App, survivor: App) {
   require absorbed.id != survivor.id
 
@@ -481,7 +482,10 @@ pub fn Account.merge_apps(edit self, absorbed: App, survivor: App) {
   }
 
   before = copy self
-  was_read = @shared_with(absorbed)
+  read_until = Map.of(@shared_with(absorbed), data_type => {
+    (data_type, before.shared_until(access_of(absorbed, data_type)))
+  })
+
   @narrow_app(absorbed.id, [])
   for key, approval in before.approvals {
     invariant identical(@holders, before.holders)
@@ -499,9 +503,9 @@ pub fn Account.merge_apps(edit self, absorbed: App, survivor: App) {
     if key.app_id != absorbed.id or not survivor.data_types.has(key.data_type) { continue }
     if before.is_approved_by(key.customer_id, access_of(survivor, key.data_type)) { continue }
 
-    stays_active = absorbed.provider_id == survivor.provider_id and was_read.has(key.data_type)
+    stays_active = absorbed.provider_id == survivor.provider_id and read_until.has(key.data_type)
     @approvals[ApprovalKey { ..key, app_id: survivor.id }] = if stays_active {
-      approval
+      Approval { ..approval, expires_at: read_until[key.data_type] }
     } else {
       Approval { ..approval, status: :app_merged }
     }
@@ -546,5 +550,6 @@ spec fn Account.approval_after_merger(
 
   was_read =
     absorbed.provider_id == survivor.provider_id and @shares(access_of(absorbed, data_type))
-  if was_read { moved } else { Approval { ..moved, status: :app_merged } }
+  if not was_read { return Approval { ..moved, status: :app_merged } }
+  Approval { ..moved, expires_at: @shared_until(access_of(absorbed, data_type)) }
 }
