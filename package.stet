@@ -9,6 +9,6 @@ limits src/main.stet
   only src/access, src/apps, src/history, src/register may use server/tables
   nobody may use db.unchecked
 
-  // An approval is only added by a `Change`, and src/main.stet claims whose request that takes.
-  only src/changes may use src/sharing.Account.approve
+  // An approval is only added or renewed by a `Change`. src/main.stet claims who may ask for one.
+  only src/changes may use src/sharing.Account.approve, src/sharing.Account.renew
   only src/register may use src/sharing.Account.new

@@ -26,6 +26,7 @@ fn set_up_customer(name: Str) -> access_test.Customer {
   apps = ["Budget", "Tax"].map(app => scenes.add_app(provider, app, DataType.all))
   for app in apps {
     consent(customer, app, provider, accounts.map(id => (id, copy DataType.all)))
+    scenes.renew(customer, app, provider)
   }
 
   seller = enroll("A seller", :provider)
@@ -58,13 +59,15 @@ fn read_two_pages(client: scenarios.TestClient, path: Str) {
 test "each route keeps customers and providers apart" {
   set_time_limit(10m)
   access_test.run(with_server, set_up_customer, read_rows: test_db.rows, except: [
-    // Anyone may look an app up, and any customer may consent to it.
+    // Anyone may look an app up, and any customer may consent to it and renew that.
     :shared("/providers"),
     :shared_reply("GET /apps"),
     :shared_input("GET /apps", "provider_id"),
     :shared_input("GET /apps/:id", "id"),
     :shared_input("POST /consents/:app_id", "app_id"),
     :shared_input("POST /consents/:app_id", "provider_id"),
+    :shared_input("POST /consents/:app_id/renewal", "app_id"),
+    :shared_input("POST /consents/:app_id/renewal", "provider_id"),
   ])
 }
 

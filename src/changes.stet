@@ -9,6 +9,7 @@ import ./sharing { Access, Account, ApprovalKey, DataType }
 
 pub type Change =
   | consent(Consent)
+  | renewal(customer_id: PartyId, app: App, period: Period)
   | withdrawal(customer_id: PartyId, app_id: AppId)
   | holders(joining: List<PartyId>, leaving: List<PartyId>)
   | sale(AppId)
@@ -32,6 +33,7 @@ pub spec fn Scope.covers(self, app_id: AppId) -> Bool {
 pub fn Change.scope(self) -> Scope {
   match self {
     :consent(consent) => :apps([consent.app.id])
+    :renewal(_, app, _) => :apps([app.id])
     :withdrawal(_, app_id) | :sale(app_id) | :narrowing(app_id, _) => :apps([app_id])
     :merger(absorbed, survivor) => :apps([absorbed.id, survivor.id])
     :holders(_, _) => :all_apps
@@ -56,6 +58,7 @@ pub fn Change.apply(self, id: AccountId, edit account: Account) {
         fail error_for(refusal)
       }
     }
+    :renewal(customer_id, app, period) => account.renew(customer_id, app, period)
     :withdrawal(customer_id, app_id) => account.withdraw(customer_id, app_id)
     :holders(joining, leaving) => account.change_holders(joining, leaving) catch refusal {
       fail error.conflict("That doesn't match the account's holders.", code: "{refusal}")

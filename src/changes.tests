@@ -34,6 +34,7 @@ test "every kind of change is quick on an account with very many holders" {
   period = Period { given_at: now, expires_at: none }
   (change, reader, readable) = each(
     (Change.consent(Consent { customer_id: first, app, chosen, period }), 1, 1),
+    (:renewal(first, app, period), 1, 6),
     (:withdrawal(first, app.id), 1, 0),
     (:holders([], [first]), 1, 6),
     (:holders([PartyId(-1)], []), 1, 0),

@@ -19,6 +19,7 @@ pub fn add_routes(edit router: http.Router<Text>) {
   router.query("GET /consents", list_consents)
   router.with(register.large_change_limits, group => {
     group.change("POST /consents/:app_id", give)
+    group.change("POST /consents/:app_id/renewal", renew)
     group.change("DELETE /consents/:app_id", withdraw)
     group.change("DELETE /consents/:app_id/accounts/:account_id", withdraw_account)
   })
@@ -109,6 +110,34 @@ fn check_holds(edit tx: Tx, customer: Customer, ids: [AccountId]) {
   if held.size != ids.size { fail error.not_found() }
 }
 
+data Renewal is Json { provider_id: PartyId, expires_at: Timestamp? = none }
+
+// Like a withdrawal, this goes a page of accounts at a time, and isn't a long change.
+fn renew(customer: Customer, edit tx: Tx, app_id: AppId, renewal: Renewal) {
+  app = apps.lock(edit tx, app_id)
+  app.check_owner(renewal.provider_id)
+  period = period_until(renewal.expires_at)
+
+  renewable = register.approvals_by(customer).where("app_id = {app.id} and status = 'active'")
+  var ids = first_accounts(edit tx, renewable)
+  event = history.record(edit tx, customer.id, :consent_renewed(OfApp { app_id }))
+  while ids.last() is some(last) {
+    register.change(edit tx, event, ids, :renewal(customer.id, app, period))
+    ids = register.next_accounts(edit tx, renewable, last)
+  }
+
+  // A change of holders doesn't lock the app, so it may have left nothing to renew by the time that
+  // the accounts were locked.
+  _ = first_accounts(edit tx, renewable)
+}
+
+// Fails with 404 if there are none of these approvals.
+fn first_accounts(edit tx: Tx, approvals: sql.Rows<ApprovalRow>) -> List<AccountId> {
+  ids = register.next_accounts(edit tx, approvals, AccountId(0))
+  if ids.is_empty() { fail error.not_found() }
+  ids
+}
+
 fn withdraw(customer: Customer, edit tx: Tx, app_id: AppId) {
   withdraw_from(edit tx, customer, app_id, register.approvals_by(customer))
 }
@@ -123,8 +152,7 @@ fn withdraw_account(customer: Customer, edit tx: Tx, app_id: AppId, account_id: 
 fn withdraw_from(edit tx: Tx, customer: Customer, app_id: AppId, approvals: sql.Rows<ApprovalRow>) {
   app = apps.lock(edit tx, app_id)
   given = approvals.where("app_id = {app.id}")
-  var ids = register.next_accounts(edit tx, given, AccountId(0))
-  if ids.is_empty() { fail error.not_found() }
+  var ids = first_accounts(edit tx, given)
 
   // However large it is, this isn't a long change, or any other app's sale could get it refused.
   event = history.record(edit tx, customer.id, :consent_withdrawn(OfApp { app_id }))

@@ -67,6 +67,7 @@ test "a customer who is over their quota of writes can still withdraw" {
     consent(ann, budget, acme, [(own, [:balances])])
     for _ in 1..1000 { expect try_consent(ann, budget, acme, []).status() == 400 }
     expect try_consent(ann, budget, acme, [(joint, [:balances])]).status() == 429
+    expect scenes.try_renew(ann, budget, acme).status() == 429
     expect ann.client.delete("/consents/{budget}").status() == 204
     consent(bo, budget, acme, [(joint, [:balances])])
   })

@@ -1,8 +1,9 @@
-// Approvals that run out.
+// Approvals that run out, and their renewal.
 import keys
 import server/scenarios { kill, start, wait }
 import ./scenes {
-  Bank, admin, approvals_of, consent, permitted, shared_until, try_consent, with_bank,
+  Bank, admin, approvals_of, consent, permitted, renew, shared_until, try_consent, try_renew,
+  with_bank,
 }
 
 with scenarios
@@ -40,6 +41,7 @@ test "an approval runs out while no server is running, and that isn't recorded" 
     expect (admin().get("/events").body, ann.client.get("/history").body) == records
 
     expect ann.client.delete("/consents/{budget}").status() == 204
+    expect try_renew(ann, budget, acme).status() == 404
     expect approvals_of(ann).is_empty()
   })
 }
@@ -87,6 +89,9 @@ test "when a holder leaves before their end, the other's approval is cut back to
     expect approvals_of(ann) == ["1 2 balances active until {t1}", "1 2 transactions holder_left"]
     expect ann.client.get("/consents").text_at("items.0.approvals.0.given_at")
       == given.text_at("approvals.0.given_at")
+
+    renew(ann, budget, acme)
+    expect permitted(acme, budget) == ["2 balances"] and shared_until(budget, joint) is none
   })
 }
 
@@ -117,6 +122,7 @@ test "when a holder leaves after their end, sharing doesn't start again" {
     wait_until(t1)
     scenes.change_holders(joint, leaving: [bo])
     expect permitted(acme, budget).is_empty() and approvals_of(ann) == ["1 2 balances holder_left"]
+    expect try_renew(ann, budget, acme).status() == 404
   })
 }
 
@@ -154,5 +160,73 @@ test "a permission has the earliest end among its data types" {
 
     wait_until(t1)
     expect permitted(acme, saver) == ["1 balances"] and shared_until(saver, own) == t3
+  })
+}
+
+test "each joint holder has their own end, and renews only their own approval" {
+  with_bank((Bank { ann, bo, acme, budget, joint, .. }) => {
+    (t1, t2, t3) = three_ends()
+    consent(ann, budget, acme, [(joint, [:balances])], until: t2)
+    consent(bo, budget, acme, [(joint, [:balances])], until: t1)
+    expect shared_until(budget, joint) == t1
+    overview = bo.client.get("/overview")
+    expect overview.text_at("items.0.shared.0.approved_by.0.expires_at") == "{t2}"
+    expect overview.text_at("items.0.shared.0.approved_by.1.expires_at") == "{t1}"
+
+    wait_until(t1)
+    expect permitted(acme, budget).is_empty()
+    expect approvals_of(ann) == ["1 2 balances active until {t2}"]
+
+    renew(ann, budget, acme, until: t3)
+    expect permitted(acme, budget).is_empty()
+    expect approvals_of(bo) == ["1 2 balances expired until {t1}"]
+
+    renew(bo, budget, acme, until: t2)
+    expect shared_until(budget, joint) == t2
+    events = admin().get("/events")
+    for at, id in [bo.id, ann.id] {
+      expect events.int_at("items.{at}.actor_id") == id
+      expect events.json_at("items.{at}.details") == `{"kind":"consent_renewed","app_id":1}`
+    }
+  })
+}
+
+test "a sale suspends expired approvals, and a renewal doesn't bring them back" {
+  with_bank((Bank { ann, acme, zeta, budget, own, .. }) => {
+    (t1, t2, t3) = three_ends()
+    savings = scenes.open_account("1003", [ann])
+    consent(ann, budget, acme, [(own, [:balances]), (savings, [:balances])], until: t1)
+    wait_until(t1)
+    scenes.sell(budget, acme, zeta)
+    expect approvals_of(ann)
+      == ["1 1 balances app_sold until {t1}", "1 3 balances app_sold until {t1}"]
+
+    stale = try_renew(ann, budget, acme)
+    expect stale.status() == 409 and stale.text_at("code") == "not_the_owner"
+    expect try_renew(ann, budget, zeta).status() == 404
+
+    consent(ann, budget, zeta, [(own, [:balances])], until: t2)
+    renew(ann, budget, zeta, until: t3)
+    expect shared_until(budget, own) == t3
+    expect approvals_of(ann)
+      == ["1 1 balances active until {t3}", "1 3 balances app_sold until {t1}"]
+    for outsider in [zeta, scenes.enroll("clerk", :staff)] {
+      expect try_renew(outsider, budget, zeta).status() == 403
+    }
+  })
+}
+
+test "a renewal may bring an end forward, but not into the past" {
+  with_bank((Bank { ann, acme, budget, own, .. }) => {
+    (t1, _, _) = three_ends()
+    consent(ann, budget, acme, [(own, [:balances])])
+    malformed = `{"provider_id":4,"expires_at":"soon"}`
+    expect ann.client.post("/consents/{budget}/renewal", malformed).status() == 400
+    expect try_renew(ann, budget, acme, until: Clock.now()).text_at("code") == "already_past"
+    expect try_renew(ann, 99, acme, until: t1).status() == 404
+    expect shared_until(budget, own) is none
+
+    renew(ann, budget, acme, until: t1)
+    expect shared_until(budget, own) == t1
   })
 }

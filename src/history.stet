@@ -21,6 +21,7 @@ pub fn add_routes(edit router: http.Router<Text>) {
 
 pub type Details =
   | consent_given(OfApp)
+  | consent_renewed(OfApp)
   | consent_withdrawn(OfApp)
   | app_narrowed(OfApp)
   | app_retired(OfApp)

@@ -26,6 +26,7 @@ import ./sharing { DataType }
 claim before register.change(_, _, ids, wanted) inside db.change {
   match wanted {
     :consent(consent) => is_holder_calling(consent.customer_id, ids) and is_locked(consent.app)
+    :renewal(customer_id, app, _) => is_calling(customer_id) and is_locked(app)
     :withdrawal(customer_id, app_id) => is_calling(customer_id) and has_lock(app_id)
     :holders(_, _) => access.staff_id returned _
     :sale(app_id) => access.staff_id returned _ and has_lock(app_id)

@@ -17,6 +17,7 @@ type Action =
   | agree_for(Minutes, Who, WhichApp, WhichAccount, Kinds)
   | all_agree(WhichApp, WhichAccount, Kinds)
   | agree_on_both(Who, WhichApp, Kinds, Kinds)
+  | renew(Minutes?, Who, WhichApp)
   | withdraw(Who, WhichApp)
   | withdraw_account(Who, WhichApp, WhichAccount)
   | join_or_leave(Who, WhichAccount)
@@ -50,6 +51,11 @@ fn act(edit expected: Model, cast: Cast, action: Action) {
     }
     :all_agree(app, account, kinds) => for who in expected.holders_of(account) {
       act(edit expected, cast, :agree(who, app, account, kinds))
+    }
+    :renew(minutes, who, app) => {
+      end = minutes.map(end_after)
+      reply = scenes.try_renew(cast[who], app, cast[expected.owner_of(app)], end)
+      expect reply.status() == expected.renew(who, app, end.map(minute_of))
     }
     :withdraw(who, app) => {
       reply = cast[who].client.delete("/consents/{app}")
@@ -224,6 +230,7 @@ test "every kind of action agrees with the model, after each kind of suspension"
   action = each(
     Action.agree_on_both(2, 1, :transactions, :balances),
     :agree_on_both(3, 1, :balances, :balances),
+    :renew(9, 2, 1),
     :withdraw(2, 1),
     :withdraw_account(2, 1, 1),
     :withdraw_account(2, 1, 2),
@@ -258,6 +265,7 @@ test "a change of holders agrees with the model, whoever's approval has run out"
     :agree_for(9, 4, 1, 2, :both),
     :pass(each(0, 1, 2)),
     :join_or_leave(each(2, 3, 4), 2),
+    :renew(none, 3, 1),
     :swap(2, 2, 3),
   ])
 }

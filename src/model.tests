@@ -127,6 +127,17 @@ pub fn Model.agree(
   200
 }
 
+pub fn Model.renew(edit self, who: Int, app: Int, end: Text?) -> Int {
+  if not @apps[app - 1].is_live { return 409 }
+  if @has_passed(end) { return 422 }
+
+  renewed = @yeses
+    .filter(yes => yes.key.who == who and yes.key.app == app)
+    .filter(yes => @status_of(yes) is "active" | "expired")
+  for yes in renewed { @put("consent_renewed", Yes { ..yes, given_at: @now, end }) }
+  if renewed.is_empty() { 404 } else { 204 }
+}
+
 pub fn Model.withdraw(edit self, who: Int, app: Int, accounts: [Int]) -> Int {
   if not @apps[app - 1].is_live { return 409 }
   had = @yeses.size

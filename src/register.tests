@@ -98,6 +98,48 @@ test "a sale is saved whole or not at all, whatever fails, and its retry is reco
   })
 }
 
+test "a renewal that races a sale or a withdrawal doesn't undo it" {
+  with_bank((Bank { ann, acme, zeta, budget, own, .. }) => {
+    consent(ann, budget, acme, [(own, [:balances])])
+    is_sale = each(true, false)
+    (renewed, _) = simulate(
+      only: [],
+      () => tasks.all(
+        () => scenes.try_renew(ann, budget, acme).status(),
+        () => if is_sale {
+          scenes.try_sell(budget, acme, zeta)
+        } else {
+          ann.client.delete("/consents/{budget}")
+        },
+      ),
+    )
+    if is_sale {
+      expect renewed is 204 | 409 and approvals_of(ann) == ["1 1 balances app_sold"]
+    } else {
+      expect renewed is 204 | 404 and approvals_of(ann).is_empty()
+    }
+  })
+}
+
+test "a renewal that races a holder's leaving either comes first or says that it renewed nothing" {
+  with_bank((Bank { ann, bo, acme, budget, joint, .. }) => {
+    consent(ann, budget, acme, [(joint, [:balances])])
+    end = Clock.now() + 1h
+    (renewed, _) = simulate(
+      only: [],
+      () => tasks.all(
+        () => scenes.try_renew(ann, budget, acme, until: end).status(),
+        () => scenes.change_holders(joint, leaving: [bo]),
+      ),
+    )
+    if renewed == 204 {
+      expect approvals_of(ann) == ["1 2 balances holder_left until {end}"]
+    } else {
+      expect renewed == 404 and approvals_of(ann) == ["1 2 balances holder_left"]
+    }
+  })
+}
+
 test "a late retry of a consent doesn't undo its withdrawal" {
   with_bank((Bank { ann, acme, budget, own, .. }) => {
     retrying = scenes.Actor { ..ann, client: ann.client.with_header("idempotency-key", "k") }

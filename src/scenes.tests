@@ -75,6 +75,17 @@ pub fn consent(
   expect try_consent(customer, app_id, provider, accounts, until).status() == 200
 }
 
+pub fn try_renew(customer: Actor, app_id: Int, provider: Actor, until: Moment? = none) -> Reply {
+  body = Renewal { provider_id: provider.id, expires_at: until }
+  customer.client.post("/consents/{app_id}/renewal", json.encode(body))
+}
+
+data Renewal is json.Json { provider_id: Int, expires_at: Moment? }
+
+pub fn renew(customer: Actor, app_id: Int, provider: Actor, until: Moment? = none) {
+  expect try_renew(customer, app_id, provider, until).status() == 204
+}
+
 // Returns the customer's approvals, each as "APP ACCOUNT TYPE STATUS", and then any "until END".
 pub fn approvals_of(customer: Actor) -> List<Text> {
   var lines = List<Text>()

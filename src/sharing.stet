@@ -49,16 +49,16 @@ pub type Account {
   // Whoever has left has no approval here, and whoever joins starts with none.
   claim every key, _ in @approvals { @holders.has(key.customer_id) }
 
-  // Only a holder's approval starts sharing. A merger moves it between apps, and has its own
-  // claims.
-  claim every method except [approve, merge_apps] {
+  // Only a holder's approval or renewal starts sharing. A merger moves it between apps, and has its
+  // own claims.
+  claim every method except [approve, renew, merge_apps] {
     every access: Access {
       if @shares(access) { (old self).shares(access) }
     }
   }
 
   // An approval that was suspended, withdrawn or never given doesn't come to count by itself.
-  claim every method except [approve, merge_apps] {
+  claim every method except [approve, renew, merge_apps] {
     every holder: PartyId, access: Access {
       if @is_approved_by(holder, access) { (old self).is_approved_by(holder, access) }
     }
@@ -213,6 +213,30 @@ pub fn Account.approve(
       status: :active,
       given_at: period.given_at,
       expires_at: period.expires_at,
+    }
+  }
+}
+
+// Gives the customer's active and expired approvals for the app a new period.
+pub fn Account.renew(edit self, customer_id: PartyId, app: App, period: Period) {
+  // Nothing that was withdrawn or suspended comes back, and nobody else's approval is touched.
+  claim identical(@holders, old @holders)
+  claim every key: ApprovalKey { @approvals.has(key) == (old @approvals).has(key) }
+  claim every key, was in old @approvals {
+    is_theirs = key.customer_id == customer_id and key.app_id == app.id
+    @approvals[key]
+      == if is_theirs and was.status == :active and was.provider_id == app.provider_id {
+        Approval { ..was, given_at: period.given_at, expires_at: period.expires_at }
+      } else {
+        was
+      }
+  }
+
+  for key, edit approval in @approvals {
+    if key.customer_id != customer_id or key.app_id != app.id { continue }
+    if approval.status is :active and approval.provider_id == app.provider_id {
+      approval.given_at = period.given_at
+      approval.expires_at = period.expires_at
     }
   }
 }

@@ -127,6 +127,7 @@ def check_nothing_waits_for_a_sale(size):
     app, other = add_approved_app(acme_token, acme, accounts[:size], ann_token), add_app(acme_token)
     writes = changes_to(app, other, acme, acme_token, zeta) | {
         "consent": (ann_token, "POST", f"/consents/{app}", agreement(acme, accounts[:size])),
+        "renewal": (ann_token, "POST", f"/consents/{app}/renewal", {"provider_id": acme}),
         "withdrawal": (ann_token, "DELETE", f"/consents/{app}"),
         "change of holders": (ADMIN, "POST", f"/accounts/{accounts[0]}/holders", {"leaving": [ann]}),
     }
@@ -143,7 +144,8 @@ def check_nothing_waits_for_a_sale(size):
 
 
 def check_withdrawing_beside(kind):
-    """A large withdrawal goes through during a long change to an app that has none of its accounts."""
+    """A large renewal or withdrawal goes through during a long change to an app that has none of its
+    accounts."""
     (ann, ann_token), (bo, bo_token) = enroll("Ann", "customer"), enroll("Bo", "customer")
     (acme, acme_token), (zeta, _) = enroll("Acme", "provider"), enroll("Zeta", "provider")
     accounts, bos_app = add_accounts(LARGE, ann), add_app(acme_token)
@@ -152,6 +154,7 @@ def check_withdrawing_beside(kind):
         for _ in range(4):
             consent = agreement(acme, add_accounts(LARGE, bo))
             assert call(bo_token, "POST", f"/consents/{bos_app}", consent)[0] == 200
+        assert call(bo_token, "POST", f"/consents/{bos_app}/renewal", {"provider_id": acme})[0] == 204
         assert call(bo_token, "DELETE", f"/consents/{bos_app}")[0] == 204
         assert not change.done()
 
