@@ -45,7 +45,8 @@
   reason and its end.
 - An `expires_at` of null is the same as none. An end is kept to the microsecond, and one after the
   year 9999 in UTC gets 400, since RFC 3339 can't show it.
-- `CONSENT_TERM` caps each new end, and is the default one. It never alters a stored approval.
+- `CONSENT_TERM` caps each new end, and is the default one. It never alters a stored approval. An
+  empty one is the same as none.
 - An end gets its 422 after any 404 or 409 for the app, the company or an account, and before the 404
   for having nothing to renew.
 - A renewal gives all of a customer's active and expired approvals for the app the new end, even an

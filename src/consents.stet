@@ -1,6 +1,7 @@
 // Customers give and withdraw consent. A customer has at most one consent for each app.
 import error
 import json { Json }
+import settings
 import sql { Row }
 import time { Timestamp }
 import server/db { Page, Tx }
@@ -10,7 +11,7 @@ import server/verbs { Verbs }
 import ./access { Customer, PartyId }
 import ./apps { AppId, DataTypes }
 import ./changes
-import ./ends { Period }
+import ./ends { Period, Term }
 import ./history { OfApp }
 import ./register { AccountId, ApprovalRow }
 import ./sharing { DataType, Status }
@@ -99,7 +100,7 @@ fn give(customer: Customer, edit tx: Tx, app_id: AppId, agreement: Agreement) ->
 
 // A request's end is a `Timestamp`, since a `Moment` could be too late for RFC 3339 to show.
 fn period_until(wanted: Timestamp?) -> Period {
-  ends.period_for(wanted.map(end => end.moment()), Clock.now())
+  ends.period_for(wanted.map(end => end.moment()), Clock.now(), settings.Given<Term>.get())
 }
 
 // Someone else's account has to look like one that doesn't exist. So it's refused before any other

@@ -22,11 +22,20 @@ pub fn earliest(ends: [Moment?]) -> Moment? {
 // When a customer agreed, and until when.
 pub data Period { given_at: Moment, expires_at: Moment? }
 
+// The longest that the bank lets a customer agree for.
+pub type Term = unlimited | at_most(Duration)
+
 // Returns the period for a customer who asks at `now` for the end `wanted`.
-pub fn period_for(wanted: Moment?, now: Moment) -> Period {
+pub fn period_for(wanted: Moment?, now: Moment, term: Term) -> Period {
   if not is_before(now, wanted) {
     fail error.new(422, "expires_at has to be in the future.", code: "already_past")
   }
 
-  Period { given_at: now, expires_at: wanted }
+  :at_most(longest) = term else return Period { given_at: now, expires_at: wanted }
+  end = wanted else (now + longest)
+  if end > now + longest {
+    fail error.new(422, "expires_at is later than the bank allows.", code: "too_long")
+  }
+
+  Period { given_at: now, expires_at: end }
 }

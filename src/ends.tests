@@ -1,10 +1,17 @@
 // Approvals that run out, and their renewal.
 import keys
-import server/scenarios { kill, start, wait }
+import sql
+import time
+import server/db { Schema }
+import server/scenarios { checkpoint, kill, start, wait }
+import server/test_db
+import ./database
+import ./main
 import ./scenes {
   Bank, admin, approvals_of, consent, permitted, renew, shared_until, try_consent, try_renew,
   with_bank,
 }
+import ./sharing { DataType }
 
 with scenarios
 with Keys, keys.KeyChecks = scenes.server_keys()
@@ -14,7 +21,7 @@ fn three_ends() -> (Moment, Moment, Moment) {
   (now + 1m, now + 2m, now + 3m)
 }
 
-fn wait_until(time: Moment) { wait(time - Clock.now()) }
+fn wait_until(end: Moment) { wait(end - Clock.now()) }
 
 test "an approval runs out while no server is running, and that isn't recorded" {
   with_bank((Bank { ann, acme, budget, own, .. }) => {
@@ -228,5 +235,69 @@ test "a renewal may bring an end forward, but not into the past" {
 
     renew(ann, budget, acme, until: t1)
     expect shared_until(budget, own) == t1
+  })
+}
+
+test "a term caps each new end and is the default one, but leaves an old approval alone" {
+  old_rows: Sql = """
+    insert into party (name, role) values ('Bo', 'customer'), ('Acme', 'provider');
+    insert into app (provider_id, name, data_types) values (3, 'Budget', '\{balances}');
+    insert into account (number) values ('1001');
+    insert into holder values (1, 2);
+    insert into approval values (1, 1, 'balances', 2, 3, 'active', now() - interval '1 year')
+    """
+  old_steps = database.Migrations.steps[..19]
+  test_db.run(main.main, old_steps, settings: ["CONSENT_TERM=1h"], inserts: [old_rows], () => {
+    (bo, acme, budget) = (scenes.sign_in(2, "Bo"), scenes.sign_in(3, "Acme"), 1)
+    expect shared_until(budget, 1) is none
+
+    ann = scenes.enroll("Ann", :customer)
+    chosen: List<(Int, List<DataType>)> = [(scenes.open_account("1002", [ann]), [:balances])]
+    expect ann.client.post("/consents/{budget}", agreement_until(`"soon"`)).status() == 400
+    for (ahead, code) in [(-1m, "already_past"), (2h, "too_long")] {
+      until = Clock.now() + ahead
+      for reply in [
+        try_consent(ann, budget, acme, chosen, until),
+        try_renew(bo, budget, acme, until),
+      ] {
+        expect reply.status() == 422 and reply.text_at("code") == code
+      }
+    }
+
+    expect approvals_of(ann).is_empty() and approvals_of(bo) == ["1 1 balances active"]
+
+    consent(ann, budget, acme, chosen)
+    renew(bo, budget, acme)
+    for customer in [ann, bo] {
+      consents = customer.client.get("/consents")
+      expect consents.is_time_near("items.0.approvals.0.given_at", 0s)
+      expect time.parse(consents.text_at("items.0.approvals.0.given_at")) is some(given_at)
+        and consents.text_at("items.0.approvals.0.expires_at") == "{given_at + 1h}"
+    }
+
+    stored = approvals_of(ann)
+    start(["CONSENT_TERM=1s"])
+    wait(2s)
+    expect approvals_of(ann) == stored
+
+    start(["CONSENT_TERM="])  // An empty setting isn't set.
+    renew(bo, budget, acme)
+    expect shared_until(budget, 1) is none
+  })
+}
+
+test "an end may be anything from just after now to the very end of the term" {
+  (now, term) = (Moment.epoch(), Term.at_most(1h))
+  for end in [now + 1us, now + 1h] { expect period_for(end, now, term).expires_at == end }
+  for end in [now, now + 1h + 1us] {
+    expect period_for(end, now, term) fails error.Error { status: 422, .. }
+  }
+}
+
+test "the server refuses to start with a zero or malformed term" {
+  test_db.run(main.main, database.Migrations.steps, autostart: false, () => {
+    since = checkpoint()
+    start(["CONSENT_TERM={each("0", "0d", "-1h", "180", "soon")}"])
+    expect since.exit_codes() == [2] and since.was_logged("CONSENT_TERM")
   })
 }

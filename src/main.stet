@@ -14,6 +14,7 @@ import ./apps { App, AppId }
 import ./consents
 import ./database
 import ./deals
+import ./ends { Term }
 import ./history
 import ./overview
 import ./parties
@@ -133,6 +134,15 @@ fn add_routes(edit router: http.Router<Text>) {
   router.health("/healthz", () => true)
 }
 
+fn consent_term() -> Term {
+  longest = settings.duration("CONSENT_TERM") else return :unlimited
+  if longest == 0s {
+    fail config.invalid("CONSENT_TERM", "it's zero, so no consent could be given")
+  }
+
+  :at_most(longest)
+}
+
 // HOSTS lists the names that the server answers to, and DATABASE_URL names the database.
 pub fn main() {
   system.private_file_modes()  // so that this machine's other users can't read what it saves
@@ -146,6 +156,7 @@ pub fn main() {
   // A change to a popular app holds its locks for many seconds. Writes that waited for those would
   // use up the database's connections and stall every read, so they soon give up, with 503.
   lock_timeout = settings.duration("LOCK_TIMEOUT") else 500ms
+  term = consent_term()
 
   http_config = http.Config { max_body: 65_536, staff_role: Int(Role.staff) }
 
@@ -162,7 +173,7 @@ pub fn main() {
   // Up to four cores serve requests. They share what's created above, and the database's
   // connections. Each has its own copy of anything that's created inside this call.
   cores.each(config.core_count(port), _ => {
-    with Db = opened {
+    with Db = opened, settings.Given = settings.give(term) {
       http.serve(
         host,
         port,

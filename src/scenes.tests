@@ -35,7 +35,10 @@ pub data Actor { id: Int, client: TestClient }
 
 pub fn enroll(name: Str, role: Role) -> Actor {
   body = json.object().put("name", name).put("role", role).finish()
-  id = admin().post("/parties", body).int_at("id")
+  sign_in(admin().post("/parties", body).int_at("id"), name)
+}
+
+pub fn sign_in(id: Int, name: Str) -> Actor {
   Actor { id, client: with_token(name, admin().post("/parties/{id}/token", "").text_at("token")) }
 }
 
