@@ -13,7 +13,11 @@ import ./register { AccountId, AccountRow, NewNumber }
 pub fn add_routes(edit router: http.Router<Text>) {
   router.read("GET /accounts", list_accounts)
   router.change("POST /accounts", open_account)
-  router.change("POST /accounts/:id/holders", change_holders)
+
+  // One holder's leaving may cut back every other approval on the account.
+  router.with(register.large_change_limits, group => {
+    group.change("POST /accounts/:id/holders", change_holders)
+  })
 }
 
 // This isn't a `NewNumber`, which would keep some old accounts from being found.

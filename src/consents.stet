@@ -17,7 +17,8 @@ import ./register { AccountId, ApprovalRow }
 import ./sharing { DataType, Status }
 
 pub fn add_routes(edit router: http.Router<Text>) {
-  router.query("GET /consents", list_consents)
+  // Writing out the largest page that fits in memory takes longer than the usual 250 ms.
+  router.with(http.Options { cpu: 2s }, group => group.query("GET /consents", list_consents))
   router.with(register.large_change_limits, group => {
     group.change("POST /consents/:app_id", give)
     group.change("POST /consents/:app_id/renewal", renew)
@@ -123,7 +124,7 @@ fn renew(customer: Customer, edit tx: Tx, app_id: AppId, renewal: Renewal) {
   var ids = first_accounts(edit tx, renewable)
   event = history.record(edit tx, customer.id, :consent_renewed(OfApp { app_id }))
   while ids.last() is some(last) {
-    register.change(edit tx, event, ids, :renewal(customer.id, app, period))
+    register.change(edit tx, event, ids, :renewal(customer.id, copy app, period))
     ids = register.next_accounts(edit tx, renewable, last)
   }
 

@@ -24,11 +24,12 @@ class Portfolio:
               select 'Partner', 'customer' from generate_series(1, {other_holders}) returning id)
             insert into holder select account_id, id from holder, added where customer_id = {self.ann}""")
 
-    def store_consents(self, apps, accounts):
+    def store_consents(self, apps, accounts, end="null"):
         """Has every holder approve everything, which is quicker by SQL than by requests."""
         sql(f"""
             insert into approval
-            select account_id, app.id, data_type, customer_id, provider_id, 'active', now()
+              (account_id, app_id, data_type, customer_id, provider_id, status, given_at, expires_at)
+            select account_id, app.id, data_type, customer_id, provider_id, 'active', now(), {end}
             from holder, app, unnest(data_types) data_type
             where app.id between {apps[0]} and {apps[-1]}
               and account_id between {accounts[0]} and {accounts[-1]}""")
@@ -48,9 +49,9 @@ class Portfolio:
         """Returns how many approvals there are, and how many entries in all of the histories."""
         return [int(sql(f"select count(*) from {table}")) for table in ["approval", "effect"]]
 
-    def check_withdrawal(self, app):
-        """It ends all of that consent or none of it, and another customer's reads go on meanwhile."""
-        request = (self.ann_token, "DELETE", f"/consents/{app}")
+    def check_whole_change(self, name, request):
+        """It saves nothing if it fails at the last account, and otherwise adds a history entry for
+        each of Ann's approvals for one app. Another customer's reads go on meanwhile."""
         approvals, entries = self.count_rows()
         with locked("account", self.accounts[-1]):
             assert call(*request)[0] == 503
@@ -60,17 +61,29 @@ class Portfolio:
         add_accounts(1, cy)
         began, slowest = time.monotonic(), 0
         with ThreadPoolExecutor(1) as pool:
-            withdrawal = pool.submit(call, *request)
-            while not withdrawal.done():
+            change = pool.submit(call, *request)
+            while not change.done():
                 asked = time.monotonic()
                 assert call(cy_token, "GET", "/overview")[0] == 200
                 slowest = max(slowest, time.monotonic() - asked)
                 time.sleep(0.02)
 
-        print(f"withdrawal: {time.monotonic() - began:.2f} s, slowest read: {slowest:.2f} s", flush=True)
-        assert withdrawal.result()[0] == 204, withdrawal.result()
-        ended = len(self.accounts) * len(ALL_TYPES)
-        assert self.count_rows() == [approvals - ended, entries + ended]
+        print(f"{name}: {time.monotonic() - began:.2f} s, slowest read: {slowest:.2f} s", flush=True)
+        assert change.result()[0] == 204, change.result()
+        changed = len(self.accounts) * len(ALL_TYPES)
+        ended = changed if name == "withdrawal" else 0
+        assert self.count_rows() == [approvals - ended, entries + changed]
+
+    def check_renewal(self, app):
+        end = "2999-01-01T00:00:00Z"
+        body = {"provider_id": self.acme, "expires_at": end}
+        self.check_whole_change("renewal", (self.ann_token, "POST", f"/consents/{app}/renewal", body))
+        renewed = int(sql(f"select count(*) from approval where expires_at = '{end}'"))
+        assert renewed == len(self.accounts) * len(ALL_TYPES)
+
+    def check_withdrawal(self, app):
+        request = (self.ann_token, "DELETE", f"/consents/{app}")
+        self.check_whole_change("withdrawal", request)
         assert self.permitted(app) == [] and call(*request)[0] == 404
 
     def check_other_requests(self, kept, absorbed, retired):
@@ -78,6 +91,7 @@ class Portfolio:
         for path in ["/overview", "/consents", "/history"]:
             timed(path, self.ann_token, "GET", path)
 
+        self.check_renewal(absorbed)
         first = self.accounts[0]
         timed("withdrawing one", self.ann_token, "DELETE", f"/consents/{absorbed}/accounts/{first}")
         di, zeta = enroll("Di", "customer")[0], enroll("Zeta", "provider")[0]
