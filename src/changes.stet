@@ -3,7 +3,7 @@
 import error
 import ./access { PartyId }
 import ./apps { App, AppId, DataTypes }
-import ./ends { Period }
+import ./ends { Period, is_before }
 import ./register { AccountId }
 import ./sharing { Access, Account, ApprovalKey, DataType }
 
@@ -41,6 +41,7 @@ pub fn Change.scope(self) -> Scope {
 }
 
 pub fn Change.apply(self, id: AccountId, edit account: Account) {
+  claim account.now == old account.now
   claim if succeeds { @starts_no_other_sharing(id, old account, account) }
   claim if succeeds { @approves_for_nobody_else(id, old account, account) }
   claim if succeeds { @leaves_a_buyer_nothing(account) }
@@ -97,46 +98,50 @@ spec fn Change.stays_in_scope(self, before: Account, after: Account) -> Bool {
 }
 
 spec fn Scope.picks(self, part: Account, whole: Account) -> Bool {
-  identical(part.holders, whole.holders) and every key: ApprovalKey {
+  identical(part.holders, whole.holders) and part.now == whole.now and every key: ApprovalKey {
     part.approvals.get(key) == if @covers(key.app_id) { whole.approvals.get(key) } else { none }
   }
 }
 
-// The rules in SPEC.md, for a change that takes account `id` from `before` to `after`.
+// The rules in SPEC.md, and those about ends in NOTES.md, for a change that takes account `id` from
+// `before` to `after`.
 pub spec fn Change.keeps_the_rules(self, id: AccountId, before: Account, after: Account) -> Bool {
-  @starts_no_other_sharing(id, before, after)
+  after.now == before.now
+    and @starts_no_other_sharing(id, before, after)
     and @approves_for_nobody_else(id, before, after)
     and @leaves_a_buyer_nothing(after)
     and @waits_for_every_holder(before, after)
 }
 
-// An app only starts to read what a holder has just chosen, or what the same company was reading of
-// this account through the app that it absorbs.
+// An app only starts to read, or reads for longer, what a holder has just chosen or renewed, or
+// what the same company would then have been reading of this account through the app that it
+// absorbs.
 spec fn Change.starts_no_other_sharing(
   self,
   id: AccountId,
   before: Account,
   after: Account,
 ) -> Bool {
-  every access: Access {
-    if after.shares(access) and not before.shares(access) {
-      any holder in before.holders { @is_choice_of(holder, id, access) }
-        or @inherits(before, access)
+  every time: Moment, access: Access {
+    if after.will_share(time, access) and not before.will_share(time, access) {
+      any holder in before.holders { @is_choice_of(holder, id, before, time, access) }
+        or @inherits(before, time, access)
     }
   }
 }
 
-// An approval only comes to count in one of those two ways, and by that same holder's choice.
+// An approval only comes to count, or counts for longer, in one of those ways, and by that same
+// holder's choice.
 spec fn Change.approves_for_nobody_else(
   self,
   id: AccountId,
   before: Account,
   after: Account,
 ) -> Bool {
-  every holder: PartyId, access: Access {
-    if after.is_approved_by(holder, access) and not before.is_approved_by(holder, access) {
+  every time: Moment, holder: PartyId, access: Access {
+    if after.will_count(time, holder, access) and not before.will_count(time, holder, access) {
       before.holders.has(holder)
-        and (@is_choice_of(holder, id, access) or @inherits(before, access))
+        and (@is_choice_of(holder, id, before, time, access) or @inherits(before, time, access))
     }
   }
 }
@@ -163,17 +168,35 @@ spec fn Change.waits_for_every_holder(self, before: Account, after: Account) -> 
   }
 }
 
-spec fn Change.is_choice_of(self, holder: PartyId, id: AccountId, access: Access) -> Bool {
-  self is :consent(consent)
-    and consent.customer_id == holder
-    and consent.app.id == access.app_id
-    and consent.app.provider_id == access.provider_id
-    and consent.chosen.get(id) is some(data_types)
-    and data_types.has(access.data_type)
+spec fn Change.is_choice_of(
+  self,
+  holder: PartyId,
+  id: AccountId,
+  before: Account,
+  time: Moment,
+  access: Access,
+) -> Bool {
+  match self {
+    :consent(consent) => consent.customer_id == holder
+      and consent.app.id == access.app_id
+      and consent.app.provider_id == access.provider_id
+      and consent.chosen.get(id) is some(data_types)
+      and data_types.has(access.data_type)
+      and is_before(time, consent.period.expires_at)
+    :renewal(customer_id, app, period) => {
+      key = ApprovalKey { app_id: app.id, data_type: access.data_type, customer_id }
+      customer_id == holder
+        and app.id == access.app_id
+        and app.provider_id == access.provider_id
+        and before.approvals.get(key)?.status == :active
+        and is_before(time, period.expires_at)
+    }
+    else => false
+  }
 }
 
-spec fn Change.inherits(self, before: Account, access: Access) -> Bool {
+spec fn Change.inherits(self, before: Account, time: Moment, access: Access) -> Bool {
   self is :merger(absorbed, survivor)
     and access.app_id == survivor.id
-    and before.shares(Access { ..access, app_id: absorbed.id })
+    and before.will_share(time, Access { ..access, app_id: absorbed.id })
 }

@@ -85,6 +85,10 @@ fn give(customer: Customer, edit tx: Tx, app_id: AppId, agreement: Agreement) ->
     }
   }
 
+  claim before register.change(_, _, _, wanted) {
+    wanted is :consent(given) and is_as_asked(given.period, agreement.expires_at)
+  }
+
   chosen = Map.of(agreement.accounts, choice => (choice.account_id, copy choice.data_types))
   if chosen.size != agreement.accounts.size { fail error.bad_request("List each account once.") }
 
@@ -104,6 +108,12 @@ fn period_until(wanted: Timestamp?) -> Period {
   ends.period_for(wanted.map(end => end.moment()), Clock.now(), settings.Given<Term>.get())
 }
 
+spec fn is_as_asked(period: Period, wanted: Timestamp?) -> Bool {
+  any ends.period_for(asked, _, _) returned allowed {
+    allowed == period and asked == wanted.map(end => end.moment())
+  }
+}
+
 // Someone else's account has to look like one that doesn't exist. So it's refused before any other
 // account can be, and before waiting for its lock would show that it's being changed.
 fn check_holds(edit tx: Tx, customer: Customer, ids: [AccountId]) {
@@ -116,6 +126,14 @@ data Renewal is Json { provider_id: PartyId, expires_at: Timestamp? = none }
 
 // Like a withdrawal, this goes a page of accounts at a time, and isn't a long change.
 fn renew(customer: Customer, edit tx: Tx, app_id: AppId, renewal: Renewal) {
+  // It's the caller's, for the company and the end that they named.
+  claim before register.change(_, _, _, wanted) {
+    wanted is :renewal(customer_id, renewed, given)
+      and customer_id == customer.id
+      and renewed.provider_id == renewal.provider_id
+      and is_as_asked(given, renewal.expires_at)
+  }
+
   app = apps.lock(edit tx, app_id)
   app.check_owner(renewal.provider_id)
   period = period_until(renewal.expires_at)

@@ -102,7 +102,7 @@ fn view_from(
   view
 }
 
-// The entry names this app, its owner, and just the holders who approve.
+// The entry names this app, its owner, just the holders who approve, and when any sharing stops.
 spec fn AccessView.is_of(
   self,
   app: App,
@@ -112,12 +112,14 @@ spec fn AccessView.is_of(
 ) -> Bool {
   opaque
 
+  wanted = access_of(app, data_type)
   @app.id == app.id
     and @data_type == data_type
     and names.get(app.provider_id) == @company
+    and @shared_until == if account.shares(wanted) { account.shared_until(wanted) } else { none }
     and every id: PartyId {
       @approved_by.any(approver => approver.id == id)
-        == (account.holders.has(id) and account.is_approved_by(id, access_of(app, data_type)))
+        == (account.holders.has(id) and account.is_approved_by(id, wanted))
     }
 }
 

@@ -20,10 +20,23 @@ pub fn add_routes(edit router: http.Router<Text>) {
 // `shared_until` is when the first of these data types will stop being shared.
 data Permission is Json { account_id: AccountId, data_types: List<DataType>, shared_until: Moment? }
 
-// `permission` has just what the app may read of its account, which is one of `accounts`.
+// `permission` has just what the app may read of its account, which is one of `accounts`, and
+// says just how long it may go on reading all of that.
 spec fn is_exact(permission: Permission, accounts: Map<AccountId, Account>, app: App) -> Bool {
-  accounts.get(permission.account_id) is some(account) and every data_type: DataType {
-    permission.data_types.has(data_type) == account.shares(access_of(app, data_type))
+  accounts.get(permission.account_id) is some(account)
+    and every data_type: DataType {
+      permission.data_types.has(data_type) == account.shares(access_of(app, data_type))
+    }
+    and permission.has_exact_end(account, app)
+}
+
+spec fn Permission.has_exact_end(self, account: Account, app: App) -> Bool {
+  if @data_types.is_empty() { return @shared_until is none }
+  every time: Moment {
+    if time >= account.now {
+      ends.is_before(time, @shared_until)
+        == every data_type in @data_types { account.will_share(time, access_of(app, data_type)) }
+    }
   }
 }
 
@@ -89,6 +102,9 @@ fn permissions_in(accounts: Map<AccountId, Account>, app: App) -> List<Permissio
 }
 
 fn permission_for(account_id: AccountId, account: Account, app: App) -> Permission {
+  claim result.account_id == account_id and result.data_types == account.shared_with(app)
+  claim result.has_exact_end(account, app)
+
   data_types = account.shared_with(app)
   shared_until =
     ends.earliest(data_types.map(data_type => account.shared_until(access_of(app, data_type))))

@@ -118,6 +118,10 @@ pub fn change(edit tx: Tx, event_id: EventId, ids: [AccountId], wanted: Change) 
       and scope == wanted.scope()
   }
 
+  // The clock is read once the locks are held, since an approval may run out during the wait.
+  claim before load(_, _, _, now) { last Clock.now returned time and now == time }
+  claim before Clock.now() { lock returned _ }
+
   // What's saved is a step that keeps the rules, from the account as it was read under its lock.
   claim before Difference.add(_, id, before, after) {
     last load returned accounts

@@ -64,6 +64,13 @@ pub type Account {
     }
   }
 
+  // Nor does anything else make sharing last longer.
+  claim every method except [approve, renew, merge_apps] {
+    every time: Moment, access: Access {
+      if @will_share(time, access) { (old self).will_share(time, access) }
+    }
+  }
+
 pub fn Account.new(
   take holders: Set<PartyId>,
   take approvals: Map<ApprovalKey, Approval>,
@@ -102,8 +109,32 @@ pub fn Account.shares(self, access: Access) -> Bool {
   not @holders.is_empty() and @holders.all(holder => @is_approved_by(holder, access))
 }
 
+// The approval will count at `time`, which is now or later, if nothing changes until then.
+pub spec fn Account.will_count(self, time: Moment, customer_id: PartyId, access: Access) -> Bool {
+  key = ApprovalKey { app_id: access.app_id, data_type: access.data_type, customer_id }
+  time >= @now
+    and @is_approved_by(customer_id, access)
+    and if @approvals[key].expires_at is some(end) { time < end }
+}
+
+pub spec fn Account.will_share(self, time: Moment, access: Access) -> Bool {
+  not @holders.is_empty() and every holder in @holders { @will_count(time, holder, access) }
+}
+
 // Returns when the sharing of `access` will stop, which only means something if it's shared.
 pub fn Account.shared_until(self, access: Access) -> Moment? {
+  claim every time: Moment {
+    @will_share(time, access) == (@shares(access) and time >= @now and is_before(time, result))
+  }
+
+  claim every key, approval in @approvals {
+    if key.app_id == access.app_id and key.data_type == access.data_type {
+      ends.earlier(approval.expires_at, result) == result
+    }
+  }
+
+  claim if @shares(access) { is_before(@now, result) }
+
   ends.earliest(@holders.map(customer_id => {
     key = ApprovalKey { app_id: access.app_id, data_type: access.data_type, customer_id }
     @approvals.get(key)?.expires_at
@@ -191,7 +222,19 @@ pub fn Account.approve(
   claim every access: Access {
     if succeeds and access.app_id == app.id {
       @is_approved_by(customer_id, access)
-        == (access.provider_id == app.provider_id and data_types.has(access.data_type))
+        == (access.provider_id == app.provider_id
+          and data_types.has(access.data_type)
+          and is_before(@now, period.expires_at))
+    }
+  }
+
+  // Each has the period that they gave.
+  claim every data_type: DataType {
+    Period { given_at, expires_at } = period
+    given = Approval { provider_id: app.provider_id, status: :active, given_at, expires_at }
+    if succeeds {
+      @approvals.get(ApprovalKey { app_id: app.id, data_type, customer_id })
+        == if data_types.has(data_type) { given } else { none }
     }
   }
 
@@ -344,11 +387,43 @@ pub fn Account.change_holders(edit self, joining: [PartyId], leaving: [PartyId])
 
   @suspend_unless_shared_in(before)
   @cut_back_to(before)
+  prove every access: Access {
+    if @shares(access) { before.shares(access) }
+  }
+
+  prove every time: Moment, holder: PartyId, access: Access {
+    if @shares(access) and @will_count(time, holder, access) {
+      is_before(time, before.shared_until(access))
+    }
+  }
+
+  prove every time: Moment, access: Access {
+    if @will_share(time, access) {
+      time >= @now and @shares(access) and is_before(time, before.shared_until(access))
+    }
+  }
 }
 
 // Has whatever is shared stop no later than it would have in `before`.
 fn Account.cut_back_to(edit self, before: Account) {
+  claim identical(@holders, old @holders)
+  claim every key: ApprovalKey { @approvals.has(key) == (old @approvals).has(key) }
+  claim every key, was in old @approvals {
+    access = access_approved(key, was)
+    @approvals[key]
+      == if (old self).shares(access) {
+        Approval { ..was, expires_at: ends.earlier(was.expires_at, before.shared_until(access)) }
+      } else {
+        was
+      }
+  }
+
   stops = Map.of(@all_shared().keys(), access => (access, before.shared_until(access)))
+  prove every access: Access {
+    stops.has(access) == @shares(access)
+      and if stops.has(access) { stops[access] == before.shared_until(access) }
+  }
+
   for key, edit approval in @approvals {
     if stops.get(access_approved(key, approval)) is some(stop) {
       approval.expires_at = ends.earlier(approval.expires_at, stop)
@@ -372,6 +447,10 @@ fn Account.suspend_unless_shared_in(edit self, before: Account) {
   changed = copy self
   var started = @all_shared()
   started.retain(access => not before.shares(access))
+  prove every access: Access {
+    started.has(access) == (changed.shares(access) and not before.shares(access))
+  }
+
   for key, approval in changed.approvals {
     invariant identical(@holders, changed.holders)
     invariant every each: ApprovalKey { @approvals.has(each) == changed.approvals.has(each) }
@@ -465,6 +544,15 @@ pub fn Account.merge_apps(edit self, absorbed: App, survivor: App) {
       (old self).shares(access)
         or (access.app_id == survivor.id
           and (old self).shares(Access { ..access, app_id: absorbed.id }))
+    }
+  }
+
+  // Nor can it read anything for longer.
+  claim every time: Moment, access: Access {
+    if @will_share(time, access) {
+      (old self).will_share(time, access)
+        or (access.app_id == survivor.id
+          and (old self).will_share(time, Access { ..access, app_id: absorbed.id }))
     }
   }
 
