@@ -644,6 +644,14 @@ pub fn Account.merge_apps(edit self, absorbed: App, survivor: App) {
     @is_approved_by(holder, access_of(survivor, data_type))
       == (before.is_approved_by(holder, access_of(survivor, data_type)) or is_moved)
   }
+
+  // An approval only counts for longer if the absorbed app would still have been reading then.
+  prove every time: Moment, holder: PartyId, access: Access {
+    if @will_count(time, holder, access) and not before.will_count(time, holder, access) {
+      access.app_id == survivor.id
+        and before.will_share(time, Access { ..access, app_id: absorbed.id })
+    }
+  }
 }
 
 // The approval that a customer is to have for `survivor`, once `absorbed` has been merged into it.
