@@ -44,7 +44,7 @@
   expired one can be withdrawn, and a narrowing or a retirement ends it. A suspended one keeps its
   reason and its end.
 - An `expires_at` of null is the same as none. An end is kept to the microsecond, and one after the
-  year 9999 in UTC gets 400, since RFC 3339 can't show it.
+  year 9999 in UTC gets 400, since RFC 3339 can't show it. Its offset may leave out the colon.
 - `CONSENT_TERM` caps each new end, and is the default one. It never alters a stored approval. An
   empty one is the same as none.
 - An end gets its 422 after any 404 or 409 for the app, the company or an account, and before the 404
@@ -53,7 +53,7 @@
   earlier one. It's saved whole or not at all, at any size.
 - Each joint holder has their own end, and sharing stops at the earliest. One whose approval has
   expired hasn't approved. If holders leave and a pairing goes on being shared, the others' approvals
-  are cut back to when it would have stopped.
+  are cut back to when it would have stopped. Nobody's leaving suspends an expired approval.
 - An approval that a merger moves and leaves active ends when the absorbed app's sharing would have.
   An expired one arrives as `app_merged`.
 - A consent that's repeated under its `idempotency-key` gets its first reply, even if it has since

@@ -6,14 +6,17 @@ and go. It's an HTTP service on Postgres, and holds no balances. NOTES.md has it
 
 A customer's *consent* to an app is a set of *approvals*. Each is of one data type on one account,
 and is given to the company that owns the app. That pairing is *shared* only while every current
-holder of the account has an active approval of it.
+holder of the account has an active approval of it. An approval may have an end, so sharing stops at
+the earliest of the holders' ends.
 
 | When | The linked approvals |
 |-|-|
-| An app is sold | Are suspended (`app_sold`) until the customer agrees again |
-| An app is merged into another | Move to the survivor. Those that the same company was already reading stay active. The rest are suspended (`app_merged`), or end if the survivor doesn't ask for that data type |
+| Their end comes | Are `expired`, and no longer count |
+| The customer renews | Become active with the new end, if they were active or expired. Suspended ones need a fresh consent |
+| An app is sold | Are suspended (`app_sold`), even if they've expired, until the customer agrees again |
+| An app is merged into another | Move to the survivor. Those that the same company was already reading stay active, until that reading would have stopped. The rest are suspended (`app_merged`), or end if the survivor doesn't ask for that data type |
 | A holder joins | Are kept, but nothing is shared until the new holder approves it too |
-| A holder leaves | Theirs end. The others' are kept, or suspended (`holder_left`) if sharing would otherwise start |
+| A holder leaves | Theirs end. The others' are kept, or suspended (`holder_left`) if sharing would otherwise start. If sharing goes on, they're cut back to when it would have stopped |
 | An app drops a data type, or is retired | End, for that type or for all |
 
 ## Running it
@@ -24,6 +27,7 @@ tables. Any number of copies can share the database.
 |-|-|
 | `DATABASE_URL` | The database's address |
 | `ADMIN_TOKEN` | The first staff member's token, of at least 16 bytes |
+| `CONSENT_TERM` | The longest that a consent or a renewal may last, such as `180d`, and how long one lasts if it gives no end. Without it, such a one never ends |
 | `HOST`, `PORT`, `HOSTS` | Where it listens (127.0.0.1 and 8080), and the names that it answers to |
 | `LOCK_TIMEOUT` | How long a write waits for another before it gets 503 (`500ms`) |
 
@@ -57,16 +61,21 @@ may have an `idempotency-key` header. A refusal is `{error}`, with a `code` for 
 data types are `details`, `balances`, `transactions`, `standing_orders`, `direct_debits` and
 `statements`.
 
+An `expires_at` is an optional RFC 3339 time. It gets 422 `already_past` if it isn't in the future,
+and `too_long` if it's beyond `CONSENT_TERM`. Replies have `expires_at` and `shared_until` in UTC, and
+leave them out where there's no end.
+
 | Who | Route | Body, or what it does |
 |-|-|-|
-| Customer | `POST /consents/:app_id` | `{provider_id, accounts: [{account_id, data_types}]}` sets their approvals on those accounts. It's also how to approve a joint account, and to agree again |
+| Customer | `POST /consents/:app_id` | `{provider_id, accounts: [{account_id, data_types}], expires_at}` sets their approvals on those accounts. It's also how to approve a joint account, and to agree again |
+| | `POST /consents/:app_id/renewal` | `{provider_id, expires_at}` renews all of their active and expired approvals for the app, and gets 404 if there are none |
 | | `DELETE /consents/:app_id` | Withdraws the consent. Add `/accounts/:account_id` for one account |
 | | `GET /consents` | Their own approvals, by app |
-| | `GET /overview` | For each of their accounts, what's `shared` or `pending`, with which company, and on whose approval |
-| | `GET /history` | What became of each of their approvals, and why |
+| | `GET /overview` | For each of their accounts, what's `shared` or `pending`, with which company, and on whose approval. A `shared` entry has `shared_until` |
+| | `GET /history` | When each of their approvals was `approved`, `shortened`, `suspended` or `ended`, and why |
 | Provider | `POST /apps`, `PATCH /apps/:id` | `{name, data_types}` |
 | | `DELETE /apps/:id` | Retires the app |
-| App's owner, or staff | `GET /apps/:id/permissions` | What the app may read now. Add `/:account_id` for one account |
+| App's owner, or staff | `GET /apps/:id/permissions` | What the app may read now, with the earliest end among each account's data types as `shared_until`. Add `/:account_id` for one account |
 | Anyone signed in | `GET /apps`, `GET /apps/:id`, `GET /providers` | `/apps` takes `?provider_id=` |
 | Staff | `POST /apps/:id/sale` | `{seller_id, buyer_id}` |
 | | `POST /apps/:id/merger` | `{into_app_id}` |
@@ -85,34 +94,40 @@ rows that it chooses to write, and the statements themselves are tested.
 
 **Proved of any one account** (src/sharing.stet):
 - A data type is shared just when the account has a holder, and every current holder has an active
-  approval of it for that app and that company.
-- Approving records just what that holder chose. Withdrawing removes just their approvals for that
-  app, and stops the sharing.
+  approval of it for that app and that company, which hasn't reached its end.
+- Approving records just what that holder chose, and until when. Withdrawing removes just their
+  approvals for that app, and stops the sharing.
+- Renewing gives the new times to just that holder's active and expired approvals for the app and its
+  owner. It adds none, and leaves suspended ones and everyone else's as they were.
 - A sale suspends each of that app's approvals, deletes none, and leaves nothing shared through it.
 - A merger never lets a company read a data type that it couldn't read before. An approval arrives
   active only if the survivor's owner was already reading that data, so one joint holder's lone
   approval arrives suspended. None arrives for a data type that the survivor doesn't ask for, or
-  replaces one that counts.
+  replaces one that counts. One that arrives active ends when the absorbed app's sharing would have,
+  and any other keeps its end, so no company reads anything for longer.
 - When a holder joins, the others' approvals stay as they were, and nothing is shared until the new
   holder approves. When one leaves, theirs are gone. The others' are suspended just where sharing
-  would otherwise start, so what was shared stays shared if someone remains and nobody joins.
+  would otherwise start, so what was shared stays shared if someone remains and nobody joins. Its
+  approvals then end just when it would have stopped.
 - Dropping a data type, or retiring an app, ends just those approvals.
 
 **Proved of every route,** including any that's added later (src/changes.stet, `register.change`, and
 the top of src/main.stet):
-- Holders and approvals are only written by one function. It locks the accounts, reads them, and
-  applies a change that keeps SPEC.md's three rules:
-  - Sharing only starts, and an approval only comes to count, by a holder's own choice, or by a merger
-    for a company that was already reading that data of that account.
+- Holders and approvals are only written by one function. It locks the accounts, then reads the clock
+  and them, and applies a change that keeps SPEC.md's three rules:
+  - Sharing only starts or lasts longer, and an approval only comes to count or counts for longer, in
+    three ways. A holder may consent, or renew an approval that isn't suspended, until the end of that
+    consent or renewal. Or a merger may move what a company was already reading of that account, for
+    as long as it would have gone on.
   - A sale leaves no approval for that app counting.
   - Every holder has to approve, until a change says that they've left.
 - It reads just the approvals for the apps that the change names, or all of them for a change of
   holders. The change would have left the rest alone, so the rules hold of the whole account.
 - The rows that such a change adds and removes are worked out exactly. That all of them are then
   saved, and that nothing else is written to those tables, is only tested.
-- A consent or a withdrawal takes that customer's own request, a narrowing or a retirement takes the
-  owner's, and a sale, a merger or a change of holders takes staff's. Any app that it names was
-  locked in the same transaction.
+- A consent, a renewal or a withdrawal takes that customer's own request, a narrowing or a retirement
+  takes the owner's, and a sale, a merger or a change of holders takes staff's. Any app that it names
+  was locked in the same transaction.
 - An app only gets a new owner, drops a data type, retires or is merged after the matching change to
   its approvals, in the same transaction. That this finds all of its accounts isn't proved, but
   Postgres checks it. Nor is it proved that no approval is added later in that transaction.
@@ -120,11 +135,17 @@ the top of src/main.stet):
   event that says which, whose token it is and which member of staff asked. That no other statement
   writes a token isn't proved, but Postgres checks it.
 
-**Proved of particular routes** (src/consents.stet, src/permissions.stet and src/overview.stet):
-- A consent goes to the company that its request names, with no other accounts or data types.
+**Proved of particular routes** (src/consents.stet, src/ends.stet, src/permissions.stet and
+src/overview.stet):
+- A consent goes to the company that its request names, with no other accounts or data types. A
+  renewal is for the company that it names too.
+- Each has the end that its request gives, or else the term's. An end is refused just if it isn't in
+  the future or is beyond the term. That this goes by the clock and `CONSENT_TERM` is only tested.
 - Only an app's owner or staff are told its permissions. Each has just the data types that the
   account shares, whoever holds it and whatever else they've approved. The list and its `next` name
   no account that shares nothing. That the pages leave none out is only tested.
+- A `shared_until` is just when that entry, or the first of that permission's data types, will stop
+  being shared if nothing changes. That these replies go by the present time is only tested.
 - An account's `shared` has just what its apps can read, each with the app's owner and the holders
   who approve. Finding a customer's accounts, and each account's apps, is only tested.
 
@@ -137,14 +158,15 @@ The server checks the first of these again whenever it reads an account.
 - The SQL, including its locks, and retries, crashes and tokens. The tests race changes against each
   other, and test/large.py runs two real copies on 10,000 accounts. test/busy.py stops a change to an
   app halfway, and checks what it holds up.
-- That a consent of any size can be withdrawn. test/many_*.py try many apps, many accounts and many
-  joint holders, and slow/large_customer.py tries every kind of request at a size that you give it.
+- That a consent of any size can be renewed and withdrawn, whole or not at all. test/many_*.py try
+  many apps, accounts, joint holders and ends, and slow/large_customer.py tries every kind of request
+  at a size that you give it.
 - Which account numbers are refused. src/accounts.tests tries every character in Unicode.
 - That a valid request is accepted and changes the accounts that it names, the overview's `pending`,
-  the list of consents and the history. src/main.tests compares those with a plain model, over
-  generated lists of every kind of change.
+  the times in `approved_by`, what shows as `expired`, the list of consents and the history.
+  src/main.tests compares those with a plain model, over generated lists of every kind of change.
 - That a customer's replies don't depend on other people's accounts, and that a provider's other
-  replies don't depend on what isn't shared with it. src/privacy.tests plays three scenes with and
+  replies don't depend on what isn't shared with it. src/privacy.tests plays four scenes with and
   without their secrets, and compares the replies of every route. It doesn't compare how long they
   take. src/access.tests tries each route as another customer.
 
@@ -157,8 +179,15 @@ The server checks the first of these again whenever it reads an account.
   let it read, and the more holders an account has.
 - **A withdrawal may have to wait for a sale.** It gets 503 until a change to its app, or to one of
   its accounts, has ended. Until then the seller may still read.
+- **Each copy goes by its own clock,** so keep them in step. One that's behind, or is set back, counts
+  an approval until it reaches that end itself.
+- **Stop any copies from before approvals had ends** before you start this one, since they would go on
+  sharing what has run out. They won't start again on the migrated database.
 - A change to an app is one transaction, which takes about 15 s for each 100,000 linked accounts. It
-  has been run with a million, and is rolled back if it takes over 15 minutes. So is a withdrawal.
+  has been run with a million, and is rolled back if it takes over 15 minutes. So is a withdrawal,
+  and a renewal. Renewing six data types took 7 s on 20,000 accounts, and 130 s on 400,000.
+- A change of holders has all of that account's approvals in memory. Cutting back 420,000 of them took
+  26 s, and 540,000 got 500 and saved nothing.
 - A consent's reply lists all of that customer's approvals for the app, and has to fit in a request's
   256 MiB. Past about a million approvals, a further consent to that app gets 500 and saves nothing.
   `GET /consents` gets 507 if its page doesn't fit. A withdrawal goes in batches, so it still works.
