@@ -1,10 +1,9 @@
 # Notes
 
 ## Open questions
-- Should a holder's end outlast them if the pairing isn't being shared when they leave, as when a
-  newcomer replaces them? For now it doesn't. Nothing is cut back, and sharing waits for an approval.
-- May a merger replace an expired approval for the survivor with one that counts for the absorbed
-  app? For now it does, as after a withdrawal. The company reads no longer than it would have.
+- Should a provider be able to remind someone whose approval isn't being shared, because it has
+  already run out, is suspended or is waiting for a joint holder? For now the list of what's due
+  leaves those out, since rule 7 keeps them from the provider.
 
 ## What must always hold
 1. Combining my consents never lets an app see a pairing of account and data type that wasn't
@@ -23,6 +22,9 @@
     otherwise could.
 12. A renewal never brings back an approval that was suspended or withdrawn, and never touches anyone
     else's.
+13. If my sharing with an app is going to run out before the time that's asked about, my account is on
+    the list of what's due, once, however it's paged.
+14. Asking for that list changes nothing, and adds no event or history entry.
 
 ## Other rules
 - Joint holders are equals. Each approves for themselves, and any one can stop the sharing.
@@ -54,8 +56,14 @@
 - Each joint holder has their own end, and sharing stops at the earliest. One whose approval has
   expired hasn't approved. If holders leave and a pairing goes on being shared, the others' approvals
   are cut back to when it would have stopped. Nobody's leaving suspends an expired approval.
+- A holder's end doesn't outlast them if the pairing isn't being shared when they leave, as when a
+  newcomer replaces them. Nothing is cut back, and sharing waits for an approval.
 - An approval that a merger moves and leaves active ends when the absorbed app's sharing would have.
   An expired one arrives as `app_merged`.
+- A merger may replace an expired approval for the survivor with one that counts for the absorbed app.
+- A data type is due if it's shared now, and its sharing stops earlier than `before`. So one joint
+  holder's end makes it due even if the others gave none, and a `before` in the past lists nothing.
+- `before` is written as an end is, but counts to the nanosecond. Its 400 comes after any 404 or 403.
 - A consent that's repeated under its `idempotency-key` gets its first reply, even if it has since
   run out. Neither that nor a repeated renewal moves an end.
 - Withdrawing a consent that one doesn't have gets 404, or 409 if the app has been retired or merged.
