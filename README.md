@@ -63,7 +63,8 @@ data types are `details`, `balances`, `transactions`, `standing_orders`, `direct
 
 An `expires_at` is an optional RFC 3339 time. It gets 422 `already_past` if it isn't in the future,
 and `too_long` if it's beyond `CONSENT_TERM`. Replies have `expires_at` and `shared_until` in UTC, and
-leave them out where there's no end.
+leave them out where there's no end. `before` is an RFC 3339 time too, and is required. In a URL, write
+its offset's `+` as `%2B`.
 
 | Who | Route | Body, or what it does |
 |-|-|-|
@@ -76,6 +77,7 @@ leave them out where there's no end.
 | Provider | `POST /apps`, `PATCH /apps/:id` | `{name, data_types}` |
 | | `DELETE /apps/:id` | Retires the app |
 | App's owner, or staff | `GET /apps/:id/permissions` | What the app may read now, with the earliest end among each account's data types as `shared_until`. Add `/:account_id` for one account |
+| | `GET /apps/:id/expiring?before=TIME` | The accounts whose sharing will run out before then, in order of id. Each is `{account_id, data_types, expires_at}`, with just the data types that are due and the earliest of their ends |
 | Anyone signed in | `GET /apps`, `GET /apps/:id`, `GET /providers` | `/apps` takes `?provider_id=` |
 | Staff | `POST /apps/:id/sale` | `{seller_id, buyer_id}` |
 | | `POST /apps/:id/merger` | `{into_app_id}` |

@@ -64,15 +64,19 @@ pub fn approvals_by(customer: access.Customer) -> sql.Rows<ApprovalRow> {
 }
 
 // Returns the next few accounts on which anyone has an approval that counts for this app. No other
-// account can be shared with it, and `Account.shares` decides which of these are.
+// account can be shared with it, and `Account.shares` decides which of these are. With
+// `ending_before`, that approval has to end before then, or else the sharing can't.
 pub fn accounts_approving(
   edit tx: Tx,
   app_id: AppId,
   after: AccountId,
   now: Moment,
+  ending_before: Moment?,
 ) -> List<AccountId> {
+  var rows = ApprovalRow.rows()
+  if ending_before is some(time) { rows = rows.where("expires_at < {time}") }
   tx.all<AccountId>("""
-    select distinct account_id from {ApprovalRow.rows()}
+    select distinct account_id from {rows}
     where app_id = {app_id} and status = 'active' and account_id > {after}
       and (expires_at is null or expires_at > {now})
     order by account_id limit 128

@@ -161,6 +161,21 @@ pub proof fn only_what_is_shared_shows(one: Account, other: Account, app: App) {
   claim one.shared_with(app) == other.shared_with(app)
 }
 
+// Returns what the app may read now, but will have to stop reading before `deadline`.
+pub fn Account.due_before(self, app: App, deadline: Moment) -> List<DataType> {
+  claim every data_type: DataType {
+    result.has(data_type) == @will_stop_before(deadline, access_of(app, data_type))
+  }
+
+  @shared_with(app).filter(data_type => {
+    @shared_until(access_of(app, data_type)) is some(end) and end < deadline
+  })
+}
+
+pub spec fn Account.will_stop_before(self, deadline: Moment, access: Access) -> Bool {
+  @shares(access) and any time: Moment { @now <= time < deadline and not @will_share(time, access) }
+}
+
 // Where an access stands with the account's holders.
 pub data Standing {
   access: Access,
