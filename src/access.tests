@@ -1,5 +1,6 @@
 // These find each route by themselves, including any that's added later.
 import keys
+import time
 import server/access_test
 import server/request_search
 import server/scenarios
@@ -29,6 +30,8 @@ fn set_up_customer(name: Str) -> access_test.Customer {
     scenes.renew(customer, app, provider)
   }
 
+  scenes.renew(customer, apps[0], provider, until: time.parse("2030-01-01T00:00:00Z"))
+
   seller = enroll("A seller", :provider)
   scenes.sell(scenes.add_app(seller, "Loans", [:balances]), seller, provider)
   scenes.change_holders(scenes.open_account("{name} old", [customer]), leaving: [customer])
@@ -38,6 +41,7 @@ fn set_up_customer(name: Str) -> access_test.Customer {
   }
 
   read_two_pages(provider.client, "/apps/{apps[0]}/permissions")
+  read_two_pages(provider.client, "/apps/{apps[0]}/expiring", "&before=2031-01-01T00:00:00Z")
   read_two_pages(admin(), "/events")
   access_test.Customer {
     people: [customer.client, provider.client],
@@ -51,9 +55,9 @@ fn set_up_customer(name: Str) -> access_test.Customer {
   }
 }
 
-fn read_two_pages(client: scenarios.TestClient, path: Str) {
-  first = client.get("{path}?limit=1")
-  _ = client.get("{path}?after={first.text_at("next")}")
+fn read_two_pages(client: scenarios.TestClient, path: Str, query: Str = "") {
+  first = client.get("{path}?limit=1{query}")
+  _ = client.get("{path}?after={first.text_at("next")}{query}")
 }
 
 test "each route keeps customers and providers apart" {

@@ -151,6 +151,17 @@ fn history_of(customer: Actor) -> List<Text> {
   lines.sorted()
 }
 
+// Returns the items as JSON, by asking for one at a time.
+fn expiring(owner: Actor, app: Int, before: Moment) -> List<Text> {
+  var items = List<Text>(), after = ""
+  loop {
+    page = json.parse(read(owner, "/apps/{app}/expiring?before={before}&limit=1&after={after}"))
+    expect after.is_empty() or page.at("items").items().count() == 1
+    for item in page.at("items").items() { items.push(item.json()) }
+    after = page.at("next").opt_text() else return items
+  }
+}
+
 fn check_replies(expected: Model, cast: Cast) {
   for app in 1..=3 {
     owner = cast[expected.owner_of(app)]
@@ -158,6 +169,9 @@ fn check_replies(expected: Model, cast: Cast) {
     expect read(owner, "/apps/{app}/permissions/2") == expected.permission(app, 2)
     expect read(owner, "/apps/{app}/permissions?limit=1").contains("next")
       == (expected.accounts_seen_by(app).size > 1)
+    for before in [end_after(3), end_after(9)] {
+      expect expiring(owner, app, before) == expected.expiring(app, minute_of(before))
+    }
   }
 
   for who in 2..=4 {
@@ -286,5 +300,16 @@ test "each change to an app agrees with the model, whichever approvals have run 
       :ask_for(1, :balances),
       :retire(1),
     ),
+  ])
+}
+
+test "what's due agrees with the model, as two accounts come due and run out in turn" {
+  compare([
+    :agree_for(6, 2, 1, 1, :both),
+    :agree_for(3, 3, 1, 2, :both),
+    :pass(0),
+    :pass(1),
+    :renew(2, 3, 1),
+    :pass(0),
   ])
 }

@@ -231,6 +231,19 @@ pub fn Model.permissions(self, app: Int) -> Text {
   page_of(@accounts_seen_by(app).map(account => @permission(app, account)))
 }
 
+data Due is Json { account_id: Int, data_types: List<DataType>, expires_at: Text }
+
+// Returns the items of all of the pages.
+pub fn Model.expiring(self, app: Int, before: Text) -> List<Text> {
+  [1, 2].filter_map(account_id => {
+    data_types = DataType.all
+      .filter(data_type => @sees(app, account_id, data_type))
+      .filter(data_type => @seen_until(app, account_id, [data_type]) is some(end) and end < before)
+    expires_at = try @seen_until(app, account_id, data_types)
+    json.encode(Due { account_id, data_types, expires_at })
+  })
+}
+
 data Consent is Json { app_id: Int, approvals: List<Approval> }
 
 data Approval {

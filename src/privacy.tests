@@ -112,5 +112,8 @@ test "a provider learns no end but the one at which it has to stop reading" {
 
     scenarios.wait(5m)
     worlds.also_get(["/apps/{budget}/permissions?limit=1"])
+    worlds.also_get(
+      [1h, 25h, 49h, 73h].map(ahead => "/apps/{budget}/expiring?before={hour + ahead}&limit=1")
+    )
   })
 }
