@@ -4,7 +4,7 @@
 import error
 import json { Json }
 import time { Timestamp }
-import server/db { Page, Tx }
+import server/db { Db, Page, Tx }
 import server/http { MaybeStaff }
 import server/owned
 import server/verbs { Verbs }
@@ -42,6 +42,12 @@ spec fn is_exact(
       permission.data_types.has(data_type) == is_listed(account, app, deadline, data_type)
     }
     and permission.has_exact_end(account, app)
+    and permission.ends_before(deadline)
+}
+
+spec fn Permission.ends_before(self, deadline: Moment?) -> Bool {
+  time = deadline else return true
+  @data_types.is_empty() or (@shared_until is some(end) and end < time)
 }
 
 spec fn Permission.has_exact_end(self, account: Account, app: App) -> Bool {
@@ -85,6 +91,10 @@ data DueQuery is http.Query { before: Timestamp }
 // `expires_at` is the earliest end among these data types, each of which is due.
 data Due is Json { account_id: AccountId, data_types: List<DataType>, expires_at: Moment }
 
+spec fn Due.as_permission(self) -> Permission {
+  Permission { account_id: @account_id, data_types: @data_types, shared_until: @expires_at }
+}
+
 fn list_expiring(
   user: MaybeStaff<Text>,
   edit tx: Tx,
@@ -92,6 +102,17 @@ fn list_expiring(
   query: http.Later<DueQuery>,
   paging: owned.Wanted<100>,
 ) -> Page<Due> {
+  claim never uses Db.write
+  claim if succeeds {
+    last app_for returned app and last rounded_up returned deadline and every item in result.items {
+      not item.data_types.is_empty() and is_as_loaded(item.as_permission(), app, deadline)
+    }
+  }
+
+  claim if succeeds and result.next is some(next) {
+    result.items.last() is some(item) and next == cursor_after(item.as_permission())
+  }
+
   app = app_for(user, edit tx, app_id)
   page = page_of(edit tx, app, paging, deadline: rounded_up(query.read().before))
   Page { items: page.items.map(as_due), next: page.next }
@@ -99,11 +120,19 @@ fn list_expiring(
 
 // Ends are whole microseconds, so rounding down would miss one that's just before `before`.
 fn rounded_up(before: Timestamp) -> Moment {
+  claim every end: Moment {
+    (seconds, nanos) = before.to_parts()
+    (end < result) == (end.micros() * 1000 < seconds * 1_000_000_000 + nanos)
+  }
+
   whole = before.moment()
-  if Timestamp.of(whole) < before { whole + 1us } else { whole }
+  if before.to_parts().1 % 1000 > 0 { whole + 1us } else { whole }
 }
 
 fn as_due(permission: Permission) -> Due {
+  proved require permission.shared_until is not none
+  claim result.as_permission() == permission
+
   expires_at = permission.shared_until else panic("whatever is due has an end")
   Due { account_id: permission.account_id, data_types: permission.data_types, expires_at }
 }
@@ -181,7 +210,7 @@ fn permission_for(
     result.data_types.has(data_type) == is_listed(account, app, deadline, data_type)
   }
 
-  claim result.has_exact_end(account, app)
+  claim result.has_exact_end(account, app) and result.ends_before(deadline)
 
   data_types = if deadline is some(time) {
     account.due_before(app, time)

@@ -167,9 +167,23 @@ pub fn Account.due_before(self, app: App, deadline: Moment) -> List<DataType> {
     result.has(data_type) == @will_stop_before(deadline, access_of(app, data_type))
   }
 
-  @shared_with(app).filter(data_type => {
-    @shared_until(access_of(app, data_type)) is some(end) and end < deadline
-  })
+  DataType.all.filter(data_type => @is_due(access_of(app, data_type), deadline))
+}
+
+fn Account.is_due(self, access: Access, deadline: Moment) -> Bool {
+  claim result == @will_stop_before(deadline, access)
+
+  // Any one holder's end is enough, whatever the others chose.
+  claim every key, approval in @approvals {
+    if @shares(access) and access_approved(key, approval) == access {
+      if approval.expires_at is some(own_end) and own_end < deadline { result }
+    }
+  }
+
+  if not @shares(access) { return false }
+  end = @shared_until(access) else return false
+  prove not @will_share(end, access)
+  end < deadline
 }
 
 pub spec fn Account.will_stop_before(self, deadline: Moment, access: Access) -> Bool {
