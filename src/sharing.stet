@@ -182,7 +182,6 @@ fn Account.is_due(self, access: Access, deadline: Moment) -> Bool {
 
   if not @shares(access) { return false }
   end = @shared_until(access) else return false
-  prove not @will_share(end, access)
   end < deadline
 }
 
