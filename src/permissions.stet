@@ -154,6 +154,10 @@ fn page_of(
     result.items.last() is some(item) and next == cursor_after(item)
   }
 
+  claim if succeeds and deadline is not none {
+    every item in result.items { item.shared_until is not none }
+  }
+
   now = Clock.now()
   wanted = paging.page()
   start = (wanted.after else "0").to_int()
@@ -162,9 +166,11 @@ fn page_of(
   // One more than the limit shows that there's another page.
   var found = List<Permission>(), after = AccountId(start)
   while found.size <= wanted.limit {
-    ids = register.accounts_approving(edit tx, app.id, after, now, deadline)
-    after = ids.last() else break
-    found.append(permissions_in(register.load(edit tx, ids, :apps([app.id]), now), app, deadline))
+    batches = register.accounts_approving(edit tx, app.id, after, now, deadline)
+    after = batches.last()?.last() else break
+    for ids in batches {
+      found.append(permissions_in(register.load(edit tx, ids, :apps([app.id]), now), app, deadline))
+    }
   }
 
   if found.size <= wanted.limit { return Page { items: found, next: none } }

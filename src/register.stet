@@ -65,22 +65,27 @@ pub fn approvals_by(customer: access.Customer) -> sql.Rows<ApprovalRow> {
 
 // Returns the next few accounts on which anyone has an approval that counts for this app. No other
 // account can be shared with it, and `Account.shares` decides which of these are. With
-// `ending_before`, that approval has to end before then, or else the sharing can't.
+// `ending_before`, that approval has to end before then, or else the sharing can't. They come in
+// batches that are small enough to load.
 pub fn accounts_approving(
   edit tx: Tx,
   app_id: AppId,
   after: AccountId,
   now: Moment,
   ending_before: Moment?,
-) -> List<AccountId> {
+) -> List<List<AccountId>> {
   var rows = ApprovalRow.rows()
   if ending_before is some(time) { rows = rows.where("expires_at < {time}") }
-  tx.all<AccountId>("""
-    select distinct account_id from {rows}
-    where app_id = {app_id} and status = 'active' and account_id > {after}
-      and (expires_at is null or expires_at > {now})
-    order by account_id limit 128
-    """)
+  in_batches(tx.all<Counted>("""
+    select id,
+      (select count(*) from {Holder.rows()} where holder.account_id = found.id) as holder_count
+    from (
+      select distinct account_id as id from {rows}
+      where app_id = {app_id} and status = 'active' and account_id > {after}
+        and (expires_at is null or expires_at > {now})
+      order by account_id limit 128) found
+    order by id
+    """))
 }
 
 // It has no holders until a `change` adds them.
@@ -155,11 +160,11 @@ pub fn change(edit tx: Tx, event_id: EventId, ids: [AccountId], wanted: Change) 
   }
 }
 
-data Locked is Row { id: AccountId, holder_count: Int }
+data Counted is Row { id: AccountId, holder_count: Int }
 
 // Returns the accounts in order, which is how they're locked.
-fn lock(edit tx: Tx, ids: [AccountId]) -> List<Locked> {
-  locked = tx.all<Locked>("""
+fn lock(edit tx: Tx, ids: [AccountId]) -> List<Counted> {
+  locked = tx.all<Counted>("""
     select id,
       (select count(*) from {Holder.rows()} where holder.account_id = account.id) as holder_count
     from {Accounts.rows()} where id = any({ids}) order by id for no key update
@@ -172,7 +177,7 @@ const holders_at_once = 1000
 
 // A holder has only a few approvals for each app, so this limits how many rows are in memory. An
 // account that has more holders than that is a batch by itself.
-fn in_batches(accounts: [Locked]) -> List<List<AccountId>> {
+fn in_batches(accounts: [Counted]) -> List<List<AccountId>> {
   claim result.flat_map(batch => batch) == accounts.map(account => account.id)
 
   var batches = List<List<AccountId>>(), batch = List<AccountId>(), holders = 0

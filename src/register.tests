@@ -192,7 +192,7 @@ type HolderCount = Int where 0 <= it <= 2 * holders_at_once
 
 test "a batch only has too many holders if it's a single account" (counts: List<HolderCount>) {
   accounts =
-    List.filled_by(counts.size, at => Locked { id: AccountId(at), holder_count: counts[at] })
+    List.filled_by(counts.size, at => Counted { id: AccountId(at), holder_count: counts[at] })
   for batch in in_batches(accounts) {
     expect batch.size == 1 or batch.sum(id => Int(counts[id.value])) <= holders_at_once
   }
