@@ -148,6 +148,11 @@ src/overview.stet):
   no account that shares nothing. That the pages leave none out is only tested.
 - A `shared_until` is just when that entry, or the first of that permission's data types, will stop
   being shared if nothing changes. That these replies go by the present time is only tested.
+- Only an app's owner or staff are told what's due, and asking writes nothing to the database. Each
+  item has just the data types that are shared now and will stop being shared before the time, and
+  its `expires_at` is just when the first of them will. The list and its `next` name no account with
+  nothing due. That the time is the request's `before`, and that the pages have every account that's
+  due, once and in order, is only tested.
 - An account's `shared` has just what its apps can read, each with the app's owner and the holders
   who approve. Finding a customer's accounts, and each account's apps, is only tested.
 
@@ -163,6 +168,7 @@ The server checks the first of these again whenever it reads an account.
 - That a consent of any size can be renewed and withdrawn, whole or not at all. test/many_*.py try
   many apps, accounts, joint holders and ends, and slow/large_customer.py tries every kind of request
   at a size that you give it.
+- The list of what's due at size, by test/many_due.py and slow/crowded_accounts.py.
 - Which account numbers are refused. src/accounts.tests tries every character in Unicode.
 - That a valid request is accepted and changes the accounts that it names, the overview's `pending`,
   the times in `approved_by`, what shows as `expired`, the list of consents and the history.
@@ -188,6 +194,8 @@ The server checks the first of these again whenever it reads an account.
 - A change to an app is one transaction, which takes about 15 s for each 100,000 linked accounts. It
   has been run with a million, and is rolled back if it takes over 15 minutes. So is a withdrawal,
   and a renewal. Renewing six data types took 7 s on 20,000 accounts, and 130 s on 400,000.
+- A page of what's due may search all of the app's approvals. It took 0.3 s to pass 400,000 accounts
+  that weren't due, and 4 s to pass as many that were waiting for a joint holder.
 - A change of holders has all of that account's approvals in memory. Cutting back 420,000 of them took
   26 s, and 540,000 got 500 and saved nothing.
 - A consent's reply lists all of that customer's approvals for the app, and has to fit in a request's
