@@ -91,8 +91,13 @@ its offset's `+` as `%2B`.
 `GET /healthz` needs no token.
 
 ## What's proved, and what isn't
-No proof sees what a SQL statement does. So each is about the rows that the server was given and the
-rows that it chooses to write, and the statements themselves are tested.
+The proofs below all leave out these jobs, which are only tested:
+- **The SQL.** A proof is about the rows that the server was given and those that it chooses to write.
+  It doesn't show that a statement finds, locks or saves the right rows, and no others.
+- **Telling who is calling.** A token is checked before its request's transaction begins. So a request
+  that's under way may still take effect after its token is revoked, even one that issues a new token.
+- **Doing what was asked.** It isn't proved that a valid request is accepted, or that it acts on the
+  app and on all of the accounts and holders that it names.
 
 **Proved of any one account** (src/sharing.stet):
 - A data type is shared just when the account has a holder, and every current holder has an active
@@ -102,31 +107,31 @@ rows that it chooses to write, and the statements themselves are tested.
 - Renewing gives the new times to just that holder's active and expired approvals for the app and its
   owner. It adds none, and leaves suspended ones and everyone else's as they were.
 - A sale suspends each of that app's approvals, deletes none, and leaves nothing shared through it.
-- A merger never lets a company read a data type that it couldn't read before. An approval arrives
-  active only if the survivor's owner was already reading that data, so one joint holder's lone
-  approval arrives suspended. None arrives for a data type that the survivor doesn't ask for, or
-  replaces one that counts. One that arrives active ends when the absorbed app's sharing would have,
-  and any other keeps its end, so no company reads anything for longer.
+- A merger never lets a company read a data type that it couldn't read before, or read one for longer.
+  An approval moves to the survivor, unless that doesn't ask for its data type or already has one from
+  that holder that counts. It stays active only if the survivor's owner was reading that data through
+  the absorbed app, and then ends when that would have stopped. Otherwise it's suspended, and keeps
+  its end.
 - When a holder joins, the others' approvals stay as they were, and nothing is shared until the new
-  holder approves. When one leaves, theirs are gone. The others' are suspended just where sharing
-  would otherwise start, so what was shared stays shared if someone remains and nobody joins. Its
-  approvals then end just when it would have stopped.
+  holder approves.
+- When a holder leaves, their approvals are gone. The others' are suspended just where sharing would
+  otherwise start. If someone remains and nobody joins, what was shared stays shared, until just when
+  it would have stopped anyway.
 - Dropping a data type, or retiring an app, ends just those approvals.
 
 **Proved of every route,** including any that's added later (src/changes.stet, `register.change`, and
 the top of src/main.stet):
-- Holders and approvals are only written by one function. It locks the accounts, then reads the clock
-  and them, and applies a change that keeps SPEC.md's three rules:
+- The function that changes holders and approvals locks the accounts before it reads them or the
+  clock. Each change that it makes keeps SPEC.md's three rules:
   - Sharing only starts or lasts longer, and an approval only comes to count or counts for longer, in
     three ways. A holder may consent, or renew an approval that isn't suspended, until the end of that
     consent or renewal. Or a merger may move what a company was already reading of that account, for
     as long as it would have gone on.
   - A sale leaves no approval for that app counting.
   - Every holder has to approve, until a change says that they've left.
-- It reads just the approvals for the apps that the change names, or all of them for a change of
-  holders. The change would have left the rest alone, so the rules hold of the whole account.
-- The rows that such a change adds and removes are worked out exactly. That all of them are then
-  saved, and that nothing else is written to those tables, is only tested.
+- Those rules hold of the whole account, even when only one or two apps' approvals were read.
+- The rows that a change adds and removes are worked out exactly. That all of them are then saved,
+  and that nothing else writes holders or approvals, is only tested.
 - A consent, a renewal or a withdrawal takes that customer's own request, a narrowing or a retirement
   takes the owner's, and a sale, a merger or a change of holders takes staff's. Any app that it names
   was locked in the same transaction.
@@ -141,20 +146,23 @@ the top of src/main.stet):
 src/overview.stet):
 - A consent goes to the company that its request names, with no other accounts or data types. A
   renewal is for the company that it names too.
-- Each has the end that its request gives, or else the term's. An end is refused just if it isn't in
-  the future or is beyond the term. That this goes by the clock and `CONSENT_TERM` is only tested.
+- A consent or a renewal has the end that its request gives, or else lasts for the bank's term, if
+  there is one. An end is refused just if it isn't in the future or is beyond the term. That this goes
+  by the clock and `CONSENT_TERM` is only tested.
 - Only an app's owner or staff are told its permissions. Each has just the data types that the
   account shares, whoever holds it and whatever else they've approved. The list and its `next` name
   no account that shares nothing. That the pages leave none out is only tested.
-- A `shared_until` is just when that entry, or the first of that permission's data types, will stop
-  being shared if nothing changes. That these replies go by the present time is only tested.
+- A `shared_until` is just when the sharing will stop, if nothing changes. In a permission, that's
+  when the first of its data types will.
 - Only an app's owner or staff are told what's due, and asking writes nothing to the database. Each
-  item has just the data types that are shared now and will stop being shared before the time, and
+  item has just the data types that are shared now and will stop being shared before a deadline, and
   its `expires_at` is just when the first of them will. The list and its `next` name no account with
-  nothing due. That the time is the request's `before`, and that the pages have every account that's
-  due, once and in order, is only tested.
-- An account's `shared` has just what its apps can read, each with the app's owner and the holders
-  who approve. Finding a customer's accounts, and each account's apps, is only tested.
+  nothing due. It's only tested that the deadline is the request's `before`, and that the pages have
+  every account that's due, once and in order.
+- In an overview, an account's `shared` has just what its apps can read, each with the app's owner and
+  the holders who approve. Finding a customer's accounts, and each account's apps, is only tested.
+
+That the permissions, the list of what's due and the overview go by the present time is only tested.
 
 **Checked at run time.** Postgres refuses a write that leaves an approval without its holder, or an
 active one with a company that doesn't own the app. It also refuses to narrow, retire or merge an app
