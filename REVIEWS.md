@@ -52,3 +52,86 @@ Two bugs were found. Neither is in the list of what's due, or in the rules of sh
 - Withdrawing while a provider flooded the list of what's due, or tried to retire another's app.
 - Killing a second copy during a large renewal and a large merger. Neither saved anything.
 - Holding a request's body back for 5 s while its token was revoked. It was refused.
+
+## 2027-01-07, a second review, at bfc24a5
+Five more bugs were found. None shares anything that wasn't approved. The two above are still open,
+and weren't tried again.
+
+### Bugs
+**1. Withdrawals from an app that's being sold stall the whole register.**
+- Input: Budget has 600,000 linked accounts, loaded by `link_accounts` in test/harness.py, and staff
+  record its sale, which takes 48 s. Meanwhile 1,000 more of its customers each send
+  `DELETE /consents/BUDGET`, and send it again a second after each 503. There's one copy of the server,
+  with the default settings.
+- Right answer: those withdrawals get 503 after `LOCK_TIMEOUT`, and everything else goes on. NOTES.md
+  says that during a sale "reads show things as they were", and "tokens can still be replaced and
+  revoked".
+- What it did: requests that had nothing to do with Budget waited 30 s and failed. Another app's
+  `GET /apps/:id/permissions/:account_id` and another customer's overview got 504, and revoking a token
+  got 503. A withdrawal from the other app took 39 s.
+- It starts with far fewer. During a sale of 300,000 accounts, those reads typically took 2 ms with 30
+  customers withdrawing, 2.5 s with 100, and 4.8 s with 170. With no sale, 1,000 withdrawals from one
+  small app held no read up for more than 0.04 s.
+
+**2. The events and the history can give changes in the wrong order.**
+- Input: Ann holds an account. Staff send `POST /accounts/:id/holders` twice at once, with
+  `{"joining": [BO]}` and with `{"leaving": [BO]}`.
+- Right answer: if both get 204, Bo joined and then left, so his leaving is the newest event.
+- What it did: in 59 of 1,000 tries both got 204, and the newest in `GET /events` was his joining. By
+  the bank's record he left before he joined, and still holds the account.
+- Another input: Ann and Bo share a joint account with Budget, Bo with an end and Ann with none. It's
+  the last of Budget's accounts. Three seconds into the sale in bug 1, Bo leaves.
+- Right answer: Ann's history is newest first, as NOTES.md says, and its times have her approval
+  shortened before it was suspended.
+- What it did: `suspended` at 23:57:34 was listed above `shortened` at 23:57:37. Going by the times,
+  her approval was active again after the sale. In a like run, the seller was still told that it could
+  read her account 27 s after the time at which her history has it suspended.
+
+**3. A large customer's repeated consent gets 409.**
+- Input: Cy has approved all six data types on 1,000 accounts, with an end. He approves 500 more under
+  an `idempotency-key` (200), and sends the same request again.
+- Right answer: the first reply. NOTES.md promises that for a repeated consent, and gives no limit.
+- What it did: 409 `already_done`. So did each later repeat, even of a consent for one account.
+  Repeats worked while he had approved at most 1,000 accounts.
+
+**4. Reading a long history takes minutes.**
+- Input: Ann approves all six data types on 20,000 accounts, and renews four times. She then follows
+  `next` through `GET /history`, which has 600,000 entries.
+- Right answer: a late page takes about as long as an early one, so the whole takes well under a minute.
+- What it did: the first 1,000 pages took 6 s, and the last 1,000 took 57 s. All 6,000 took 203 s.
+
+**5. A name can be blank.**
+- Input: `PATCH /apps/:id` with `{"name": "\ud834\udd59"}`, which is just U+1D159. Or `POST /apps` or
+  `POST /parties` with that name, or with just U+FFFC, U+13441 or U+13442.
+- Right answer: 400, as for U+2800. NOTES.md says that one of a name's characters has to be visible, and
+  the program refuses these four in an account number because they show nothing.
+- What it did: it accepted them all. Ann's overview then had her account shared with an app whose name
+  shows nothing.
+
+### For the owner to decide
+1. **May a holder be impossible to remove?** README.md names this limit. An account had 2,001 holders
+   and 45 apps, and only Ann's approvals had an end. Recording that she had left got 500, and there's no
+   smaller request for it. She stayed a holder, and could still renew.
+2. **May a very large customer be unable to list or narrow a consent?** README.md names this too. With
+   six data types on 400,000 accounts, `GET /consents?limit=1` got 507, and cutting one account down to
+   two types got 500. She could withdraw that account, and her overview worked.
+3. **Should someone who follows `GET /events` be able to miss a sale?** During a long one, the list had
+   events 912 and 910. The sale appeared later, as 911. A reader who stops at the last event that they've
+   seen never gets it.
+4. **Should a withdrawal refuse a query that it doesn't know?** `DELETE /consents/1?account_id=2` got
+   204, and ended the whole consent, which was for account 1. An unknown field in a body gets 400.
+5. **Should a `CONSENT_TERM` that reaches past the year 9999 be refused?** With `3000000d` the server
+   starts, and replies have ends such as `+010240-09-27T23:47:09.315568Z`, which isn't RFC 3339.
+
+### What else was tried, and worked
+- 13,000 random reads and changes from 24 callers on two copies, over five accounts and four apps. For
+  half of the time, the database's connections were cut twice a second. There was no 500 and no
+  deadlock, and each customer's history, taken in its listed order, added up to their consents.
+- Starting on a database that the first version (a92a02f) had filled, with a sale, a merger and a
+  retirement. Its tokens worked, and replies were the same, but for the history's ids.
+- A key that's reused by another customer, for another request, or on the other copy after a withdrawal.
+- The hourly quota from eight callers at once, and withdrawing once it's spent.
+- Misspelt, doubled and wrongly typed fields, odd paths and cursors, other odd names and numbers, and
+  reading seven lists one item at a time.
+- Opening an account with 11,000 holders, and a merger on one with 2,001, which was then closed. The
+  overview and the consents of a customer with 500 accounts and 250 apps.
