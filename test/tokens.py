@@ -1,0 +1,62 @@
+#!/usr/bin/env python3
+"""Races changes of tokens against each other, on one copy of the built server and on two."""
+import time
+from concurrent.futures import ThreadPoolExecutor
+
+from harness import ADMIN, call, enroll, succeed, two_servers
+
+
+def works(token):
+    return {200: True, 401: False}[call(token, "GET", "/apps")[0]]
+
+
+def newest_events(count):
+    page = succeed(ADMIN, "GET", f"/events?limit={count}")
+    return [(event["actor_id"], event["details"]) for event in page["items"]]
+
+
+def check_outlasting(method, copy):
+    """Sam keeps replacing his own token, while the admin revokes or replaces it once."""
+    sam, first = enroll("Sam", "staff")
+    tokens, path, answered = [first], f"/parties/{sam}/token", False
+
+    def keep_replacing():
+        while not answered:
+            status, body = call(tokens[-1], "POST", path, copy=copy)
+            if status == 401:
+                return
+            tokens.append(body["token"])
+
+    with ThreadPoolExecutor(1) as pool:
+        replacing = pool.submit(keep_replacing)
+        time.sleep(0.02)
+        status, body = call(ADMIN, method, path)
+        answered = True
+        replacing.result()
+
+    assert status == 204 if method == "DELETE" else works(body["token"])
+    assert not any(works(token) for token in tokens), f"Sam outlasted a {method}"
+    kind = "token_revoked" if method == "DELETE" else "token_issued"
+    assert newest_events(1) == [(1, {"kind": kind, "party_id": sam})]
+
+
+def check_revoking_each_other(copy):
+    (sam, sam_token), (tom, tom_token) = enroll("Sam", "staff"), enroll("Tom", "staff")
+    before = newest_events(1)
+    with ThreadPoolExecutor(2) as pool:
+        by_sam = pool.submit(call, sam_token, "DELETE", f"/parties/{tom}/token")
+        by_tom = pool.submit(call, tom_token, "DELETE", f"/parties/{sam}/token", copy=copy)
+
+    statuses = [by_sam.result()[0], by_tom.result()[0]]
+    assert sorted(statuses) == [204, 401], statuses
+    assert [works(sam_token), works(tom_token)] == [status == 204 for status in statuses]
+    winner, loser = (sam, tom) if statuses[0] == 204 else (tom, sam)
+    assert newest_events(2) == [(winner, {"kind": "token_revoked", "party_id": loser})] + before
+
+
+with two_servers():
+    for copy in [0, 1]:
+        for _ in range(40):
+            check_outlasting("DELETE", copy)
+            check_outlasting("POST", copy)
+            check_revoking_each_other(copy)
