@@ -131,6 +131,47 @@ test "when a token is issued and revoked at once, the newest event says whether 
   })
 }
 
+type Errand = issue_own | revoke_own | issue_anothers | revoke_anothers | add_staff
+
+fn run_errand(errand: Errand, sam: Actor, other: Actor) -> Int {
+  reply = match errand {
+    :issue_own => sam.client.post("/parties/{sam.id}/token", "")
+    :revoke_own => sam.client.delete("/parties/{sam.id}/token")
+    :issue_anothers => sam.client.post("/parties/{other.id}/token", "")
+    :revoke_anothers => sam.client.delete("/parties/{other.id}/token")
+    :add_staff => sam.client.post("/parties", `{"name":"Sam again","role":"staff"}`)
+  }
+
+  reply.status()
+}
+
+fn stored_parties() -> List<List<Text?>> {
+  test_db.rows("select party::text from party order by id")
+}
+
+test "once a token's end is answered, nothing that was sent with it changes a party" {
+  set_time_limit(10m)
+  with_server(() => {
+    (ann, sam) = (enroll("Ann", :customer), enroll("Sam", :staff))
+    (errand, is_replaced) = (each(Errand.all), each(false, true))
+    (status, when_answered) = simulate(
+      only: [],
+      () => tasks.all(
+        () => run_errand(errand, sam, ann),
+        () => {
+          path = "/parties/{sam.id}/token"
+          reply = if is_replaced { admin().post(path, "") } else { admin().delete(path) }
+          expect reply.status() == if is_replaced { 201 } else { 204 }
+          stored_parties()
+        },
+      ),
+    )
+    expect status is 201 | 204 | 401
+    expect stored_parties() == when_answered
+    expect admin().get("/events").int_at("items.0.actor_id") == 1
+  })
+}
+
 test "a revocation and its event are saved together, whatever fails, and a retry adds no other" {
   set_time_limit(10m)
   with_server(() => {
