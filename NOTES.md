@@ -25,6 +25,7 @@
 13. If my sharing with an app is going to run out before the time that's asked about, my account is on
     the list of what's due, once, however it's paged.
 14. Asking for that list changes nothing, and adds no event or history entry.
+15. Once my token's revocation is answered, I can't get a new one by it.
 
 ## Other rules
 - Joint holders are equals. Each approves for themselves, and any one can stop the sharing.
@@ -89,6 +90,8 @@
   that shows nothing. Private and unassigned codes count as those, and accents don't. Numbers are
   otherwise compared exactly, and a stored one that breaks this rule can still be found and used.
 - A party's name and role never change, and the admin can't be issued a token.
+- Once a token's revocation or replacement is answered, a request that was sent with it gets 401 if
+  it would issue or revoke a token, or add a party. Other changes that are under way may finish.
 - Issuing a token adds a `token_issued` event, and revoking one adds `token_revoked`, even if the
   party had none. Each has the `party_id`, and the member of staff as its `actor_id`. A refused
   request adds none, and nor does a revocation that's repeated under its `idempotency-key`. No event

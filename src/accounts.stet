@@ -5,12 +5,12 @@ import server/db { Page, Tx }
 import server/http { Created, Staff }
 import server/owned
 import server/verbs { Verbs }
-import ./access { PartyId }
+import ./access { Login, PartyId }
 import ./history
 import ./parties { Name }
 import ./register { AccountId, AccountRow, NewNumber }
 
-pub fn add_routes(edit router: http.Router<Text>) {
+pub fn add_routes(edit router: http.Router<Login>) {
   router.read("GET /accounts", list_accounts)
   router.change("POST /accounts", open_account)
 
@@ -23,7 +23,7 @@ pub fn add_routes(edit router: http.Router<Text>) {
 // This isn't a `NewNumber`, which would keep some old accounts from being found.
 data Filter is http.Query { number: Name? = none }
 
-fn list_accounts(_: Staff<Text>, filter: Filter, paging: owned.Wanted<100>) -> Page<AccountRow> {
+fn list_accounts(_: Staff<Login>, filter: Filter, paging: owned.Wanted<100>) -> Page<AccountRow> {
   var rows = register.accounts()
   if filter.number is some(number) { rows = rows.where("number = {number}") }
   db.page<AccountRow>(rows, "id", paging.page())
@@ -33,7 +33,7 @@ type HolderIds = List<PartyId> where not it.is_empty(), "must have at least one 
 
 data NewAccount is Json { number: NewNumber, holder_ids: HolderIds }
 
-fn open_account(staff: Staff<Text>, edit tx: Tx, new: NewAccount) -> Created<AccountRow> {
+fn open_account(staff: Staff<Login>, edit tx: Tx, new: NewAccount) -> Created<AccountRow> {
   account = register.open_account(edit tx, new.number)
   apply_holder_change(staff, edit tx, account.id, HolderChange { joining: new.holder_ids })
   Created(account)
@@ -42,7 +42,7 @@ fn open_account(staff: Staff<Text>, edit tx: Tx, new: NewAccount) -> Created<Acc
 // One holder can replace another in a single change. If all of them leave, nothing is shared.
 data HolderChange is Json { joining: List<PartyId> = [], leaving: List<PartyId> = [] }
 
-fn change_holders(staff: Staff<Text>, edit tx: Tx, id: AccountId, change: HolderChange) {
+fn change_holders(staff: Staff<Login>, edit tx: Tx, id: AccountId, change: HolderChange) {
   if change.joining.is_empty() and change.leaving.is_empty() {
     fail error.bad_request("Say who is joining or leaving.")
   }
@@ -50,7 +50,7 @@ fn change_holders(staff: Staff<Text>, edit tx: Tx, id: AccountId, change: Holder
   apply_holder_change(staff, edit tx, id, change)
 }
 
-fn apply_holder_change(staff: Staff<Text>, edit tx: Tx, id: AccountId, change: HolderChange) {
+fn apply_holder_change(staff: Staff<Login>, edit tx: Tx, id: AccountId, change: HolderChange) {
   access.check_role(edit tx, change.joining, :customer)
   details = history.HolderChange {
     account_id: id,

@@ -9,13 +9,13 @@ import server/row
 import server/row_ids { Id }
 import server/tables
 import server/verbs { Verbs }
-import ./access { Named, PartyId, Provider }
+import ./access { Login, Named, PartyId, Provider }
 import ./history { OfApp }
 import ./parties { Name }
 import ./register
 import ./sharing { DataType }
 
-pub fn add_routes(edit router: http.Router<Text>) {
+pub fn add_routes(edit router: http.Router<Login>) {
   router.read("GET /providers", list_providers)
   router.read("GET /apps", list_apps)
   router.query("GET /apps/:id", show_app)
@@ -58,19 +58,19 @@ pub fn App.check_owner(self, provider_id: PartyId) {
   }
 }
 
-fn list_providers(_: SignedIn<Text>, paging: owned.Wanted<100>) -> Page<Named> {
+fn list_providers(_: SignedIn<Login>, paging: owned.Wanted<100>) -> Page<Named> {
   db.page<Named>(access.providers(), "id", paging.page())
 }
 
 data Filter is http.Query { provider_id: PartyId? = none }
 
-fn list_apps(_: SignedIn<Text>, filter: Filter, paging: owned.Wanted<100>) -> Page<App> {
+fn list_apps(_: SignedIn<Login>, filter: Filter, paging: owned.Wanted<100>) -> Page<App> {
   var rows = Apps.rows()
   if filter.provider_id is some(provider_id) { rows = rows.where("provider_id = {provider_id}") }
   db.page<App>(rows, "id", paging.page())
 }
 
-fn show_app(_: SignedIn<Text>, edit tx: Tx, id: AppId) -> App { find(edit tx, id) }
+fn show_app(_: SignedIn<Login>, edit tx: Tx, id: AppId) -> App { find(edit tx, id) }
 
 pub fn find(edit tx: Tx, id: AppId) -> App { error.found(tx.find<App>(Apps.rows(), id)) }
 

@@ -8,7 +8,7 @@ import server/db { Page, Tx }
 import server/http
 import server/owned
 import server/verbs { Verbs }
-import ./access { Customer, PartyId }
+import ./access { Customer, Login, PartyId }
 import ./apps { AppId, DataTypes }
 import ./changes
 import ./ends { Period, Term }
@@ -16,7 +16,7 @@ import ./history { OfApp }
 import ./register { AccountId, ApprovalRow }
 import ./sharing { DataType, Status }
 
-pub fn add_routes(edit router: http.Router<Text>) {
+pub fn add_routes(edit router: http.Router<Login>) {
   // Writing out the largest page that fits in memory takes longer than the usual 250 ms.
   router.with(http.Options { cpu: 2s }, group => group.query("GET /consents", list_consents))
   router.with(register.large_change_limits, group => {

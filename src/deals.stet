@@ -4,12 +4,12 @@ import json { Json }
 import server/db { Tx }
 import server/http { Staff }
 import server/verbs { Verbs }
-import ./access { PartyId }
+import ./access { Login, PartyId }
 import ./apps { App, AppId }
 import ./history
 import ./register
 
-pub fn add_routes(edit router: http.Router<Text>) {
+pub fn add_routes(edit router: http.Router<Login>) {
   router.with(register.large_change_limits, group => {
     group.change("POST /apps/:id/sale", record_sale)
     group.change("POST /apps/:id/merger", record_merger)
@@ -19,7 +19,7 @@ pub fn add_routes(edit router: http.Router<Text>) {
 // It names the seller, so that a sale which is entered twice doesn't suspend fresh consents.
 data Sale is Json { seller_id: PartyId, buyer_id: PartyId }
 
-fn record_sale(staff: Staff<Text>, edit tx: Tx, id: AppId, sale: Sale) -> App {
+fn record_sale(staff: Staff<Login>, edit tx: Tx, id: AppId, sale: Sale) -> App {
   if sale.buyer_id == sale.seller_id { fail error.bad_request("The buyer can't be the seller.") }
   access.check_role(edit tx, [sale.buyer_id], :provider)
   app = apps.lock(edit tx, id)
@@ -36,7 +36,7 @@ fn record_sale(staff: Staff<Text>, edit tx: Tx, id: AppId, sale: Sale) -> App {
 data Merger is Json { into_app_id: AppId }
 
 // The surviving app keeps its name, its owner and the data types that it asks for.
-fn record_merger(staff: Staff<Text>, edit tx: Tx, id: AppId, merger: Merger) -> App {
+fn record_merger(staff: Staff<Login>, edit tx: Tx, id: AppId, merger: Merger) -> App {
   if merger.into_app_id == id {
     fail error.bad_request("An app can't be merged into itself.")
   }

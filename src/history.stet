@@ -9,12 +9,12 @@ import server/owned
 import server/row
 import server/tables
 import server/verbs { Verbs }
-import ./access { Customer, PartyId }
+import ./access { Customer, Login, PartyId }
 import ./apps { AppId }
 import ./register { AccountId }
 import ./sharing { ApprovalKey, DataType }
 
-pub fn add_routes(edit router: http.Router<Text>) {
+pub fn add_routes(edit router: http.Router<Login>) {
   router.read("GET /events", list_events)
   router.query("GET /history", list_own_history)
 }
@@ -89,7 +89,7 @@ pub fn count_narrowings(edit tx: Tx, app_id: AppId, since: Moment) -> Int {
     """))
 }
 
-fn list_events(_: Staff<Text>, paging: owned.Wanted<100>) -> Page<Event> {
+fn list_events(_: Staff<Login>, paging: owned.Wanted<100>) -> Page<Event> {
   db.page<Event>(Event.rows(), "id desc", paging.page())
 }
 

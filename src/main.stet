@@ -8,7 +8,7 @@ import system
 import server/config
 import server/db { Db, Tx }
 import server/http
-import ./access { PartyId, Role }
+import ./access { Login, PartyId, Role }
 import ./accounts
 import ./apps { App, AppId }
 import ./consents
@@ -16,6 +16,7 @@ import ./database
 import ./deals
 import ./ends { Term }
 import ./history
+import ./locks
 import ./overview
 import ./parties
 import ./permissions
@@ -65,6 +66,17 @@ claim before parties.save_token(staff, _, id, hash, event_id) inside db.change {
   }
 }
 
+// The caller's own token was checked under its lock, which whoever ends that token has to wait for.
+claim before parties.save_party(staff, _, _) inside db.change { keeps_token(staff) }
+
+claim before parties.save_token(staff, _, id, _, _) inside db.change {
+  keeps_token(staff) and locks.acquire(_, :token(id), :exclusive) returned _
+}
+
+claim before access.check_token(staff, _) inside db.change {
+  locks.acquire(_, :token(access.staff_id(staff)), _) returned _
+}
+
 // Nothing else writes. Of these, only the first touches holders or approvals, only the second
 // changes an app, and only the third a token.
 claim never uses Db.write except [
@@ -75,7 +87,7 @@ claim never uses Db.write except [
   register.open_account,
   register.begin_long_change,
   history.record,
-  parties.add_party,
+  parties.save_party,
 ]
 
 claim never uses register.Difference.save except [register.change]
@@ -91,6 +103,10 @@ spec fn is_holder_calling(id: PartyId, ids: [register.AccountId]) -> Bool {
 
 spec fn is_owner_calling(id: AppId) -> Bool {
   any apps.lock_own(provider, _, _) returned app { app.id == id and app.provider_id == provider.id }
+}
+
+spec fn keeps_token(staff: http.Staff<Login>) -> Bool {
+  any access.check_token(checked, _) returned _ { checked.id == staff.id }
 }
 
 spec fn is_locked(app: App) -> Bool {
@@ -122,7 +138,7 @@ spec fn has_merged(app: App, into: AppId?) -> Bool {
   }
 }
 
-fn add_routes(edit router: http.Router<Text>) {
+fn add_routes(edit router: http.Router<Login>) {
   parties.add_routes(edit router)
   apps.add_routes(edit router)
   accounts.add_routes(edit router)

@@ -5,12 +5,12 @@ import server/db { Page, Tx }
 import server/http { Staff }
 import server/owned
 import server/verbs { Verbs }
-import ./access { Customer, Named, PartyId }
+import ./access { Customer, Login, Named, PartyId }
 import ./apps { App, AppId }
 import ./register { AccountId, AccountRow }
 import ./sharing { Account, ApprovalKey, DataType, Standing, Status, access_of, status_at }
 
-pub fn add_routes(edit router: http.Router<Text>) {
+pub fn add_routes(edit router: http.Router<Login>) {
   router.query("GET /overview", show_overview)
   router.query("GET /accounts/:id", show_account)
 }
@@ -46,7 +46,7 @@ fn show_overview(customer: Customer, edit tx: Tx, paging: owned.Wanted<50>) -> P
   Page { items: page.items.map(row => view_of(edit tx, row, now)), next: page.next }
 }
 
-fn show_account(_: Staff<Text>, edit tx: Tx, id: AccountId) -> AccountView {
+fn show_account(_: Staff<Login>, edit tx: Tx, id: AccountId) -> AccountView {
   row = error.found(tx.find<AccountRow>(register.accounts(), id))
   view_of(edit tx, row, Clock.now())
 }

@@ -9,10 +9,11 @@ import server/http { Created, Staff }
 import server/owned
 import server/row
 import server/verbs { Verbs }
-import ./access { PartyId, Role }
+import ./access { Login, PartyId, Role }
 import ./history { EventId }
+import ./locks
 
-pub fn add_routes(edit router: http.Router<Text>) {
+pub fn add_routes(edit router: http.Router<Login>) {
   router.read("GET /parties", list_parties)
   router.change("POST /parties", add_party)
 
@@ -44,42 +45,53 @@ fn is_visible(c: Char) -> Bool {
 data NewParty is Json { name: Name, role: Role }
 data Party is Json, Row { id: PartyId, name: Text, role: Role }
 
-fn list_parties(staff: Staff<Text>, paging: owned.Wanted<100>) -> Page<Party> {
+fn list_parties(staff: Staff<Login>, paging: owned.Wanted<100>) -> Page<Party> {
   db.page<Party>(access.parties_for_staff(staff), "id", paging.page())
 }
 
-fn add_party(staff: Staff<Text>, edit tx: Tx, new: NewParty) -> Created<Party> {
-  Created(row.required(tx.execute_one<Party>("""
+fn add_party(staff: Staff<Login>, edit tx: Tx, new: NewParty) -> Created<Party> {
+  locks.acquire(edit tx, :token(access.staff_id(staff)), :shared)
+  access.check_token(staff, edit tx)
+  Created(save_party(staff, edit tx, new))
+}
+
+fn save_party(staff: Staff<Login>, edit tx: Tx, new: NewParty) -> Party {
+  row.required(tx.execute_one<Party>("""
     insert into {access.parties_for_staff(staff)} (name, role) values ({new.name}, {new.role})
     returning *
-    """)))
+    """))
 }
 
 // The party's last token stops working.
-fn replace_token(staff: Staff<Text>, edit tx: Tx, id: PartyId) -> http.Response {
+fn replace_token(staff: Staff<Login>, edit tx: Tx, id: PartyId) -> http.Response {
   token = auth.new_token()
   change_token(staff, edit tx, id, token.hash)
   http.json_with_token(201, "token", token)
 }
 
-fn revoke_token(staff: Staff<Text>, edit tx: Tx, id: PartyId) {
+fn revoke_token(staff: Staff<Login>, edit tx: Tx, id: PartyId) {
   change_token(staff, edit tx, id, none)
 }
 
-// It locks the party first, so that its newest event is always the one that took effect. A plain
-// `for update` would wait for any sale that refers to that party.
-fn change_token(staff: Staff<Text>, edit tx: Tx, id: PartyId, hash: [u8; 32]?) {
+fn change_token(staff: Staff<Login>, edit tx: Tx, id: PartyId, hash: [u8; 32]?) {
+  lock_tokens(edit tx, used: access.staff_id(staff), changed: id)
+  access.check_token(staff, edit tx)
   refuse_admin(id)
-  _ = error.found(tx.one<PartyId>("""
-    select id from {access.parties_for_staff(staff)} where id = {id} for no key update
-    """))
+  _ = error.found(tx.find<Party>(access.parties_for_staff(staff), id))
 
   about = history.OfParty { party_id: id }
   details: history.Details = if hash is none { :token_revoked(about) } else { :token_issued(about) }
   save_token(staff, edit tx, id, hash, history.record(edit tx, access.staff_id(staff), details))
 }
 
-fn save_token(staff: Staff<Text>, edit tx: Tx, id: PartyId, hash: [u8; 32]?, event_id: EventId) {
+// The lower id is locked first, so that two staff who revoke each other can't deadlock.
+fn lock_tokens(edit tx: Tx, used: PartyId, changed: PartyId) {
+  if used.value < changed.value { locks.acquire(edit tx, :token(used), :shared) }
+  locks.acquire(edit tx, :token(changed), :exclusive)
+  if used.value > changed.value { locks.acquire(edit tx, :token(used), :shared) }
+}
+
+fn save_token(staff: Staff<Login>, edit tx: Tx, id: PartyId, hash: [u8; 32]?, event_id: EventId) {
   tx.must_change("""
     update {access.parties_for_staff(staff)} set token_hash = {hash}, token_event_id = {event_id}
     where id = {id}

@@ -8,13 +8,13 @@ import server/db { Db, Page, Tx }
 import server/http { MaybeStaff }
 import server/owned
 import server/verbs { Verbs }
-import ./access
+import ./access { Login }
 import ./apps { App, AppId }
 import ./ends
 import ./register { AccountId }
 import ./sharing { Account, DataType, access_of }
 
-pub fn add_routes(edit router: http.Router<Text>) {
+pub fn add_routes(edit router: http.Router<Login>) {
   router.query("GET /apps/:app_id/permissions", list_permissions)
   router.query("GET /apps/:app_id/permissions/:account_id", show_permission)
   router.query("GET /apps/:app_id/expiring", list_expiring)
@@ -68,7 +68,7 @@ spec fn is_as_loaded(permission: Permission, app: App, deadline: Moment?) -> Boo
 }
 
 fn list_permissions(
-  user: MaybeStaff<Text>,
+  user: MaybeStaff<Login>,
   edit tx: Tx,
   app_id: AppId,
   paging: owned.Wanted<100>,
@@ -96,7 +96,7 @@ spec fn Due.as_permission(self) -> Permission {
 }
 
 fn list_expiring(
-  user: MaybeStaff<Text>,
+  user: MaybeStaff<Login>,
   edit tx: Tx,
   app_id: AppId,
   query: http.Later<DueQuery>,
@@ -230,7 +230,7 @@ fn permission_for(
 }
 
 fn show_permission(
-  user: MaybeStaff<Text>,
+  user: MaybeStaff<Login>,
   edit tx: Tx,
   app_id: AppId,
   account_id: AccountId,
@@ -246,7 +246,7 @@ fn show_permission(
   permission_for(account_id, loaded[account_id], app, deadline: none)
 }
 
-fn app_for(user: MaybeStaff<Text>, edit tx: Tx, app_id: AppId) -> App {
+fn app_for(user: MaybeStaff<Login>, edit tx: Tx, app_id: AppId) -> App {
   claim if succeeds {
     user.staff is not none or result.provider_id == access.party_id(user.caller)
   }
