@@ -12,6 +12,7 @@ from harness import (
 )
 
 LARGE = 600  # more accounts than the server changes at once
+LOCK_TIMEOUT = 0.5
 
 
 def add_approved_app(token, provider, accounts, holder_token):
@@ -25,6 +26,12 @@ def is_waiting_for_a_row():
     return "0" != sql("""
         select count(*) from pg_stat_activity
         where datname = current_database() and wait_event = 'transactionid'""")
+
+
+def count_waiting():
+    return int(sql("""
+        select count(*) from pg_stat_activity
+        where datname = current_database() and wait_event in ('advisory', 'transactionid', 'tuple')"""))
 
 
 @contextmanager
@@ -118,29 +125,59 @@ def check_reads_behind_waiting_changes():
             assert read.result(timeout=20)["data_types"] == DATA_TYPES
 
 
-def check_nothing_waits_for_a_sale(size):
-    """Every kind of write gives up on a sale, rather than keep a connection until it ends. That's
-    so for another app with this many of its accounts, and on either copy."""
-    (ann, ann_token), (acme, acme_token) = enroll("Ann", "customer"), enroll("Acme", "provider")
-    zeta, accounts = enroll("Zeta", "provider")[0], add_accounts(LARGE, ann)
-    sold = add_approved_app(acme_token, acme, accounts, ann_token)
-    app, other = add_approved_app(acme_token, acme, accounts[:size], ann_token), add_app(acme_token)
-    writes = changes_to(app, other, acme, acme_token, zeta) | {
-        "consent": (ann_token, "POST", f"/consents/{app}", agreement(acme, accounts[:size])),
+def writes_to(app, other_app, accounts, holder, owner, buyer):
+    """Returns a request for each kind of write to this app or these accounts."""
+    (ann, ann_token), (acme, acme_token) = holder, owner
+    return changes_to(app, other_app, acme, acme_token, buyer) | {
+        "consent": (ann_token, "POST", f"/consents/{app}", agreement(acme, accounts)),
         "renewal": (ann_token, "POST", f"/consents/{app}/renewal", {"provider_id": acme}),
         "withdrawal": (ann_token, "DELETE", f"/consents/{app}"),
+        "withdrawal of one": (ann_token, "DELETE", f"/consents/{app}/accounts/{accounts[0]}"),
         "change of holders": (ADMIN, "POST", f"/accounts/{accounts[0]}/holders", {"leaving": [ann]}),
     }
 
-    sale = changes_to(sold, other, acme, acme_token, zeta)["sale"]
-    with ThreadPoolExecutor(1) as pool, under_way(accounts[-1:], *sale) as selling:
+
+def check_refused_at_once(writes):
+    """A crowd could send any of these, so none may keep a connection while it waits for a lock. The
+    only one that waits is the change that's under way."""
+    time.sleep(LOCK_TIMEOUT)
+    with ThreadPoolExecutor(1) as pool:
         for n, (kind, request) in enumerate(writes.items()):
             reply = pool.submit(call, *request, copy=n % 2)
-            assert wait([reply], timeout=20).done, f"a {kind} of {size} account(s) is still waiting"
+            while not reply.done():
+                assert count_waiting() == 1, f"a {kind} waits for a long change"
             assert reply.result()[0] == 503, (kind, reply.result())
+
+
+def check_nothing_waits_for_a_sale(size):
+    """Every kind of write gives up on a sale, rather than keep a connection until it ends. That's
+    so for another app with this many of its accounts, and on either copy."""
+    ann, acme = enroll("Ann", "customer"), enroll("Acme", "provider")
+    zeta, accounts = enroll("Zeta", "provider").id, add_accounts(LARGE, ann.id)
+    sold = add_approved_app(acme.token, acme.id, accounts, ann.token)
+    app, other = add_approved_app(acme.token, acme.id, accounts[:size], ann.token), add_app(acme.token)
+    writes = writes_to(app, other, accounts[:size], ann, acme, zeta)
+    with under_way(accounts[-1:], *changes_to(sold, other, *acme, zeta)["sale"]) as selling:
+        check_refused_at_once(writes)
         assert not selling.done()
 
     succeed(*writes["sale"])
+
+
+def check_nothing_waits_for_its_app(kind):
+    """Nor does any wait for the app that's being changed, or for its own turn to be a long change."""
+    ann, acme, zeta = enroll("Ann", "customer"), enroll("Acme", "provider"), enroll("Zeta", "provider")
+    accounts, other = add_accounts(LARGE, ann.id), add_app(acme.token)
+    app = add_approved_app(acme.token, acme.id, accounts, ann.token)
+    large = add_approved_app(zeta.token, zeta.id, add_accounts(LARGE, ann.id), ann.token)
+    writes = writes_to(app, other, accounts, ann, acme, zeta.id) | {
+        "renaming": (acme.token, "PATCH", f"/apps/{app}", {"name": "New"}),
+        "stranger's retirement": (zeta.token, "DELETE", f"/apps/{app}"),
+        "merger into it": (ADMIN, "POST", f"/apps/{other}/merger", {"into_app_id": app}),
+        "second long change": (zeta.token, "DELETE", f"/apps/{large}"),
+    }
+    with under_way(accounts[-1:], *writes[kind]):
+        check_refused_at_once(writes)
 
 
 def check_withdrawing_beside(kind):
@@ -166,6 +203,7 @@ with two_servers():
     for kind in ["sale", "merger", "narrowing", "retirement"]:
         check_tokens_during(kind)
         check_withdrawing_beside(kind)
+        check_nothing_waits_for_its_app(kind)
     check_reads_behind_waiting_changes()
     for size in [1, LARGE]:
         check_nothing_waits_for_a_sale(size)

@@ -5,11 +5,14 @@ import subprocess
 import time
 import urllib.error
 import urllib.request
+from collections import namedtuple
 from contextlib import contextmanager
 
 PORTS = [int(os.environ["PORT"]), int(os.environ["PORT"]) + 1]
 ADMIN = "the-admin-token-for-this-script"
 DATA_TYPES = ["balances", "transactions"]
+
+Party = namedtuple("Party", ["id", "token"])
 
 
 def call(token, method, path, body=None, copy=0):
@@ -49,7 +52,7 @@ def sql(statement):
 
 def enroll(name, role):
     party = succeed(ADMIN, "POST", "/parties", {"name": name, "role": role})["id"]
-    return party, succeed(ADMIN, "POST", f"/parties/{party}/token")["token"]
+    return Party(party, succeed(ADMIN, "POST", f"/parties/{party}/token")["token"])
 
 
 def add_app(token, data_types=DATA_TYPES):
