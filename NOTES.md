@@ -74,8 +74,8 @@
 - A provider is shown an account's id, and never its number or its holders.
 - A customer's history is newest first, and each entry's `id` is a random UUID.
 - While an app is being sold, merged, narrowed or retired, reads show things as they were. A write to
-  that app or its accounts, even a withdrawal, may get 503 and has to be sent again. Tokens can
-  still be replaced and revoked.
+  that app or its accounts, even a withdrawal, may get 503 and has to be sent again. Everything
+  else goes on promptly, however many of those there are, and tokens can be replaced and revoked.
 - Only one such change to 500 or more accounts runs at a time, and another gets 503. A consent, a
   renewal or a withdrawal isn't one of those, however large. So a change to another app that has none
   of its accounts never gets it refused.

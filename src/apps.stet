@@ -11,6 +11,7 @@ import server/tables
 import server/verbs { Verbs }
 import ./access { Login, Named, PartyId, Provider }
 import ./history { OfApp }
+import ./locks
 import ./parties { Name }
 import ./register
 import ./sharing { DataType }
@@ -79,10 +80,10 @@ pub fn find_all(edit tx: Tx, ids: [AppId]) -> List<App> {
 }
 
 // Returns a live app, which stays as it is until the transaction ends. Lock an app before any
-// account. A plain `for update` would also block the foreign keys of writes that hold an account's
-// lock.
+// account.
 pub fn lock(edit tx: Tx, id: AppId) -> App {
-  app = error.found(tx.one<App>("select * from {Apps.rows()} where id = {id} for no key update"))
+  locks.acquire(edit tx, :app(id), :exclusive)
+  app = find(edit tx, id)
   match app.state {
     :live => app
     :retired => fail error.conflict("App {id.value} has been retired.", code: "app_retired")

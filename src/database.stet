@@ -171,5 +171,11 @@ pub Migrations is db.Schema {
     // An older build would go on sharing what has run out, so it mustn't start.
     db.step("add_approval_end", "alter table approval add expires_at timestamptz").block_rollback(),
     db.step("add_effect_end", "alter table effect add expires_at timestamptz"),
+    // `locked_by` is the last transaction to have locked the account, which a table's `rows()`
+    // can't show. An older build doesn't take the same locks, so it mustn't start.
+    db.step(
+      "create_account_lock",
+      "create view account_lock as select id, xmax::text as locked_by from account",
+    ).block_rollback(),
   ]
 }

@@ -21,6 +21,7 @@ import ./overview
 import ./parties
 import ./permissions
 import ./register
+import ./requests
 import ./sharing { DataType }
 
 // Whichever route asks for a change, its caller may make it, and the apps that it names were locked
@@ -169,8 +170,7 @@ pub fn main() {
     fail config.invalid("ADMIN_TOKEN", "it's under 16 bytes, so it could be guessed")
   }
 
-  // A change to a popular app holds its locks for many seconds. Writes that waited for those would
-  // use up the database's connections and stall every read, so they soon give up, with 503.
+  // A write that's waiting for a lock keeps a connection, so it soon gives up, with 503.
   lock_timeout = settings.duration("LOCK_TIMEOUT") else 500ms
   term = consent_term()
 
@@ -197,6 +197,7 @@ pub fn main() {
         request => access.sign_in(request, admin_token),
         http.json_errors,
         add_routes,
+        order: requests.Steps { lock_timeout },
       )
     }
   })

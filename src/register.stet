@@ -12,6 +12,7 @@ import ./access { PartyId }
 import ./apps { AppId }
 import ./changes { Change, Scope }
 import ./history { Effect, EventId, Outcome }
+import ./locks
 import ./parties
 import ./sharing { Account, Approval, ApprovalKey, DataType }
 
@@ -164,6 +165,7 @@ data Counted is Row { id: AccountId, holder_count: Int }
 
 // Returns the accounts in order, which is how they're locked.
 fn lock(edit tx: Tx, ids: [AccountId]) -> List<Counted> {
+  if is_any_held_up(edit tx, ids) { fail locks.busy() }
   locked = tx.all<Counted>("""
     select id,
       (select count(*) from {Holder.rows()} where holder.account_id = account.id) as holder_count
@@ -171,6 +173,15 @@ fn lock(edit tx: Tx, ids: [AccountId]) -> List<Counted> {
     """)
   if locked.size != Set.of(ids).size { fail error.not_found() }
   locked
+}
+
+fn is_any_held_up(edit tx: Tx, ids: [AccountId]) -> Bool {
+  slow = locks.slow_transactions(edit tx)
+  if slow.is_empty() { return false }
+  held = tx.one<AccountId>("""
+    select id from account_lock where id = any({ids}) and locked_by = any({slow}) limit 1
+    """)
+  held is not none
 }
 
 const holders_at_once = 1000
@@ -234,7 +245,7 @@ pub fn change_for_app(edit tx: Tx, event_id: EventId, app_id: AppId, wanted: Cha
 // only one may run at a time, and the others get 503. If they waited for each other instead, they'd
 // use up the database's connections and stall every read. Calling this again does nothing.
 fn begin_long_change(edit tx: Tx) {
-  tx.execute("select pg_advisory_xact_lock(hashtext(current_schema() || ' long change'))")
+  locks.acquire(edit tx, :long_change, :exclusive)
   tx.execute("select set_config('lock_timeout', '0', true)")
 }
 

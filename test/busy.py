@@ -137,16 +137,18 @@ def writes_to(app, other_app, accounts, holder, owner, buyer):
     }
 
 
-def check_refused_at_once(writes):
+def check_refused(writes):
     """A crowd could send any of these, so none may keep a connection while it waits for a lock. The
-    only one that waits is the change that's under way."""
+    only one that waits is the change that's under way. The 503 still mustn't hurry a retry."""
     time.sleep(LOCK_TIMEOUT)
     with ThreadPoolExecutor(1) as pool:
         for n, (kind, request) in enumerate(writes.items()):
-            reply = pool.submit(call, *request, copy=n % 2)
+            began, reply = time.monotonic(), pool.submit(call, *request, copy=n % 2)
             while not reply.done():
                 assert count_waiting() == 1, f"a {kind} waits for a long change"
+                time.sleep(0.05)
             assert reply.result()[0] == 503, (kind, reply.result())
+            assert time.monotonic() - began >= LOCK_TIMEOUT
 
 
 def check_nothing_waits_for_a_sale(size):
@@ -158,7 +160,7 @@ def check_nothing_waits_for_a_sale(size):
     app, other = add_approved_app(acme.token, acme.id, accounts[:size], ann.token), add_app(acme.token)
     writes = writes_to(app, other, accounts[:size], ann, acme, zeta)
     with under_way(accounts[-1:], *changes_to(sold, other, *acme, zeta)["sale"]) as selling:
-        check_refused_at_once(writes)
+        check_refused(writes)
         assert not selling.done()
 
     succeed(*writes["sale"])
@@ -177,7 +179,7 @@ def check_nothing_waits_for_its_app(kind):
         "second long change": (zeta.token, "DELETE", f"/apps/{large}"),
     }
     with under_way(accounts[-1:], *writes[kind]):
-        check_refused_at_once(writes)
+        check_refused(writes)
 
 
 def check_withdrawing_beside(kind):

@@ -108,15 +108,21 @@ def link_accounts(app, provider, count):
         analyze party, account, holder, approval""")
 
 
-@contextmanager
 def locked(table, *ids):
-    """Holds these rows' locks, as a long change does."""
+    """Holds the locks of these accounts or apps, as a long change does."""
+    if table == "account":
+        return holding(f"select from account where id = any(array{list(ids)}) for no key update", len(ids))
+    key = "hashtextextended(current_schema() || ' app ' || id, 0)"
+    return holding(f"select pg_advisory_xact_lock({key}) from unnest(array{list(ids)}) id", len(ids))
+
+
+@contextmanager
+def holding(rows, count):
     command = ["psql", os.environ["DATABASE_URL"], "-qAt"]
     with subprocess.Popen(command, stdin=subprocess.PIPE, stdout=subprocess.PIPE, text=True) as psql:
-        rows = f"select from {table} where id = any(array{list(ids)}) for no key update"
         psql.stdin.write(f"begin; select count(*) from ({rows}) held;\n")
         psql.stdin.flush()
-        assert psql.stdout.readline() == f"{len(ids)}\n"
+        assert psql.stdout.readline() == f"{count}\n"
         yield
 
 
