@@ -7,8 +7,8 @@ from contextlib import contextmanager
 from itertools import combinations
 
 from harness import (
-    ADMIN, DATA_TYPES, add_accounts, add_app, agreement, call, changes_to, enroll, locked, sql,
-    succeed, two_servers,
+    ADMIN, DATA_TYPES, add_accounts, add_app, agreement, call, changes_to, count_waiting, enroll,
+    locked, sql, succeed, two_servers,
 )
 
 LARGE = 600  # more accounts than the server changes at once
@@ -26,12 +26,6 @@ def is_waiting_for_a_row():
     return "0" != sql("""
         select count(*) from pg_stat_activity
         where datname = current_database() and wait_event = 'transactionid'""")
-
-
-def count_waiting():
-    return int(sql("""
-        select count(*) from pg_stat_activity
-        where datname = current_database() and wait_event in ('advisory', 'transactionid', 'tuple')"""))
 
 
 @contextmanager

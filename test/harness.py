@@ -126,6 +126,12 @@ def holding(rows, count):
         yield
 
 
+def count_waiting():
+    return int(sql("""
+        select count(*) from pg_stat_activity
+        where datname = current_database() and wait_event in ('advisory', 'transactionid', 'tuple')"""))
+
+
 def wait_until_up(copy):
     for _ in range(600):
         try:
@@ -137,13 +143,9 @@ def wait_until_up(copy):
 
 
 @contextmanager
-def two_servers():
-    servers = [
-        subprocess.Popen(
-            [os.environ["PROGRAM"]], env={**os.environ, "PORT": str(port), "ADMIN_TOKEN": ADMIN}
-        )
-        for port in PORTS
-    ]
+def two_servers(**settings):
+    env = {**os.environ, "ADMIN_TOKEN": ADMIN, **settings}
+    servers = [subprocess.Popen([env["PROGRAM"]], env={**env, "PORT": str(port)}) for port in PORTS]
     try:
         for copy in range(len(servers)):
             wait_until_up(copy)

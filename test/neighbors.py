@@ -1,0 +1,70 @@
+#!/usr/bin/env python3
+"""Stops each kind of write by Ann halfway, and checks that Cy, who holds none of her accounts, never
+waits for it. The limit on a wait is raised, so that hers stays where it is."""
+import time
+from concurrent.futures import ThreadPoolExecutor, wait
+from contextlib import contextmanager
+
+from harness import (
+    DATA_TYPES, add_accounts, add_app, agreement, call, changes_to, count_waiting, enroll, locked,
+    succeed, two_servers,
+)
+
+LARGE = 600  # more accounts than the server changes at once
+KINDS = ["consent", "renewal", "withdrawal"]
+pool = ThreadPoolExecutor(3)
+
+
+def add_customer(app, provider, size):
+    """Returns the last of their accounts, which they have all shared, and each kind of write."""
+    customer = enroll("Someone", "customer")
+    accounts, path = add_accounts(size, customer.id), f"/consents/{app}"
+    writes = {
+        "consent": (customer.token, "POST", path, agreement(provider, accounts)),
+        "renewal": (customer.token, "POST", f"{path}/renewal", {"provider_id": provider}),
+        "withdrawal": (customer.token, "DELETE", path),
+    }
+    succeed(*writes["consent"])
+    return accounts[-1], writes
+
+
+@contextmanager
+def stopped_at(account, *requests):
+    """Sends each once the last is waiting. They have to succeed when the block ends."""
+    replies = []
+    with locked("account", account):
+        for request in requests:
+            replies.append(pool.submit(call, *request))
+            while count_waiting() < len(replies):
+                assert not replies[-1].done()
+                time.sleep(0.02)
+        yield
+    assert all(reply.result()[0] < 300 for reply in replies)
+
+
+def check_prompt(writes, behind):
+    for kind, request in writes.items():
+        reply = pool.submit(call, *request, copy=1)
+        assert wait([reply], timeout=30).done, f"a {kind} waits for someone else's {behind}"
+        assert reply.result()[0] < 300, (kind, reply.result())
+
+
+with two_servers(LOCK_TIMEOUT="5m"):
+    acme, zeta = enroll("Acme", "provider"), enroll("Zeta", "provider")
+    for kind in KINDS:
+        for size in [1, LARGE]:
+            app = add_app(acme.token)
+            last, anns = add_customer(app, acme.id, size)
+            others = [add_customer(app, acme.id, other_size)[1] for other_size in [1, LARGE]]
+            widening = (acme.token, "PATCH", f"/apps/{app}", {"data_types": DATA_TYPES + ["details"]})
+            with stopped_at(last, anns[kind]):
+                for cys in others:
+                    check_prompt(cys, kind)
+                check_prompt({"widening": widening}, kind)
+
+        # Nor does he wait behind a change to the app that's waiting for her.
+        for change in ["sale", "merger", "narrowing", "retirement"]:
+            app, other = add_app(acme.token), add_app(acme.token)
+            (last, anns), (_, cys) = add_customer(app, acme.id, LARGE), add_customer(app, acme.id, 1)
+            with stopped_at(last, anns[kind], changes_to(app, other, *acme, zeta.id)[change]):
+                check_prompt(cys, f"{kind}, behind a {change}")
