@@ -26,6 +26,7 @@
     the list of what's due, once, however it's paged.
 14. Asking for that list changes nothing, and adds no event or history entry.
 15. Once my token's revocation is answered, I can't get a new one by it.
+16. A customer who shares no account with me can't keep me from withdrawing.
 
 ## Other rules
 - Joint holders are equals. Each approves for themselves, and any one can stop the sharing.
@@ -80,7 +81,11 @@
   renewal or a withdrawal isn't one of those, however large. So a change to another app that has none
   of its accounts never gets it refused.
 - Nothing limits a customer's apps or accounts. A withdrawal ends all of a consent or none of it.
-  While a large one runs, reads go on, but other writes to its app or its accounts may get 503.
+- While a large consent, renewal or withdrawal runs, a write to one of its accounts may get 503, and
+  so may that customer's next write to that app. Other customers' writes to the app go on.
+- A sale, a merger, a narrowing or a retirement waits for the writes that the app's customers have
+  begun. While it waits for a large one, which is on accounts with 500 holders or more in all, only
+  other large ones get 503. Renaming an app, or adding data types, waits for no customer.
 - A customer or a provider may send 1,000 writes an hour to each copy of the server. Withdrawing and
   retiring don't count.
 - An app may be narrowed 20 times an hour, and gets 429 after that.

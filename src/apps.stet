@@ -79,10 +79,22 @@ pub fn find_all(edit tx: Tx, ids: [AppId]) -> List<App> {
   tx.all<App>("select * from {Apps.rows()} where id = any({ids}) order by id")
 }
 
-// Returns a live app, which stays as it is until the transaction ends. Lock an app before any
-// account.
+// Returns a live app, which nobody else can change until the transaction ends. Its customers can go
+// on writing, until `register.change_for_app` is called.
 pub fn lock(edit tx: Tx, id: AppId) -> App {
   locks.acquire(edit tx, :app(id), :exclusive)
+  find_live(edit tx, id)
+}
+
+// Returns a live app, which keeps its owner and all that it asks for until the transaction ends. A
+// customer's writes to it take turns, or a withdrawal could miss part of a consent.
+pub fn lock_consent(edit tx: Tx, id: AppId, customer_id: PartyId) -> App {
+  locks.acquire(edit tx, :consent(id, customer_id), :exclusive)
+  locks.acquire(edit tx, :all_consents(id), :shared)
+  find_live(edit tx, id)
+}
+
+fn find_live(edit tx: Tx, id: AppId) -> App {
   app = find(edit tx, id)
   match app.state {
     :live => app

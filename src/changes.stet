@@ -40,6 +40,16 @@ pub fn Change.scope(self) -> Scope {
   }
 }
 
+// Returns the app, if this is a customer's change to their own consent.
+pub fn Change.customers_app(self) -> AppId? {
+  match self {
+    :consent(consent) => consent.app.id
+    :renewal(_, app, _) => app.id
+    :withdrawal(_, app_id) => app_id
+    :holders(_, _) | :sale(_) | :narrowing(_, _) | :merger(_, _) => none
+  }
+}
+
 pub fn Change.apply(self, id: AccountId, edit account: Account) {
   claim account.now == old account.now
   claim if succeeds { @starts_no_other_sharing(id, old account, account) }

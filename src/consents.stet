@@ -92,7 +92,7 @@ fn give(customer: Customer, edit tx: Tx, app_id: AppId, agreement: Agreement) ->
   chosen = Map.of(agreement.accounts, choice => (choice.account_id, copy choice.data_types))
   if chosen.size != agreement.accounts.size { fail error.bad_request("List each account once.") }
 
-  app = apps.lock(edit tx, app_id)
+  app = apps.lock_consent(edit tx, app_id, customer.id)
   app.check_owner(agreement.provider_id)
   check_holds(edit tx, customer, chosen.keys())
 
@@ -134,7 +134,7 @@ fn renew(customer: Customer, edit tx: Tx, app_id: AppId, renewal: Renewal) {
       and is_as_asked(given, renewal.expires_at)
   }
 
-  app = apps.lock(edit tx, app_id)
+  app = apps.lock_consent(edit tx, app_id, customer.id)
   app.check_owner(renewal.provider_id)
   period = period_until(renewal.expires_at)
 
@@ -170,7 +170,7 @@ fn withdraw_account(customer: Customer, edit tx: Tx, app_id: AppId, account_id: 
 // If the app has just been merged, this fails with 409. Otherwise the customer would be told that
 // the sharing had stopped, while it went on through the surviving app.
 fn withdraw_from(edit tx: Tx, customer: Customer, app_id: AppId, approvals: sql.Rows<ApprovalRow>) {
-  app = apps.lock(edit tx, app_id)
+  app = apps.lock_consent(edit tx, app_id, customer.id)
   given = approvals.where("app_id = {app.id}")
   var ids = first_accounts(edit tx, given)
 

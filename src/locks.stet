@@ -12,7 +12,14 @@ import server/row
 import ./access { PartyId }
 import ./apps { AppId }
 
-pub type Lock = token(PartyId) | app(AppId) | long_change
+// Those that a write waits for are taken in this order, and before any account's.
+pub type Lock =
+  | token(PartyId)           // shared by whoever uses it to change a party
+  | app(AppId)               // for changing the app itself
+  | consent(AppId, PartyId)  // for changing one customer's approvals for the app
+  | large_consents(AppId)    // shared by the large writes among those
+  | all_consents(AppId)      // shared by all of them
+  | long_change
 
 pub type Mode = shared | exclusive
 
@@ -20,6 +27,9 @@ fn Lock.label(self) -> Text {
   match self {
     :token(party_id) => "token {party_id.value}"
     :app(app_id) => "app {app_id.value}"
+    :consent(app_id, customer_id) => "consent {app_id.value} {customer_id.value}"
+    :large_consents(app_id) => "large consents {app_id.value}"
+    :all_consents(app_id) => "all consents {app_id.value}"
     :long_change => "long change"
   }
 }
@@ -44,6 +54,35 @@ fn try_acquire(edit tx: Tx, lock: Lock, mode: Mode) -> Bool {
       else pg_try_advisory_xact_lock(key) end
     from {lock.key()} key
     """))
+}
+
+// Waits for the writes that these apps' customers have begun, however long they take, and keeps any
+// more from starting. The large ones come first, so that small ones can go on during that wait.
+pub fn exclude_customers(edit tx: Tx, app_ids: [AppId]) {
+  usual = row.required(tx.one<Text>("select current_setting('lock_timeout')"))
+  set_timeout(edit tx, no_timeout)
+  for id in app_ids { acquire(edit tx, :large_consents(id), :exclusive) }
+  for id in app_ids { acquire(edit tx, :all_consents(id), :exclusive) }
+  set_timeout(edit tx, usual)
+}
+
+// A long change waits for a busy account, since giving up would waste all of its work so far. So
+// only one may run at a time, and the others get 503. If they waited for each other instead, they'd
+// use up the database's connections and stall every read. Calling this again does nothing.
+pub fn begin_long_change(edit tx: Tx) {
+  acquire(edit tx, :long_change, :exclusive)
+  set_timeout(edit tx, no_timeout)
+}
+
+const no_timeout: Str = "0"
+
+fn set_timeout(edit tx: Tx, timeout: Str) {
+  _ = tx.one<Text>("select set_config('lock_timeout', {timeout}, true)")
+}
+
+// It can't wait, since whatever has that lock is waiting for this write to end.
+pub fn begin_large_write(edit tx: Tx, app_id: AppId) {
+  if not try_acquire(edit tx, :large_consents(app_id), :shared) { fail busy() }
 }
 
 pub fn busy() -> error.Error {

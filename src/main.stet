@@ -28,14 +28,25 @@ import ./sharing { DataType }
 // and read in the same transaction. So a consent can't reach a company that has just bought one.
 claim before register.change(_, _, ids, wanted) inside db.change {
   match wanted {
-    :consent(consent) => is_holder_calling(consent.customer_id, ids) and is_locked(consent.app)
-    :renewal(customer_id, app, _) => is_calling(customer_id) and is_locked(app)
-    :withdrawal(customer_id, app_id) => is_calling(customer_id) and has_lock(app_id)
+    :consent(consent) => is_holder_calling(consent.customer_id, ids)
+      and is_locked_for(consent.customer_id, consent.app)
+    :renewal(customer_id, app, _) => is_calling(customer_id) and is_locked_for(customer_id, app)
+    :withdrawal(customer_id, app_id) =>
+      is_calling(customer_id) and has_lock_for(customer_id, app_id)
     :holders(_, _) => access.staff_id returned _
     :sale(app_id) => access.staff_id returned _ and has_lock(app_id)
     :narrowing(app_id, _) => is_owner_calling(app_id) and has_lock(app_id)
     :merger(absorbed, survivor) =>
       access.staff_id returned _ and is_locked(absorbed) and is_locked(survivor)
+  }
+}
+
+// No customer is writing to an app while it's sold, merged, narrowed or retired.
+claim before register.change(_, _, _, wanted) inside db.change {
+  if wanted is :sale(_) | :narrowing(_, _) | :merger(_, _) {
+    any locks.exclude_customers(_, app_ids) returned _ {
+      wanted.scope() is :apps(changed) and changed == app_ids
+    }
   }
 }
 
@@ -86,7 +97,6 @@ claim never uses Db.write except [
   parties.save_token,
   apps.add_app,
   register.open_account,
-  register.begin_long_change,
   history.record,
   parties.save_party,
 ]
@@ -116,6 +126,14 @@ spec fn is_locked(app: App) -> Bool {
 
 spec fn has_lock(id: AppId) -> Bool {
   any apps.lock returned locked { locked.id == id }
+}
+
+spec fn is_locked_for(customer_id: PartyId, app: App) -> Bool {
+  any apps.lock_consent(_, _, whose) returned locked { whose == customer_id and locked == app }
+}
+
+spec fn has_lock_for(customer_id: PartyId, id: AppId) -> Bool {
+  any apps.lock_consent(_, _, whose) returned locked { whose == customer_id and locked.id == id }
 }
 
 spec fn has_sold(id: AppId) -> Bool {
@@ -179,7 +197,7 @@ pub fn main() {
   // Check the settings first, since a migration can't be undone.
   http_config.validate(host)
 
-  // Writes take turns by locks, first on apps (`apps.lock`) and then on accounts
+  // Writes take turns by locks, first those in locks.stet and then the accounts'
   // (`register.change`). If they were serializable instead, customers' writes could keep restarting
   // a large app's sale.
   var opened = db.open_from_settings(db.all_read_committed())

@@ -147,9 +147,14 @@ pub fn change(edit tx: Tx, event_id: EventId, ids: [AccountId], wanted: Change) 
       and Difference.save never failed
   }
 
+  counted = lock(edit tx, ids)
+  if wanted.customers_app() is some(app_id) and counted.sum(row => row.holder_count) >= page_size {
+    locks.begin_large_write(edit tx, app_id)
+  }
+
   // All that a change of holders does to an approval that stays active is to cut it back.
   if_active: Outcome = if wanted is :holders(_, _) { :shortened } else { :approved }
-  for batch in in_batches(lock(edit tx, ids)) {
+  for batch in in_batches(counted) {
     var difference = Difference { event_id, if_active }
     for id, before in load(edit tx, batch, wanted.scope(), Clock.now()) {
       var after = copy before
@@ -226,8 +231,10 @@ pub fn next_accounts(
 }
 
 // Like `change`, for every account that has an approval for this app, unless `wanted` spares it.
-// The caller has to hold the app's lock, which keeps any more from being added.
+// The caller has to hold the lock of each app that `wanted` names.
 pub fn change_for_app(edit tx: Tx, event_id: EventId, app_id: AppId, wanted: Change) {
+  if wanted.scope() is :apps(app_ids) { locks.exclude_customers(edit tx, app_ids) }
+
   // If it locked accounts that it doesn't alter, a provider could keep them from withdrawing, by
   // dropping a data type that nobody has approved over and over.
   spared: List<DataType> = if wanted is :narrowing(_, kept) { kept } else { [] }
@@ -236,17 +243,9 @@ pub fn change_for_app(edit tx: Tx, event_id: EventId, app_id: AppId, wanted: Cha
   loop {
     ids = next_accounts(edit tx, approvals.read_only(), after)
     after = ids.last() else return
-    if ids.size == page_size { begin_long_change(edit tx) }
+    if ids.size == page_size { locks.begin_long_change(edit tx) }
     change(edit tx, event_id, ids, wanted)
   }
-}
-
-// A long change waits for a busy account, since giving up would waste all of its work so far. So
-// only one may run at a time, and the others get 503. If they waited for each other instead, they'd
-// use up the database's connections and stall every read. Calling this again does nothing.
-fn begin_long_change(edit tx: Tx) {
-  locks.acquire(edit tx, :long_change, :exclusive)
-  tx.execute("select set_config('lock_timeout', '0', true)")
 }
 
 // The rows to delete and to insert. An approval that has changed is in both lists.

@@ -46,6 +46,23 @@ test "a withdrawal that races a merger either stops the sharing or says that it 
   })
 }
 
+test "a withdrawal that races its customer's own consent ends all of that or none" {
+  with_bank((Bank { ann, acme, budget, own, joint, .. }) => {
+    consent(ann, budget, acme, [(joint, [:balances])])
+    _ = simulate(
+      only: [],
+      () => tasks.all(
+        () => consent(ann, budget, acme, [(own, [:balances]), (joint, [:balances])]),
+        () => {
+          expect ann.client.delete("/consents/{budget}").status() == 204
+        },
+      ),
+    )
+    newest = admin().get("/events").text_at("items.0.details.kind")
+    expect approvals_of(ann).size == if newest == "consent_given" { 2 } else { 0 }
+  })
+}
+
 test "two holders who hadn't approved leave at once, and sharing doesn't start" {
   with_bank((Bank { ann, bo, acme, budget, joint, .. }) => {
     cy = scenes.enroll("Cy", :customer)

@@ -112,7 +112,7 @@ def locked(table, *ids):
     """Holds the locks of these accounts or apps, as a long change does."""
     if table == "account":
         return holding(f"select from account where id = any(array{list(ids)}) for no key update", len(ids))
-    key = "hashtextextended(current_schema() || ' app ' || id, 0)"
+    key = "hashtextextended(current_schema() || ' all consents ' || id, 0)"
     return holding(f"select pg_advisory_xact_lock({key}) from unnest(array{list(ids)}) id", len(ids))
 
 

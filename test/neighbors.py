@@ -6,7 +6,7 @@ from concurrent.futures import ThreadPoolExecutor, wait
 from contextlib import contextmanager
 
 from harness import (
-    DATA_TYPES, add_accounts, add_app, agreement, call, changes_to, count_waiting, enroll, locked,
+    DATA_TYPES, add_accounts, add_app, agreement, call, changes_to, count_waiting, enroll, holding,
     succeed, two_servers,
 )
 
@@ -32,7 +32,7 @@ def add_customer(app, provider, size):
 def stopped_at(account, *requests):
     """Sends each once the last is waiting. They have to succeed when the block ends."""
     replies = []
-    with locked("account", account):
+    with holding(f"select from approval where account_id = {account} for update", len(DATA_TYPES)):
         for request in requests:
             replies.append(pool.submit(call, *request))
             while count_waiting() < len(replies):
