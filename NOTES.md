@@ -88,6 +88,8 @@
   other large ones get 503. Renaming an app, or adding data types, waits for no customer.
 - A customer or a provider may send 1,000 writes an hour to each copy of the server. Withdrawing and
   retiring don't count.
+- Each copy runs four of a customer's writes at a time. Any more wait their turn, and get 503
+  after 20 s.
 - An app may be narrowed 20 times an hour, and gets 429 after that.
 - A request's body is at most 64 KiB. A name or an account number is 1 to 200 characters. One has to
   be visible, and none may be a control character or change the text's direction.

@@ -39,7 +39,7 @@ pub const admin_id = PartyId(1)
 pub type Login { party_id: PartyId, token_hash: [u8; 32]? }
 
 // Quotas and idempotency keys go by this, so they outlast a token.
-fn Login.account_id(self) -> Text { "{@party_id.value}" }
+pub fn Login.account_id(self) -> Text { "{@party_id.value}" }
 
 data TokenOwner is Row { id: PartyId, role: Role }
 

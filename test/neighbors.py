@@ -12,7 +12,7 @@ from harness import (
 
 LARGE = 600  # more accounts than the server changes at once
 KINDS = ["consent", "renewal", "withdrawal"]
-pool = ThreadPoolExecutor(3)
+pool = ThreadPoolExecutor(32)
 
 
 def add_customer(app, provider, size):
@@ -28,11 +28,15 @@ def add_customer(app, provider, size):
     return accounts[-1], writes
 
 
+def approvals_locked(account, apps=1):
+    return holding(f"select from approval where account_id = {account} for update", apps * len(DATA_TYPES))
+
+
 @contextmanager
 def stopped_at(account, *requests):
     """Sends each once the last is waiting. They have to succeed when the block ends."""
     replies = []
-    with holding(f"select from approval where account_id = {account} for update", len(DATA_TYPES)):
+    with approvals_locked(account):
         for request in requests:
             replies.append(pool.submit(call, *request))
             while count_waiting() < len(replies):
@@ -42,15 +46,30 @@ def stopped_at(account, *requests):
     assert all(reply.result()[0] < 300 for reply in replies)
 
 
-def check_prompt(writes, behind):
+def check_prompt(writes, behind, copy=1):
     for kind, request in writes.items():
-        reply = pool.submit(call, *request, copy=1)
+        reply = pool.submit(call, *request, copy=copy)
         assert wait([reply], timeout=30).done, f"a {kind} waits for someone else's {behind}"
         assert reply.result()[0] < 300, (kind, reply.result())
 
 
+def check_connections(acme):
+    """Ann can't take all of a copy's connections, by writing to more apps than there are of those."""
+    ann, apps = enroll("Ann", "customer"), [add_app(acme.token) for _ in range(20)]
+    [account] = add_accounts(1, ann.id)
+    for app in apps:
+        succeed(ann.token, "POST", f"/consents/{app}", agreement(acme.id, [account]))
+    _, cys = add_customer(apps[0], acme.id, 1)
+    with approvals_locked(account, len(apps)):
+        replies = [pool.submit(call, ann.token, "DELETE", f"/consents/{app}") for app in apps]
+        assert not wait(replies, timeout=1).done
+        check_prompt(cys, "connections", copy=0)
+    assert [reply.result()[0] for reply in replies] == [204] * len(apps)
+
+
 with two_servers(LOCK_TIMEOUT="5m"):
     acme, zeta = enroll("Acme", "provider"), enroll("Zeta", "provider")
+    check_connections(acme)
     for kind in KINDS:
         for size in [1, LARGE]:
             app = add_app(acme.token)
