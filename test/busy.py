@@ -3,15 +3,13 @@
 long as a check needs, psql holds the lock of an account that it has to change."""
 import time
 from concurrent.futures import ThreadPoolExecutor, wait
-from contextlib import contextmanager
 from itertools import combinations
 
 from harness import (
-    ADMIN, DATA_TYPES, add_accounts, add_app, agreement, call, changes_to, count_waiting, enroll,
-    locked, sql, succeed, two_servers,
+    ADMIN, DATA_TYPES, LARGE, add_accounts, add_app, agreement, call, changes_to, count_waiting,
+    enroll, succeed, two_servers, under_way,
 )
 
-LARGE = 600  # more accounts than the server changes at once
 LOCK_TIMEOUT = 0.5
 
 
@@ -20,24 +18,6 @@ def add_approved_app(token, provider, accounts, holder_token):
     app = add_app(token)
     succeed(holder_token, "POST", f"/consents/{app}", agreement(provider, accounts))
     return app
-
-
-def is_waiting_for_a_row():
-    return "0" != sql("""
-        select count(*) from pg_stat_activity
-        where datname = current_database() and wait_event = 'transactionid'""")
-
-
-@contextmanager
-def under_way(accounts, *request):
-    """Sends a change, which can't get past any of these accounts until the block ends."""
-    with ThreadPoolExecutor(1) as pool:
-        with locked("account", *accounts):
-            change = pool.submit(succeed, *request)
-            while not change.done() and not is_waiting_for_a_row():
-                time.sleep(0.02)
-            yield change
-        change.result()
 
 
 def check_idle_narrowing():

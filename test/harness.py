@@ -6,11 +6,13 @@ import time
 import urllib.error
 import urllib.request
 from collections import namedtuple
+from concurrent.futures import ThreadPoolExecutor
 from contextlib import contextmanager
 
 PORTS = [int(os.environ["PORT"]), int(os.environ["PORT"]) + 1]
 ADMIN = "the-admin-token-for-this-script"
 DATA_TYPES = ["balances", "transactions"]
+LARGE = 600  # more accounts than the server changes at once
 
 Party = namedtuple("Party", ["id", "token"])
 
@@ -124,6 +126,24 @@ def holding(rows, count):
         psql.stdin.flush()
         assert psql.stdout.readline() == f"{count}\n"
         yield
+
+
+def is_waiting_for_a_row():
+    return "0" != sql("""
+        select count(*) from pg_stat_activity
+        where datname = current_database() and wait_event = 'transactionid'""")
+
+
+@contextmanager
+def under_way(accounts, *request):
+    """Sends a change, which can't get past any of these accounts until the block ends."""
+    with ThreadPoolExecutor(1) as pool:
+        with locked("account", *accounts):
+            change = pool.submit(succeed, *request)
+            while not change.done() and not is_waiting_for_a_row():
+                time.sleep(0.02)
+            yield change
+        change.result()
 
 
 def count_waiting():

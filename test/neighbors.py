@@ -6,11 +6,10 @@ from concurrent.futures import ThreadPoolExecutor, wait
 from contextlib import contextmanager
 
 from harness import (
-    DATA_TYPES, add_accounts, add_app, agreement, call, changes_to, count_waiting, enroll, holding,
-    succeed, two_servers,
+    DATA_TYPES, LARGE, add_accounts, add_app, agreement, call, changes_to, count_waiting, enroll,
+    holding, succeed, two_servers,
 )
 
-LARGE = 600  # more accounts than the server changes at once
 KINDS = ["consent", "renewal", "withdrawal"]
 pool = ThreadPoolExecutor(32)
 

@@ -1,0 +1,70 @@
+#!/usr/bin/env python3
+"""The events and the histories have changes in the order in which they took effect."""
+from concurrent.futures import ThreadPoolExecutor
+from datetime import datetime, timezone
+
+from harness import (
+    ADMIN, LARGE, add_accounts, add_app, agreement, call, changes_to, enroll, succeed, two_servers,
+    under_way,
+)
+
+
+def time_of(item):
+    return datetime.strptime(item["at"], "%Y-%m-%dT%H:%M:%S.%f%z")
+
+
+def newest_first(items):
+    times = [time_of(item) for item in items]
+    assert times == sorted(times, reverse=True), "a time rises on the way down"
+    return items
+
+
+def newest_events(count):
+    return newest_first(succeed(ADMIN, "GET", f"/events?limit={count}")["items"])
+
+
+def history_of(customer):
+    entries, after = [], ""
+    while after is not None:
+        page = succeed(customer.token, "GET", f"/history?after={after}")
+        entries += page["items"]
+        after = page.get("next")
+    return newest_first(entries)
+
+
+def check_joining_and_leaving(copy):
+    ann, bo = enroll("Ann", "customer"), enroll("Bo", "customer")
+    with ThreadPoolExecutor(2) as pool:
+        for account in add_accounts(1000, ann.id):
+            path = f"/accounts/{account}/holders"
+            joining = pool.submit(call, ADMIN, "POST", path, {"joining": [bo.id]})
+            leaving = pool.submit(call, ADMIN, "POST", path, {"leaving": [bo.id]}, copy=copy)
+            if (joining.result()[0], leaving.result()[0]) == (204, 204):
+                assert [event["details"]["leaving"] for event in newest_events(2)] == [[bo.id], []]
+
+
+def check_leaving_during_a_sale():
+    ann, bo, cy = (enroll(name, "customer") for name in ["Ann", "Bo", "Cy"])
+    acme, zeta = enroll("Acme", "provider"), enroll("Zeta", "provider")
+    app = add_app(acme.token)
+    succeed(cy.token, "POST", f"/consents/{app}", agreement(acme.id, add_accounts(LARGE, cy.id)))
+    joint = succeed(ADMIN, "POST", "/accounts", {"number": "joint", "holder_ids": [ann.id, bo.id]})["id"]
+    for holder, end in [(ann, None), (bo, "2999-01-01T00:00:00Z")]:
+        consent = agreement(acme.id, [joint], ["balances"]) | {"expires_at": end}
+        succeed(holder.token, "POST", f"/consents/{app}", consent)
+
+    with under_way([joint - 1], *changes_to(app, None, *acme, zeta.id)["sale"]):
+        assert call(ADMIN, "POST", f"/accounts/{joint}/holders", {"leaving": [bo.id]})[0] == 204
+        resumed = datetime.now(timezone.utc)
+
+    sale, leaving = newest_events(2)
+    assert [sale["details"]["kind"], leaving["details"]["kind"]] == ["app_sold", "holders_changed"]
+    entries = history_of(ann)
+    assert [entry["outcome"] for entry in entries] == ["suspended", "shortened", "approved"]
+    assert entries[0]["at"] == sale["at"] and time_of(sale) >= resumed
+
+
+with two_servers():
+    check_leaving_during_a_sale()
+    for copy in [0, 1]:
+        check_joining_and_leaving(copy)
