@@ -1,4 +1,5 @@
 import keys
+import tasks
 import server/db { Schema }
 import server/scenarios
 import server/test_db
@@ -71,6 +72,93 @@ test "a history comes in pages, which only its own customer can turn" {
 
     expect bo.client.get(next).status() == 400
     expect ann.client.get("/history?after=1").status() == 400
+  })
+}
+
+// Each of these changes the joint account, and has a kind of event to itself.
+type Deed =
+  | consent_given
+  | consent_renewed
+  | consent_withdrawn
+  | holders_changed
+  | app_sold
+  | app_merged
+  | app_narrowed
+  | app_retired
+
+fn carry_out(deed: Deed, bank: Bank, app: Int) {
+  Bank { ann, bo, acme, zeta, budget, joint, .. } = bank
+  match deed {
+    :consent_given => consent(ann, app, acme, [(joint, [:balances])])
+    :consent_renewed => scenes.renew(ann, app, acme)
+    :consent_withdrawn => expect ann.client.delete("/consents/{app}").status() == 204
+    :holders_changed => scenes.change_holders(joint, leaving: [bo])
+    :app_sold => scenes.sell(app, acme, zeta)
+    :app_merged => scenes.merge(app, budget)
+    :app_narrowed =>
+      expect acme.client.patch("/apps/{app}", `{"data_types":["details"]}`).status() == 200
+    :app_retired => expect acme.client.delete("/apps/{app}").status() == 204
+  }
+}
+
+// Returns each item as (time, kind), oldest first.
+fn events_in_order() -> List<(Moment, Text)> {
+  page = json.parse(admin().get("/events").body)
+  page.at("items")
+    .items()
+    .map(item => (item.at("at").decode<Moment>(), copy item.at("details").at("kind").text()))
+    .reversed()
+}
+
+fn entries_in_order(customer: Actor) -> List<(Moment, Text)> {
+  page = json.parse(customer.client.get("/history").body)
+  page.at("items")
+    .items()
+    .map(item => (item.at("at").decode<Moment>(), copy item.at("cause").text()))
+    .reversed()
+}
+
+test "any two changes that race for an account are recorded in the order in which they had it" {
+  set_time_limit(10m)
+  (one, other) = (each(Deed.all), each(Deed.all))
+  if Int(one) >= Int(other) { return }
+  with_bank(bank => {
+    Bank { ann, bo, acme, joint, .. } = bank
+
+    // Each has an app of its own, so that they only meet at the account.
+    apps = ["One", "Other"].map(name => scenes.add_app(acme, name, [:details, :balances]))
+    for app in apps {
+      consent(ann, app, acme, [(joint, [:balances])])
+      consent(bo, app, acme, [(joint, [:balances])], until: Clock.now() + 1h)
+    }
+
+    _ = simulate(
+      only: [],
+      () => tasks.all(() => carry_out(one, bank, apps[0]), () => carry_out(other, bank, apps[1])),
+    )
+
+    // Effects are added under the account's lock, so the last one tells which change came second.
+    [[some(second)]] = test_db.rows("""
+      select details ->> 'kind' from effect join event on event.id = event_id
+      order by effect.id desc limit 1
+      """)
+      else panic("there are effects")
+    events = events_in_order()
+    expect events.last()?.1 == second and events.map(event => event.0).is_sorted()
+
+    var entries = entries_in_order(ann)
+    entries.dedup()
+    expect entries.last_items(2) == events.last_items(2)
+  })
+}
+
+test "a later change isn't dated earlier, even if the clock has been set back" {
+  with_bank((Bank { ann, acme, zeta, budget, own, .. }) => {
+    consent(ann, budget, acme, [(own, [:balances])])
+    scenarios.move_clock(-1h)
+    scenes.sell(budget, acme, zeta)
+    expect events_in_order().map(event => event.0).is_sorted()
+    expect history_of(ann) == ["consent_given 1 approved", "app_sold 1 suspended"]
   })
 }
 

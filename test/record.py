@@ -64,7 +64,33 @@ def check_leaving_during_a_sale():
     assert entries[0]["at"] == sale["at"] and time_of(sale) >= resumed
 
 
-with two_servers():
+def check_overtaken(kind):
+    """A long change is listed above whatever finished during it, though it had already passed one of
+    Ann's accounts. Her history has it in one piece."""
+    ann, acme, zeta = enroll("Ann", "customer"), enroll("Acme", "provider"), enroll("Zeta", "provider")
+    app, survivor, saver = (add_app(acme.token) for _ in range(3))
+    spare, *accounts = add_accounts(1 + LARGE, ann.id)
+    succeed(ann.token, "POST", f"/consents/{app}", agreement(acme.id, accounts))
+    changes = changes_to(app, survivor, *acme, zeta.id) | {
+        "renewal": (ann.token, "POST", f"/consents/{app}/renewal", {"provider_id": acme.id}),
+        "withdrawal": (ann.token, "DELETE", f"/consents/{app}"),
+    }
+    with under_way(accounts[-1:], *changes[kind]):
+        succeed(ann.token, "POST", f"/consents/{saver}", agreement(acme.id, [spare]), copy=1)
+        events, entries, resumed = newest_events(9), history_of(ann), datetime.now(timezone.utc)
+
+    event, *older = newest_events(10)
+    assert older == events and event["id"] > events[0]["id"], f"a {kind} is below what was read"
+    assert time_of(event) >= resumed
+    history = history_of(ann)
+    assert history[-len(entries) :] == entries
+    assert {entry["at"] for entry in history[: -len(entries)]} == {event["at"]}
+
+
+# The limit on a wait is raised, so that a customer's write stays under way for as long as it's held.
+with two_servers(LOCK_TIMEOUT="5m"):
+    for kind in ["sale", "merger", "narrowing", "retirement", "renewal", "withdrawal"]:
+        check_overtaken(kind)
     check_leaving_during_a_sale()
     for copy in [0, 1]:
         check_joining_and_leaving(copy)
