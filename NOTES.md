@@ -27,6 +27,8 @@
 14. Asking for that list changes nothing, and adds no event or history entry.
 15. Once my token's revocation is answered, I can't get a new one by it.
 16. A customer who shares no account with me can't keep me from withdrawing.
+17. The record gives each account's changes in the order in which they took effect. What was stored
+    before this rule keeps its ids, its times and its order.
 
 ## Other rules
 - Joint holders are equals. Each approves for themselves, and any one can stop the sharing.
@@ -73,7 +75,10 @@
 - A merged or retired app can still be looked up, but never changes again.
 - An account may lose all of its holders, which is how to record its closing.
 - A provider is shown an account's id, and never its number or its holders.
-- A customer's history is newest first, and each entry's `id` is a random UUID.
+- A change is listed and dated as it ends. If two touch one account, the later is above in the events
+  and in each history, with a time that's no earlier. Unrelated ones that end together may come in
+  either order.
+- A customer's history is in the events' order, and each entry's `id` is a random UUID.
 - While an app is being sold, merged, narrowed or retired, reads show things as they were. A write to
   that app or its accounts, even a withdrawal, may get 503 and has to be sent again. Everything
   else goes on promptly, however many of those there are, and tokens can be replaced and revoked.

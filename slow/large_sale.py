@@ -1,16 +1,17 @@
 #!/usr/bin/env python3
-"""Sells an app that has 300,000 accounts, while 1,000 of its customers keep trying to write. Run it
-as slow/large_customer.py is run, with the arguments `withdrawals` or `renewals`, and then the number
-of copies that the callers use, which is 1 or 2.
+"""Sells an app that has 300,000 accounts, while 1,000 of its customers keep trying to write, and a
+holder leaves the last account. Run it as slow/large_customer.py is run. Its arguments are
+`withdrawals` or `renewals`, and then the number of copies that the callers use, which is 1 or 2.
 """
 import sys
 import time
-from concurrent.futures import ThreadPoolExecutor
+from concurrent.futures import ThreadPoolExecutor, wait
 from pathlib import Path
 
 sys.path.insert(0, str(Path(__file__).parent.parent / "test"))
 from harness import (
-    ADMIN, add_accounts, add_app, agreement, call, enroll, link_accounts, sql, succeed, two_servers,
+    ADMIN, add_accounts, add_app, add_joint_account, agreement, call, enroll, link_accounts, sql,
+    succeed, time_of, two_servers,
 )
 
 writes, copies = sys.argv[1], int(sys.argv[2])
@@ -36,6 +37,7 @@ with two_servers():
     (sam, sam_token), (cy, cy_token) = enroll("Sam", "staff"), enroll("Cy", "customer")
     budget, saver = add_app(acme_token), add_app(zeta_token)
     link_accounts(budget, acme, 300_000)
+    ann, bo, joint = add_joint_account(budget, acme)
     [account] = add_accounts(1, cy)
     crowd = sql("select id from party where name like 'bulk %' and id % 300 = 0").split()
     tokens = [succeed(ADMIN, "POST", f"/parties/{id}/token")["token"] for id in crowd]
@@ -51,17 +53,24 @@ with two_servers():
         (ADMIN, "DELETE", f"/parties/{sam}/token"),
     ]
 
-    with ThreadPoolExecutor(len(tokens) + 1) as pool:
+    with ThreadPoolExecutor(len(tokens) + 2) as pool:
         began, slowest = time.monotonic(), 0
         deal = {"seller_id": acme, "buyer_id": zeta}
         sale = pool.submit(call, sam_token, "POST", f"/apps/{budget}/sale", deal)
         time.sleep(0.1)
         tries = [pool.submit(keep_trying, token, *write, copy=n % copies) for n, token in enumerate(tokens)]
+        leaving = (ADMIN, "POST", f"/accounts/{joint}/holders", {"leaving": [bo.id]})
+        left = pool.submit(lambda: time.sleep(2) or seconds_for(*leaving))
         while not sale.done():
             for copy in range(copies):
                 slowest = max(slowest, *(seconds_for(*request, copy=copy) for request in others))
-            time.sleep(0.5)
+            wait([sale], timeout=0.5)
+        answered = time.time()
         print(f"sale: {time.monotonic() - began:.0f} s, slowest other request: {slowest:.2f} s")
 
     assert sale.result()[0] == 200
     assert [tried.result() for tried in tries] == [in_the_end] * 1000
+    left.result()
+    entries = succeed(ann.token, "GET", "/history")["items"]
+    assert [entry["outcome"] for entry in entries] == ["suspended", "shortened", "approved"]
+    assert 0 <= answered - time_of(entries[0]).timestamp() < 2

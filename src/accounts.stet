@@ -58,6 +58,7 @@ fn apply_holder_change(staff: Staff<Login>, edit tx: Tx, id: AccountId, change: 
     leaving: change.leaving,
   }
 
-  event = history.record(edit tx, access.staff_id(staff), :holders_changed(details))
-  register.change(edit tx, event, [id], :holders(change.joining, change.leaving))
+  history.record(edit tx, access.staff_id(staff), :holders_changed(details), (same, event) => {
+    register.change(edit same, event, [id], :holders(change.joining, change.leaving))
+  })
 }

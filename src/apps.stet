@@ -139,11 +139,14 @@ fn edit_app(provider: Provider, edit tx: Tx, id: AppId, patch: AppEdit) -> App {
   if patch.data_types is some(data_types) { edited.data_types = in_order(data_types) }
   if app.data_types.any(data_type => not edited.data_types.has(data_type)) {
     limit_narrowings(edit tx, id)
-    event = history.record(edit tx, provider.id, :app_narrowed(OfApp { app_id: id }))
-    register.change_for_app(edit tx, event, app.id, :narrowing(app.id, edited.data_types))
+    history.record(edit tx, provider.id, :app_narrowed(OfApp { app_id: id }), (same, event) => {
+      register.change_for_app(edit same, event, app.id, :narrowing(app.id, edited.data_types))
+      save(edit same, app, edited)
+    })
+  } else {
+    save(edit tx, app, edited)
   }
 
-  save(edit tx, app, edited)
   edited
 }
 
@@ -158,9 +161,10 @@ fn limit_narrowings(edit tx: Tx, id: AppId) {
 
 fn retire_app(provider: Provider, edit tx: Tx, id: AppId) {
   app = lock_own(provider, edit tx, id)
-  event = history.record(edit tx, provider.id, :app_retired(OfApp { app_id: id }))
-  register.change_for_app(edit tx, event, app.id, :narrowing(app.id, []))
-  save(edit tx, app, App { ..app, state: :retired })
+  history.record(edit tx, provider.id, :app_retired(OfApp { app_id: id }), (same, event) => {
+    register.change_for_app(edit same, event, app.id, :narrowing(app.id, []))
+    save(edit same, app, App { ..app, state: :retired })
+  })
 }
 
 fn lock_own(provider: Provider, edit tx: Tx, id: AppId) -> App {

@@ -98,9 +98,10 @@ fn give(customer: Customer, edit tx: Tx, app_id: AppId, agreement: Agreement) ->
 
   period = period_until(agreement.expires_at)
   consent = changes.Consent { customer_id: customer.id, app, chosen, period }
-  event = history.record(edit tx, customer.id, :consent_given(OfApp { app_id }))
-  register.change(edit tx, event, chosen.keys(), :consent(consent))
-  consent_to(edit tx, customer, app_id, Clock.now())
+  history.record(edit tx, customer.id, :consent_given(OfApp { app_id }), (same, event) => {
+    register.change(edit same, event, chosen.keys(), :consent(consent))
+    consent_to(edit same, customer, app_id, Clock.now())
+  })
 }
 
 // A request's end is a `Timestamp`, since a `Moment` could be too late for RFC 3339 to show.
@@ -140,11 +141,12 @@ fn renew(customer: Customer, edit tx: Tx, app_id: AppId, renewal: Renewal) {
 
   renewable = register.approvals_by(customer).where("app_id = {app.id} and status = 'active'")
   var ids = first_accounts(edit tx, renewable)
-  event = history.record(edit tx, customer.id, :consent_renewed(OfApp { app_id }))
-  while ids.last() is some(last) {
-    register.change(edit tx, event, ids, :renewal(customer.id, copy app, period))
-    ids = register.next_accounts(edit tx, renewable, last)
-  }
+  history.record(edit tx, customer.id, :consent_renewed(OfApp { app_id }), (same, event) => {
+    while ids.last() is some(last) {
+      register.change(edit same, event, ids, :renewal(customer.id, copy app, period))
+      ids = register.next_accounts(edit same, renewable, last)
+    }
+  })
 
   // A change of holders doesn't lock the app, so it may have left nothing to renew by the time that
   // the accounts were locked.
@@ -175,9 +177,10 @@ fn withdraw_from(edit tx: Tx, customer: Customer, app_id: AppId, approvals: sql.
   var ids = first_accounts(edit tx, given)
 
   // However large it is, this isn't a long change, or any other app's sale could get it refused.
-  event = history.record(edit tx, customer.id, :consent_withdrawn(OfApp { app_id }))
-  while ids.last() is some(last) {
-    register.change(edit tx, event, ids, :withdrawal(customer.id, app.id))
-    ids = register.next_accounts(edit tx, given, last)
-  }
+  history.record(edit tx, customer.id, :consent_withdrawn(OfApp { app_id }), (same, event) => {
+    while ids.last() is some(last) {
+      register.change(edit same, event, ids, :withdrawal(customer.id, app.id))
+      ids = register.next_accounts(edit same, given, last)
+    }
+  })
 }

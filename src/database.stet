@@ -177,5 +177,23 @@ pub Migrations is db.Schema {
       "create_account_lock",
       "create view account_lock as select id, xmax::text as locked_by from account",
     ).block_rollback(),
+    // Stored events have no number, and the new ones' go on from their ids.
+    db.step(
+      "add_event_number",
+      """
+        alter table event add number bigint;
+        create sequence event_number_seq owned by event.number;
+        select setval('event_number_seq', max(id)) from event;
+        alter table event alter number set default nextval('event_number_seq')
+        """,
+    ),
+    db.step(
+      "index_event_by_number",
+      "create index concurrently if not exists event_by_number on event ((coalesce(number, id)))",
+    ),
+    db.step(
+      "index_effect_by_event",
+      "create index concurrently if not exists effect_by_event on effect (customer_id, event_id, id)",
+    ),
   ]
 }

@@ -26,11 +26,12 @@ fn record_sale(staff: Staff<Login>, edit tx: Tx, id: AppId, sale: Sale) -> App {
   app.check_owner(sale.seller_id)
 
   details = history.Sale { app_id: id, seller_id: sale.seller_id, buyer_id: sale.buyer_id }
-  event = history.record(edit tx, access.staff_id(staff), :app_sold(details))
-  register.change_for_app(edit tx, event, app.id, :sale(app.id))
-  sold = App { ..app, provider_id: sale.buyer_id }
-  apps.save(edit tx, app, sold)
-  sold
+  history.record(edit tx, access.staff_id(staff), :app_sold(details), (same, event) => {
+    register.change_for_app(edit same, event, app.id, :sale(app.id))
+    sold = App { ..app, provider_id: sale.buyer_id }
+    apps.save(edit same, app, sold)
+    sold
+  })
 }
 
 data Merger is Json { into_app_id: AppId }
@@ -44,9 +45,10 @@ fn record_merger(staff: Staff<Login>, edit tx: Tx, id: AppId, merger: Merger) ->
   (absorbed, survivor) = apps.lock_both(edit tx, id, merger.into_app_id)
 
   details = history.Merger { app_id: id, into_app_id: survivor.id }
-  event = history.record(edit tx, access.staff_id(staff), :app_merged(details))
-  register.change_for_app(edit tx, event, absorbed.id, :merger(absorbed, survivor))
-  merged = App { ..absorbed, state: :merged, merged_into: survivor.id }
-  apps.save(edit tx, absorbed, merged)
-  merged
+  history.record(edit tx, access.staff_id(staff), :app_merged(details), (same, event) => {
+    register.change_for_app(edit same, event, absorbed.id, :merger(absorbed, survivor))
+    merged = App { ..absorbed, state: :merged, merged_into: survivor.id }
+    apps.save(edit same, absorbed, merged)
+    merged
+  })
 }

@@ -172,3 +172,46 @@ test "entries from before they had random ids are each given one" {
     expect test_db.rows("select count(distinct public_id) from effect") == [["10001"]]
   })
 }
+
+test "a record from before events had numbers keeps its ids, times and order, below what's new" {
+  // Event 7 is a sale that took effect after event 8.
+  old_rows: Sql = """
+    insert into party (name, role) values ('Ann', 'customer');
+    insert into event values
+      (7, '2027-01-01Z', 1, '\{"kind": "app_sold", "app_id": 9, "seller_id": 8, "buyer_id": 9}'),
+      (8, '2027-01-02Z', 2, '\{"kind": "consent_renewed", "app_id": 9}');
+    select setval('event_id_seq', 8);
+    insert into effect (event_id, account_id, app_id, data_type, customer_id, provider_id, outcome)
+      values (8, 9, 9, 'balances', 2, 8, 'approved'), (7, 9, 9, 'balances', 2, 8, 'suspended')
+    """
+  test_db.run(main.main, database.Migrations.steps[..21], inserts: [old_rows], () => {
+    (ann, acme) = (scenes.sign_in(2, "Ann"), scenes.enroll("Acme", :provider))
+    app = scenes.add_app(acme, "Budget", [:details, :balances])
+    consent(ann, app, acme, [(scenes.open_account("1001", [ann]), [:details, :balances])])
+    scenes.renew(ann, app, acme)
+
+    limit = each(1, 2, 3, 4, 5, 6)
+    expect paged(admin(), "/events", limit, "id") == ["13", "12", "11", "10", "9", "8", "7"]
+    expect paged(admin(), "/events", limit, "at").last_items(2)
+      == [`"2027-01-02T00:00:00.000Z"`, `"2027-01-01T00:00:00.000Z"`]
+    expect paged(ann.client, "/history", limit, "id") == paged(ann.client, "/history", 100, "id")
+    expect history_of(ann) == [
+      "consent_renewed 9 approved",
+      "app_sold 9 suspended",
+      "consent_given 1 approved",
+      "consent_given 1 approved",
+      "consent_renewed 1 approved",
+      "consent_renewed 1 approved",
+    ]
+  })
+}
+
+// Returns one field of each of a list's items, as JSON.
+fn paged(client: scenarios.TestClient, path: Str, limit: Int, field: Str) -> List<Text> {
+  var values = List<Text>(), after = ""
+  loop {
+    page = json.parse(client.get("{path}?limit={limit}&after={after}").body)
+    for item in page.at("items").items() { values.push(item.at(field).json()) }
+    after = page.at("next").opt_text() else return values
+  }
+}

@@ -69,7 +69,7 @@ claim before apps.save(_, before, after) inside db.change {
 
 // A token is only set or cleared along with an event that says which, whose it is and who did it.
 claim before parties.save_token(staff, _, id, hash, event_id) inside db.change {
-  any history.record(_, actor_id, details) returned recorded {
+  any history.begin(_, actor_id, details) returned recorded {
     recorded == event_id and actor_id == access.staff_id(staff) and match details {
       :token_issued(about) => about.party_id == id and hash is not none
       :token_revoked(about) => about.party_id == id and hash is none
@@ -89,6 +89,11 @@ claim before access.check_token(staff, _) inside db.change {
   locks.acquire(_, :token(access.staff_id(staff)), _) returned _
 }
 
+// An event is only numbered and dated once all of its accounts have been locked and changed.
+claim before register.change(_, event_id, _, _) inside history.record {
+  history.finish never called and any history.begin returned begun { begun == event_id }
+}
+
 // Nothing else writes. Of these, only the first touches holders or approvals, only the second
 // changes an app, and only the third a token.
 claim never uses Db.write except [
@@ -97,7 +102,8 @@ claim never uses Db.write except [
   parties.save_token,
   apps.add_app,
   register.open_account,
-  history.record,
+  history.begin,
+  history.finish,
   parties.save_party,
 ]
 

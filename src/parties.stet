@@ -81,7 +81,9 @@ fn change_token(staff: Staff<Login>, edit tx: Tx, id: PartyId, hash: [u8; 32]?) 
 
   about = history.OfParty { party_id: id }
   details: history.Details = if hash is none { :token_revoked(about) } else { :token_issued(about) }
-  save_token(staff, edit tx, id, hash, history.record(edit tx, access.staff_id(staff), details))
+  history.record(edit tx, access.staff_id(staff), details, (same, event) => {
+    save_token(staff, edit same, id, hash, event)
+  })
 }
 
 // The lower id is locked first, so that two staff who revoke each other can't deadlock.

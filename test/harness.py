@@ -8,6 +8,7 @@ import urllib.request
 from collections import namedtuple
 from concurrent.futures import ThreadPoolExecutor
 from contextlib import contextmanager
+from datetime import datetime
 
 PORTS = [int(os.environ["PORT"]), int(os.environ["PORT"]) + 1]
 ADMIN = "the-admin-token-for-this-script"
@@ -73,6 +74,20 @@ def add_accounts(count, holder):
 def agreement(provider, accounts, data_types=DATA_TYPES):
     choices = [{"account_id": account, "data_types": data_types} for account in accounts]
     return {"provider_id": provider, "accounts": choices}
+
+
+def add_joint_account(app, provider):
+    """Ann and Bo share its balances, but only he gives an end."""
+    ann, bo = enroll("Ann", "customer"), enroll("Bo", "customer")
+    joint = succeed(ADMIN, "POST", "/accounts", {"number": "joint", "holder_ids": [ann.id, bo.id]})["id"]
+    for holder, end in [(ann, None), (bo, "2999-01-01T00:00:00Z")]:
+        consent = agreement(provider, [joint], ["balances"]) | {"expires_at": end}
+        succeed(holder.token, "POST", f"/consents/{app}", consent)
+    return ann, bo, joint
+
+
+def time_of(item):
+    return datetime.strptime(item["at"], "%Y-%m-%dT%H:%M:%S.%f%z")
 
 
 def changes_to(app, other_app, owner, owner_token, buyer, staff_token=ADMIN):

@@ -4,13 +4,9 @@ from concurrent.futures import ThreadPoolExecutor
 from datetime import datetime, timezone
 
 from harness import (
-    ADMIN, LARGE, add_accounts, add_app, agreement, call, changes_to, enroll, succeed, two_servers,
-    under_way,
+    ADMIN, LARGE, add_accounts, add_app, add_joint_account, agreement, call, changes_to, enroll,
+    succeed, time_of, two_servers, under_way,
 )
-
-
-def time_of(item):
-    return datetime.strptime(item["at"], "%Y-%m-%dT%H:%M:%S.%f%z")
 
 
 def newest_first(items):
@@ -44,14 +40,10 @@ def check_joining_and_leaving(copy):
 
 
 def check_leaving_during_a_sale():
-    ann, bo, cy = (enroll(name, "customer") for name in ["Ann", "Bo", "Cy"])
-    acme, zeta = enroll("Acme", "provider"), enroll("Zeta", "provider")
+    cy, acme, zeta = enroll("Cy", "customer"), enroll("Acme", "provider"), enroll("Zeta", "provider")
     app = add_app(acme.token)
     succeed(cy.token, "POST", f"/consents/{app}", agreement(acme.id, add_accounts(LARGE, cy.id)))
-    joint = succeed(ADMIN, "POST", "/accounts", {"number": "joint", "holder_ids": [ann.id, bo.id]})["id"]
-    for holder, end in [(ann, None), (bo, "2999-01-01T00:00:00Z")]:
-        consent = agreement(acme.id, [joint], ["balances"]) | {"expires_at": end}
-        succeed(holder.token, "POST", f"/consents/{app}", consent)
+    ann, bo, joint = add_joint_account(app, acme.id)
 
     with under_way([joint - 1], *changes_to(app, None, *acme, zeta.id)["sale"]):
         assert call(ADMIN, "POST", f"/accounts/{joint}/holders", {"leaving": [bo.id]})[0] == 204
