@@ -96,6 +96,7 @@
 - Each copy runs four of a customer's writes at a time. Any more wait their turn, and get 503
   after 20 s.
 - An app may be narrowed 20 times an hour, and gets 429 after that.
+- A write that has a query, even a bare `?`, gets 400. That comes after any 401, and before any 403.
 - A request's body is at most 64 KiB. A name or an account number is 1 to 200 characters. One has to
   be visible, and none may be a control character or change the text's direction.
 - A new account number also gets 400 if it begins or ends with a space, or has any other character

@@ -1,4 +1,5 @@
 // What happens to every request, whatever its route.
+import error
 import tasks
 import server/http
 import server/slots
@@ -15,6 +16,13 @@ pub Steps is http.Order<Login> {
   ) -> http.Response {
     arrived.require_path()
     route = arrived.require_route()
+
+    // Its sender may think that a query limits what it ends.
+    if route.writes and arrived.request().target().contains("?") {
+      arrived.require_caller()
+      fail error.bad_request("A write can't have a query.")
+    }
+
     run_in_turn(edit arrived, steps, route) catch e {
       // A write that didn't wait in the database waits here, where it keeps no connection.
       // Otherwise a client that retries at once would use up its hour's quota in a second or two.
