@@ -109,7 +109,12 @@ pub fn lock_both(edit tx: Tx, one: AppId, other: AppId) -> (App, App) {
   (lock(edit tx, one), lock(edit tx, other))
 }
 
-pub fn save(edit tx: Tx, before: App, after: App) { tx.save(Apps.rows(), before, after) }
+pub fn save(edit tx: Tx, before: App, after: App) {
+  tx.save(Apps.rows(), before, after)
+
+  // Checking a large app takes seconds, which mustn't come after its event has been dated.
+  tx.execute("set constraints all immediate")
+}
 
 pub type DataTypes = List<DataType> where not it.is_empty(), "must have at least one data type"
 

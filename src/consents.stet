@@ -146,11 +146,11 @@ fn renew(customer: Customer, edit tx: Tx, app_id: AppId, renewal: Renewal) {
       register.change(edit same, event, ids, :renewal(customer.id, copy app, period))
       ids = register.next_accounts(edit same, renewable, last)
     }
-  })
 
-  // A change of holders doesn't lock the app, so it may have left nothing to renew by the time that
-  // the accounts were locked.
-  _ = first_accounts(edit tx, renewable)
+    // A change of holders doesn't lock the consent, so it may have left nothing to renew by the
+    // time that the accounts were locked.
+    _ = first_accounts(edit same, renewable)
+  })
 }
 
 // Fails with 404 if there are none of these approvals.
