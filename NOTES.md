@@ -1,9 +1,7 @@
 # Notes
 
 ## Open questions
-- Should a provider be able to remind someone whose approval isn't being shared, because it has
-  already run out, is suspended or is waiting for a joint holder? For now the list of what's due
-  leaves those out, since rule 7 keeps them from the provider.
+None.
 
 ## What must always hold
 1. Combining my consents never lets an app see a pairing of account and data type that wasn't
@@ -12,7 +10,8 @@
 3. Our joint account is shared only while every one of its current holders approves.
 4. Only a holder's own approval starts sharing. Nothing that staff record or a provider changes does.
 5. When I withdraw or leave an account, my approval is gone, and never comes back by itself.
-6. My overview shows every company that can see my accounts, and on whose approval.
+6. My overview shows every company that can see my accounts, and on whose approval. If they have too
+   many approvals (README.md), it gets 500 and never leaves one out.
 7. Other customers learn nothing about my accounts, and a provider learns only what it may read now,
    and until when.
 8. Whatever consent the register has accepted from me, I can withdraw.
@@ -52,7 +51,7 @@
 - An `expires_at` of null is the same as none. An end is kept to the microsecond, and one after the
   year 9999 in UTC gets 400, since RFC 3339 can't show it. Its offset may leave out the colon.
 - `CONSENT_TERM` caps each new end, and is the default one. It never alters a stored approval. An
-  empty one is the same as none.
+  empty one is the same as none. It mustn't reach past the year 9999, which isn't checked.
 - An end gets its 422 after any 404 or 409 for the app, the company or an account, and before the 404
   for having nothing to renew.
 - A renewal gives all of a customer's active and expired approvals for the app the new end, even an
@@ -64,12 +63,16 @@
   newcomer replaces them. Nothing is cut back, and sharing waits for an approval.
 - An approval that a merger moves and leaves active ends when the absorbed app's sharing would have.
   An expired one arrives as `app_merged`.
-- A merger may replace an expired approval for the survivor with one that counts for the absorbed app.
+- A merger may replace an expired approval for the survivor with the absorbed app's, even if that
+  arrives suspended.
 - A data type is due if it's shared now, and its sharing stops earlier than `before`. So one joint
   holder's end makes it due even if the others gave none, and a `before` in the past lists nothing.
+  An approval that has run out, is suspended or is waiting for a joint holder isn't due.
 - `before` is written as an end is, but counts to the nanosecond. Its 400 comes after any 404 or 403.
+  By varying it, a provider can work out when each shared data type ends.
 - A consent that's repeated under its `idempotency-key` gets its first reply, even if it has since
-  run out. Neither that nor a repeated renewal moves an end.
+  run out. Neither that nor a repeated renewal moves an end. Past about 6,000 approvals for the app,
+  the repeat gets 409 `already_done` instead.
 - Withdrawing a consent that one doesn't have gets 404, or 409 if the app has been retired or merged.
   After a merger, it's to be withdrawn from the app that `merged_into` names.
 - A merged or retired app can still be looked up, but never changes again.
@@ -85,7 +88,8 @@
 - Only one such change to 500 or more accounts runs at a time, and another gets 503. A consent, a
   renewal or a withdrawal isn't one of those, however large. So a change to another app that has none
   of its accounts never gets it refused.
-- Nothing limits a customer's apps or accounts. A withdrawal ends all of a consent or none of it.
+- No rule limits a customer's apps or accounts, or an account's holders, though README.md gives the
+  sizes at which some requests fail. A withdrawal ends all of a consent or none of it.
 - While a large consent, renewal or withdrawal runs, a write to one of its accounts may get 503, and
   so may that customer's next write to that app. Other customers' writes to the app go on.
 - A sale, a merger, a narrowing or a retirement waits for the writes that the app's customers have
@@ -98,7 +102,8 @@
 - An app may be narrowed 20 times an hour, and gets 429 after that.
 - A write that has a query, even a bare `?`, gets 400. That comes after any 401, and before any 403.
 - A request's body is at most 64 KiB. A name or an account number is 1 to 200 characters. One has to
-  be visible, and none may be a control character or change the text's direction.
+  be visible, and none may be a control character or change the text's direction. A few blank
+  symbols, such as U+FFFC, count as visible in a name.
 - A new account number also gets 400 if it begins or ends with a space, or has any other character
   that shows nothing. Private and unassigned codes count as those, and accents don't. Numbers are
   otherwise compared exactly, and a stored one that breaks this rule can still be found and used.

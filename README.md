@@ -21,13 +21,13 @@ the earliest of the holders' ends.
 
 ## Running it
 `stet build` writes the program to tmp/main. It needs Postgres 14 or later, and creates its own
-tables. Any number of copies can share the database.
+tables. Any number of copies can share the database, if they connect as the same role.
 
 | Setting | |
 |-|-|
 | `DATABASE_URL` | The database's address |
 | `ADMIN_TOKEN` | The first staff member's token, of at least 16 bytes |
-| `CONSENT_TERM` | The longest that a consent or a renewal may last, such as `180d`, and how long one lasts if it gives no end. Without it, such a one never ends |
+| `CONSENT_TERM` | The longest that a consent or a renewal may last, such as `180d`, and how long one lasts if it gives no end. Without it, such a one never ends. It mustn't reach past the year 9999 |
 | `HOST`, `PORT`, `HOSTS` | Where it listens (127.0.0.1 and 8080), and the names that it answers to |
 | `LOCK_TIMEOUT` | How long a write waits for another before it gets 503 (`500ms`) |
 
@@ -57,9 +57,9 @@ Once it's ready, Ann shares her balances with Acme's app, which is then sold to 
 
 ## Routes
 Each takes a bearer token. A list is `{items, next}`, and takes `?after=NEXT` and `?limit=`. A write
-may have an `idempotency-key` header. A refusal is `{error}`, with a `code` for a 409 or a 422. The
-data types are `details`, `balances`, `transactions`, `standing_orders`, `direct_debits` and
-`statements`.
+may have an `idempotency-key` header, and gets 400 if it has a query. A refusal is `{error}`, with a
+`code` for a 409 or a 422. The data types are `details`, `balances`, `transactions`,
+`standing_orders`, `direct_debits` and `statements`.
 
 An `expires_at` is an optional RFC 3339 time. It gets 422 `already_past` if it isn't in the future,
 and `too_long` if it's beyond `CONSENT_TERM`. Replies have `expires_at` and `shared_until` in UTC, and
@@ -86,16 +86,26 @@ its offset's `+` as `%2B`.
 | | `GET /accounts`, `GET /accounts/:id` | The list takes `?number=`. One account is shown as in an overview |
 | | `POST /parties`, `GET /parties` | `{name, role}`, where the role is `customer`, `provider` or `staff` |
 | | `POST /parties/:id/token`, `DELETE /parties/:id/token` | Replaces or revokes their token |
-| | `GET /events` | Who recorded which change to consents, holders or tokens, and when |
+| | `GET /events` | Who recorded which change to consents, holders or tokens, and when it took effect. The newest is first |
 
 `GET /healthz` needs no token.
+
+### Following the events
+An event gets the next `id` as its change ends, just before that's committed. So if two changes touch
+one account, the later has the higher `id`, and an `at` that's no earlier. But unrelated changes that
+end together may appear in either order, so 912 can be listed a moment before 911. To miss none:
+1. Keep a mark, which is an `id` up to which you have every event.
+2. Read `GET /events` from the top, following `next` until you reach the mark. Skip those that you have.
+3. Raise the mark, but not past a missing `id`. If one is still missing 20 minutes after you saw a
+   higher one, it will never be used, since a change is rolled back after 15.
 
 ## What's proved, and what isn't
 The proofs below all leave out these jobs, which are only tested:
 - **The SQL.** A proof is about the rows that the server was given and those that it chooses to write.
   It doesn't show that a statement finds, locks or saves the right rows, and no others.
 - **Telling who is calling.** A token is checked before its request's transaction begins. So a request
-  that's under way may still take effect after its token is revoked, even one that issues a new token.
+  that's under way may still take effect after its token is revoked, unless it would issue or revoke a
+  token, or add a party.
 - **Doing what was asked.** It isn't proved that a valid request is accepted, or that it acts on the
   app and on all of the accounts and holders that it names.
 
@@ -133,14 +143,20 @@ the top of src/main.stet):
 - The rows that a change adds and removes are worked out exactly. That all of them are then saved,
   and that nothing else writes holders or approvals, is only tested.
 - A consent, a renewal or a withdrawal takes that customer's own request, a narrowing or a retirement
-  takes the owner's, and a sale, a merger or a change of holders takes staff's. Any app that it names
-  was locked in the same transaction.
+  takes the owner's, and a sale, a merger or a change of holders takes staff's. In the same
+  transaction, a customer's change has first locked their consent to that app. A change to an app has
+  locked the apps that it names, and shut out their customers.
+- A change to holders or approvals has an event, which is only numbered and dated once all of its
+  accounts have been locked and changed. That the events and histories are then listed in that order,
+  with times to match, is only tested.
 - An app only gets a new owner, drops a data type, retires or is merged after the matching change to
   its approvals, in the same transaction. That this finds all of its accounts isn't proved, but
   Postgres checks it. Nor is it proved that no approval is added later in that transaction.
 - The function that saves a token only sets or clears one after recording, in the same transaction, an
   event that says which, whose token it is and which member of staff asked. That no other statement
   writes a token isn't proved, but Postgres checks it.
+- Before a token is saved or a party is added, the caller's own token has been locked and then checked
+  again, in the same transaction. That this check refuses one that has ended is only tested.
 
 **Proved of particular routes** (src/consents.stet, src/ends.stet, src/permissions.stet and
 src/overview.stet):
@@ -172,7 +188,10 @@ The server checks the first of these again whenever it reads an account.
 **Only tested:**
 - The SQL, including its locks, and retries, crashes and tokens. The tests race changes against each
   other, and test/large.py runs two real copies on 10,000 accounts. test/busy.py stops a change to an
-  app halfway, and checks what it holds up.
+  app halfway, and checks what it holds up, and test/neighbors.py does that to a customer's write.
+  test/tokens.py, test/busy_app.py and test/record.py race two real copies, and slow/large_sale.py
+  sells 300,000 accounts while 1,000 customers keep trying to write.
+- That a write with a query is refused.
 - That a consent of any size can be renewed and withdrawn, whole or not at all. test/many_*.py try
   many apps, accounts, joint holders and ends, and slow/large_customer.py tries every kind of request
   at a size that you give it.
@@ -190,15 +209,18 @@ The server checks the first of these again whenever it reads an account.
 - **The bank's own login is out of scope.** Staff hand out every token, so one of them could take a
   customer's or a colleague's, and act in their name. `GET /events` shows who issued it, and when.
 - **Rule 7 of NOTES.md doesn't cover gaps in ids, timing or a 503.** The ids of accounts and parties
-  count up, so their gaps show how many were added in between. A 503 shows that someone is writing to
-  that app. A provider's requests take longer the more approvals its app has, even those that don't
+  count up, so their gaps show how many were added in between. A 503 shows that the app or an account
+  is being changed. A provider's requests take longer the more approvals its app has, even those that don't
   let it read, and the more holders an account has.
 - **A withdrawal may have to wait for a sale.** It gets 503 until a change to its app, or to one of
-  its accounts, has ended. Until then the seller may still read.
+  its accounts, has ended. Until then the seller may still read. Other requests go on, though a crowd of
+  such writes can delay them for about `LOCK_TIMEOUT` as the change begins.
 - **Each copy goes by its own clock,** so keep them in step. One that's behind, or is set back, counts
-  an approval until it reaches that end itself.
-- **Stop any copies from before approvals had ends** before you start this one, since they would go on
-  sharing what has run out. They won't start again on the migrated database.
+  an approval until it reaches that end itself. Events and histories go by the database's clock, and
+  their times stand still if that's set back.
+- **Stop any copies from before the migration `create_account_lock`** before you start this one, since
+  they don't take the same locks. They won't start again on the migrated database. The events that they
+  stored were numbered and dated as their changes began, and stay so.
 - A change to an app is one transaction, which takes about 15 s for each 100,000 linked accounts. It
   has been run with a million, and is rolled back if it takes over 15 minutes. So is a withdrawal,
   and a renewal. Renewing six data types took 7 s on 20,000 accounts, and 130 s on 400,000.
@@ -209,6 +231,13 @@ The server checks the first of these again whenever it reads an account.
 - A consent's reply lists all of that customer's approvals for the app, and has to fit in a request's
   256 MiB. Past about a million approvals, a further consent to that app gets 500 and saves nothing.
   `GET /consents` gets 507 if its page doesn't fit. A withdrawal goes in batches, so it still works.
+- Past about 6,000 approvals for an app, a consent that's repeated under its `idempotency-key` gets 409
+  `already_done`, and not its first reply.
+- An overview, or one account's view, may get 500 from about 300,000 approvals.
+- A very long history's later pages are slower. Each page also takes about 3 ms for every 1,000 changes
+  in the history, however many entries those have.
+- A few blank symbols pass as a name, such as U+FFFC and U+1D159.
+- `CONSENT_TERM` mustn't reach past the year 9999, or replies will have ends that aren't RFC 3339.
 
 These are the largest sizes that were run for one customer, on four cores:
 

@@ -135,3 +135,8 @@ and weren't tried again.
   reading seven lists one item at a time.
 - Opening an account with 11,000 holders, and a merger on one with 2,001, which was then closed. The
   overview and the consents of a customer with 500 accounts and 250 apps.
+
+## 2027-01-08, what became of both reviews
+The first review's bug 1 and question 1 have been fixed, and so have the second's bugs 1 and 2 and its
+questions 3 and 4. The owner has left the other bugs and settled the other questions as they were
+built. README.md has those limits, and NOTES.md those rules.
