@@ -31,10 +31,14 @@ test "a withdrawal that races a merger either stops the sharing or says that it 
   with_bank((Bank { ann, acme, budget, own, .. }) => {
     tax = scenes.add_app(acme, "Tax", [:balances])
     consent(ann, tax, acme, [(own, [:balances])])
+    head_start = each(0s, 10ms, 30ms, 100ms)  // A merger has more locks to take.
     (withdrew, _) = simulate(
       only: [],
       () => tasks.all(
-        () => ann.client.delete("/consents/{tax}").status(),
+        () => {
+          _ = tasks.sleep(head_start)
+          ann.client.delete("/consents/{tax}").status()
+        },
         () => scenes.merge(tax, budget),
       ),
     )

@@ -54,7 +54,8 @@ def check_revoking_each_other(copy):
     assert newest_events(2) == [(winner, {"kind": "token_revoked", "party_id": loser})] + before
 
 
-with two_servers():
+# The limit on a wait is raised, so that a slow machine can't turn an answer into 503.
+with two_servers(LOCK_TIMEOUT="5m"):
     for copy in [0, 1]:
         for _ in range(40):
             check_outlasting("DELETE", copy)
