@@ -12,11 +12,11 @@ the earliest of the holders' ends.
 | When | The linked approvals |
 |-|-|
 | Their end comes | Are `expired`, and no longer count |
-| The customer renews | Become active with the new end, if they were active or expired. Suspended ones need a fresh consent |
+| The customer renews | Become active with the new end, even an earlier one, if they were active or expired. Suspended ones need a fresh consent |
 | An app is sold | Are suspended (`app_sold`), even if they've expired, until the customer agrees again |
 | An app is merged into another | Move to the survivor. Those that the same company was already reading stay active, until that reading would have stopped. The rest are suspended (`app_merged`), or end if the survivor doesn't ask for that data type |
 | A holder joins | Are kept, but nothing is shared until the new holder approves it too |
-| A holder leaves | Theirs end. The others' are kept, or suspended (`holder_left`) if sharing would otherwise start. If sharing goes on, they're cut back to when it would have stopped |
+| A holder leaves | Theirs end. The others' are kept, or suspended (`holder_left`) if sharing would otherwise start, since the account's past is partly the leaver's. If sharing goes on, they're cut back to when it would have stopped |
 | An app drops a data type, or is retired | End, for that type or for all |
 
 ## Running it
@@ -27,7 +27,7 @@ tables. Any number of copies can share the database, if they connect as the same
 |-|-|
 | `DATABASE_URL` | The database's address |
 | `ADMIN_TOKEN` | The first staff member's token, of at least 16 bytes |
-| `CONSENT_TERM` | The longest that a consent or a renewal may last, such as `180d`, and how long one lasts if it gives no end. Without it, such a one never ends. It mustn't reach past the year 9999 |
+| `CONSENT_TERM` | The longest that a consent or a renewal may last, such as `180d`, and how long one lasts if it gives no end. If it's unset or empty, such a one never ends. It never alters a stored approval |
 | `HOST`, `PORT`, `HOSTS` | Where it listens (127.0.0.1 and 8080), and the names that it answers to |
 | `LOCK_TIMEOUT` | How long a write waits for another before it gets 503 (`500ms`) |
 
@@ -220,7 +220,7 @@ The server checks the first of these again whenever it reads an account.
   their times stand still if that's set back.
 - **Stop any copies from before the migration `create_account_lock`** before you start this one, since
   they don't take the same locks. They won't start again on the migrated database. The events that they
-  stored were numbered and dated as their changes began, and stay so.
+  stored were numbered and dated as their changes began, and keep their ids, times and order.
 - A change to an app is one transaction, which takes about 15 s for each 100,000 linked accounts. It
   has been run with a million, and is rolled back if it takes over 15 minutes. So is a withdrawal,
   and a renewal. Renewing six data types took 7 s on 20,000 accounts, and 130 s on 400,000.
@@ -237,7 +237,8 @@ The server checks the first of these again whenever it reads an account.
 - A very long history's later pages are slower. Each page also takes about 3 ms for every 1,000 changes
   in the history, however many entries those have.
 - A few blank symbols pass as a name, such as U+FFFC and U+1D159.
-- `CONSENT_TERM` mustn't reach past the year 9999, or replies will have ends that aren't RFC 3339.
+- `CONSENT_TERM` mustn't reach past the year 9999, or replies will have ends that aren't RFC 3339. The
+  server doesn't check that.
 
 These are the largest sizes that were run for one customer, on four cores:
 
