@@ -96,6 +96,21 @@ test "an app can only be narrowed 20 times an hour, though its other changes go 
   })
 }
 
+test "a provider that's over its quota of writes can still retire an app" {
+  set_time_limit(2m)
+  with_bank((Bank { ann, zeta, own, .. }) => {
+    app = scenes.add_app(zeta, "Tax", [:balances])
+    consent(ann, app, zeta, [(own, [:balances])])
+    (path, renaming) = ("/apps/{app}", `{"name":"Tax+"}`)
+    for _ in 0..999 { expect zeta.client.patch(path, renaming).status() == 200 }
+    expect zeta.client.patch(path, renaming).status() == 429
+    expect zeta.client.delete(path).status() == 204
+
+    withdrawal = ann.client.delete("/consents/{app}")
+    expect withdrawal.status() == 409 and withdrawal.text_at("code") == "app_retired"
+  })
+}
+
 test "an app's name can't look blank" {
   with_bank((Bank { acme, budget, .. }) => {
     for name in [`\u200b`, `\u3164`, `\ufeff \u00ad`, `\u2800`] {

@@ -109,6 +109,16 @@ test "a merger doesn't revive what a sale suspended" {
   })
 }
 
+test "a merger shares what its owner was reading, even through an app that was withdrawn from" {
+  with_bank((Bank { ann, acme, budget, own, .. }) => {
+    saver = scenes.add_app(acme, "Saver", [:balances])
+    for app in [budget, saver] { consent(ann, app, acme, [(own, [:balances])]) }
+    expect ann.client.delete("/consents/{saver}").status() == 204
+    merge(budget, saver)
+    expect permitted(acme, saver) == ["1 balances"]
+  })
+}
+
 test "a merged app takes no more changes, and a withdrawal from it isn't reported as done" {
   with_bank((Bank { ann, acme, budget, own, .. }) => {
     tax = scenes.add_app(acme, "Tax", [:balances])

@@ -79,6 +79,16 @@ test "an end has to be an RFC 3339 time in the future, and is shown in UTC" {
   })
 }
 
+test "an end is kept to the microsecond, and its offset needs no colon" {
+  with_bank((Bank { ann, acme, budget, own, .. }) => {
+    body = agreement_until(`"2031-01-01T02:00:00.1234569+0200"`)
+    (given, end) = (ann.client.post("/consents/{budget}", body), "2031-01-01T00:00:00.123456Z")
+    expect given.status() == 200 and given.text_at("approvals.0.expires_at") == end
+    expect approvals_of(ann) == ["1 1 balances active until {end}"]
+    expect acme.client.get("/apps/{budget}/permissions/{own}").text_at("shared_until") == end
+  })
+}
+
 // Ann's own balances, for Acme. `end` is JSON.
 fn agreement_until(end: Str) -> Text {
   accounts = `[{"account_id":1,"data_types":["balances"]}]`
@@ -235,6 +245,52 @@ test "a renewal may bring an end forward, but not into the past" {
 
     renew(ann, budget, acme, until: t1)
     expect shared_until(budget, own) == t1
+  })
+}
+
+test "a consent that's repeated after its end gets its first reply, and shares nothing" {
+  with_bank((Bank { ann, acme, budget, own, .. }) => {
+    (t1, _, _) = three_ends()
+    first = try_consent(ann.with_key("k"), budget, acme, [(own, [:balances])], until: t1)
+    wait_until(t1)
+    again = try_consent(ann.with_key("k"), budget, acme, [(own, [:balances])], until: t1)
+    expect again.status() == 200 and again.body == first.body
+    expect again.text_at("approvals.0.status") == "active"
+    expect approvals_of(ann) == ["1 1 balances expired until {t1}"]
+    expect permitted(acme, budget).is_empty()
+
+    afresh = try_consent(ann, budget, acme, [(own, [:balances])], until: t1)
+    expect afresh.status() == 422 and afresh.text_at("code") == "already_past"
+  })
+}
+
+test "a repeated renewal doesn't undo a later one, and adds no event" {
+  with_bank((Bank { ann, acme, budget, own, .. }) => {
+    (later, sooner) = (time.parse("2032-01-01T00:00:00Z"), time.parse("2031-01-01T00:00:00Z"))
+    consent(ann, budget, acme, [(own, [:balances])])
+    renew(ann.with_key("k"), budget, acme, until: later)
+    renew(ann, budget, acme, until: sooner)
+    events = admin().get("/events").body
+
+    renew(ann.with_key("k"), budget, acme, until: later)
+    expect admin().get("/events").body == events
+    expect approvals_of(ann) == ["1 1 balances active until 2031-01-01T00:00:00.000Z"]
+  })
+}
+
+test "a merger replaces an expired approval, even with one that arrives suspended" {
+  with_bank((Bank { ann, acme, zeta, own, .. }) => {
+    (t1, _, _) = three_ends()
+    saver = scenes.add_app(acme, "Saver", [:balances])
+    budget = scenes.add_app(zeta, "Budget", [:balances])
+    consent(ann, saver, acme, [(own, [:balances])], until: t1)
+    consent(ann, budget, zeta, [(own, [:balances])], until: t1)
+    wait_until(t1)
+    scenes.merge(budget, saver)
+    expect approvals_of(ann) == ["{saver} 1 balances app_merged until {t1}"]
+    expect ann.client.get("/consents").int_at("items.0.approvals.0.provider_id") == zeta.id
+    expect try_renew(ann, saver, acme).status() == 404
+    expect permitted(acme, saver).is_empty()
   })
 }
 

@@ -1,9 +1,11 @@
 import keys
 import tasks
-import server/db
+import server/db { Schema }
 import server/scenarios { anonymous, kill, start }
 import server/test_db
 import ./characters { chars_with }
+import ./database
+import ./main
 import ./scenes { Actor, Bank, admin, enroll, with_bank, with_server, with_token }
 
 with scenarios
@@ -16,6 +18,24 @@ test "the admin adds a party, and a stranger can't" {
     expect with_token("guess", "not the admin's token").post("/parties", ann).status() == 401
     expect admin().post("/parties", ann).body == `{"id":2,"name":"Ann","role":"customer"}`
   })
+}
+
+fn check_admin_token_is_refused() {
+  test_db.run(main.main, database.Migrations.steps, autostart: false, () => {
+    since = scenarios.checkpoint()
+    start([])
+    expect since.exit_codes() == [2] and since.was_logged("ADMIN_TOKEN")
+  })
+}
+
+test "the server refuses to start with no admin's token"
+    with Keys, keys.KeyChecks = scenes.server_keys(admin: none) {
+  check_admin_token_is_refused()
+}
+
+test "the server refuses to start with an admin's token of 15 bytes"
+    with Keys, keys.KeyChecks = scenes.server_keys(admin: "fifteen bytes!!") {
+  check_admin_token_is_refused()
 }
 
 test "a party needs a readable name and a known role" {

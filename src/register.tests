@@ -163,7 +163,7 @@ test "a renewal that races a holder's leaving either comes first or says that it
 
 test "a late retry of a consent doesn't undo its withdrawal" {
   with_bank((Bank { ann, acme, budget, own, .. }) => {
-    retrying = scenes.Actor { ..ann, client: ann.client.with_header("idempotency-key", "k") }
+    retrying = ann.with_key("k")
     consent(retrying, budget, acme, [(own, [:balances])])
     _ = ann.client.delete("/consents/{budget}")
     consent(retrying, budget, acme, [(own, [:balances])])

@@ -55,6 +55,14 @@ test "every write that has a query gets 400 and changes nothing, though it works
   })
 }
 
+test "a write's query is refused after a missing token, and before the wrong role" {
+  with_bank((Bank { acme, .. }) => {
+    expect scenarios.anonymous().delete("/consents/1?x=1").status() == 401
+    expect acme.client.delete("/consents/1?x=1").status() == 400
+    expect acme.client.delete("/consents/1").status() == 403
+  })
+}
+
 fn stored_rows() -> List<List<Text?>> {
   test_db.rows("""
     select party::text from party union select app::text from app

@@ -14,8 +14,9 @@ import ./sharing { DataType }
 const admin_token: Str = "the admin's token for tests"
 
 // The test database accepts any client, so its password is empty.
-pub fn server_keys() -> FakeKeys {
-  FakeKeys.with_keys([("DATABASE_URL", "".bytes), ("ADMIN_TOKEN", admin_token.bytes)])
+pub fn server_keys(admin: Str? = admin_token) -> FakeKeys {
+  token = admin else return FakeKeys.with_keys([("DATABASE_URL", "".bytes)])
+  FakeKeys.with_keys([("DATABASE_URL", "".bytes), ("ADMIN_TOKEN", token.bytes)])
 }
 
 // The wait for a lock goes by the real clock, so a short one would depend on the machine's speed.
@@ -32,6 +33,11 @@ pub fn admin() -> TestClient { with_token("admin", admin_token) }
 
 // A party, and a client that's signed in as them.
 pub data Actor { id: Int, client: TestClient }
+
+// Returns the same party, whose writes all have this idempotency key.
+pub fn Actor.with_key(self, key: Str) -> Actor {
+  Actor { id: @id, client: @client.with_header("idempotency-key", key) }
+}
 
 pub fn enroll(name: Str, role: Role) -> Actor {
   body = json.object().put("name", name).put("role", role).finish()
