@@ -7,8 +7,8 @@ import server/owned
 import server/verbs { Verbs }
 import ./access { Login, PartyId }
 import ./history
-import ./parties { Name }
-import ./register { AccountId, AccountRow, NewNumber }
+import ./names { Name, NewNumber }
+import ./register { AccountId, AccountRow }
 
 pub fn add_routes(edit router: http.Router<Login>) {
   router.read("GET /accounts", list_accounts)

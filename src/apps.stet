@@ -12,7 +12,7 @@ import server/verbs { Verbs }
 import ./access { Login, Named, PartyId, Provider }
 import ./history { OfApp }
 import ./locks
-import ./parties { Name }
+import ./names { Name }
 import ./register
 import ./sharing { DataType }
 

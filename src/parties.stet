@@ -2,7 +2,6 @@
 import error
 import json { Json }
 import sql { Row }
-import unicode
 import server/auth
 import server/db { Page, Tx }
 import server/http { Created, Staff }
@@ -12,6 +11,7 @@ import server/verbs { Verbs }
 import ./access { Login, PartyId, Role }
 import ./history { EventId }
 import ./locks
+import ./names { Name }
 
 pub fn add_routes(edit router: http.Router<Login>) {
   router.read("GET /parties", list_parties)
@@ -20,26 +20,6 @@ pub fn add_routes(edit router: http.Router<Login>) {
   // A token is never stored, so a retry can't be sent the same one. It gets a new one.
   router.change("POST /parties/:id/token", replace_token, key: :ignored)
   router.change("DELETE /parties/:id/token", revoke_token)
-}
-
-// Customers decide whom to trust by these names, so one can't be blank or hide control characters.
-pub type Name = Text where is_name(it), "must be 1 to 200 printable characters"
-
-pub fn is_name(text: Str) -> Bool {
-  text.char_count() <= 200
-    and text.chars.any(is_visible)
-    and not text.chars.any(c => c.is_unsafe_to_print())
-}
-
-const blank_braille = '\u{2800}'
-
-// The others may still be part of a name, as joiners are in Persian.
-fn is_visible(c: Char) -> Bool {
-  unicode.is_printable(c)
-    and not unicode.is_default_ignorable(c)
-    and unicode.category(c) is not :nonspacing_mark | :enclosing_mark
-    and c != ' '
-    and c != blank_braille
 }
 
 data NewParty is Json { name: Name, role: Role }

@@ -3,7 +3,6 @@
 import error
 import json { Json }
 import sql { Row }
-import unicode
 import server/db { Tx }
 import server/http
 import server/row_ids { Id }
@@ -13,7 +12,7 @@ import ./apps { AppId }
 import ./changes { Change, Scope }
 import ./history { Effect, EventId, Outcome }
 import ./locks
-import ./parties
+import ./names { NewNumber }
 import ./sharing { Account, Approval, ApprovalKey, DataType }
 
 pub type Accounts {}
@@ -29,21 +28,6 @@ pub type AccountId = Id<Accounts>
 // `number` is what the bank and its customers call the account. An old one may not be a
 // `NewNumber`.
 pub data AccountRow is Json, Row { id: AccountId, number: Text }
-
-// Nothing can hide in one, or staff could open an account again and take it for the first.
-pub type NewNumber = Text
-  where is_new_number(it), "must be 1 to 200 characters that show, with plain spaces only inside"
-
-fn is_new_number(text: Str) -> Bool {
-  parties.is_name(text) and text == text.trim() and not text.chars.any(is_hidden)
-}
-
-// Unicode calls these symbols, letters or marks, but they're drawn as nothing.
-const blanks: [Char] = ['\u{2800}', '\u{fffc}', '\u{13441}', '\u{13442}', '\u{16fe4}', '\u{1d159}']
-
-fn is_hidden(c: Char) -> Bool {
-  not unicode.is_printable(c) or unicode.is_default_ignorable(c) or blanks.has(c)
-}
 
 data Holder { account_id: AccountId, customer_id: PartyId }
 Holder is Row { keyed_by = ["account_id", "customer_id"] }
