@@ -9,13 +9,14 @@ import ./access { Login, PartyId }
 import ./history
 import ./names { Name, NewNumber }
 import ./register { AccountId, AccountRow }
+import ./requests
 
 pub fn add_routes(edit router: http.Router<Login>) {
   router.read("GET /accounts", list_accounts)
   router.change("POST /accounts", open_account)
 
   // One holder's leaving may cut back every other approval on the account.
-  router.with(register.large_change_limits, group => {
+  router.with(requests.bulk_limits, group => {
     group.change("POST /accounts/:id/holders", change_holders)
   })
 }

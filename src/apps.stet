@@ -14,6 +14,7 @@ import ./history { OfApp }
 import ./locks
 import ./names { Name }
 import ./register
+import ./requests
 import ./sharing { DataType }
 
 pub fn add_routes(edit router: http.Router<Login>) {
@@ -21,7 +22,7 @@ pub fn add_routes(edit router: http.Router<Login>) {
   router.read("GET /apps", list_apps)
   router.query("GET /apps/:id", show_app)
   router.change("POST /apps", add_app)
-  router.with(register.large_change_limits, group => {
+  router.with(requests.bulk_limits, group => {
     group.change("PATCH /apps/:id", edit_app)
     group.change("DELETE /apps/:id", retire_app)
   })

@@ -14,12 +14,13 @@ import ./changes
 import ./ends { Period, Term }
 import ./history { OfApp }
 import ./register { AccountId, ApprovalRow }
+import ./requests
 import ./sharing { DataType, Status }
 
 pub fn add_routes(edit router: http.Router<Login>) {
   // Writing out the largest page that fits in memory takes longer than the usual 250 ms.
   router.with(http.Options { cpu: 2s }, group => group.query("GET /consents", list_consents))
-  router.with(register.large_change_limits, group => {
+  router.with(requests.bulk_limits, group => {
     group.change("POST /consents/:app_id", give)
     group.change("POST /consents/:app_id/renewal", renew)
     group.change("DELETE /consents/:app_id", withdraw)
@@ -125,7 +126,6 @@ fn check_holds(edit tx: Tx, customer: Customer, ids: [AccountId]) {
 
 data Renewal is Json { provider_id: PartyId, expires_at: Timestamp? = none }
 
-// Like a withdrawal, this goes a page of accounts at a time, and isn't a long change.
 fn renew(customer: Customer, edit tx: Tx, app_id: AppId, renewal: Renewal) {
   // It's the caller's, for the company and the end that they named.
   claim before register.change(_, _, _, wanted) {
@@ -140,24 +140,21 @@ fn renew(customer: Customer, edit tx: Tx, app_id: AppId, renewal: Renewal) {
   period = period_until(renewal.expires_at)
 
   renewable = register.approvals_by(customer).where("app_id = {app.id} and status = 'active'")
-  var ids = first_accounts(edit tx, renewable)
+  walk = walk_or_refuse(edit tx, renewable)
   history.record(edit tx, customer.id, :consent_renewed(OfApp { app_id }), (same, event) => {
-    while ids.last() is some(last) {
-      register.change(edit same, event, ids, :renewal(customer.id, copy app, period))
-      ids = register.next_accounts(edit same, renewable, last)
-    }
+    register.change_all(edit same, event, walk, :renewal(customer.id, copy app, period))
 
     // A change of holders doesn't lock the consent, so it may have left nothing to renew by the
     // time that the accounts were locked.
-    _ = first_accounts(edit same, renewable)
+    _ = walk_or_refuse(edit same, renewable)
   })
 }
 
 // Fails with 404 if there are none of these approvals.
-fn first_accounts(edit tx: Tx, approvals: sql.Rows<ApprovalRow>) -> List<AccountId> {
-  ids = register.next_accounts(edit tx, approvals, AccountId(0))
-  if ids.is_empty() { fail error.not_found() }
-  ids
+fn walk_or_refuse(edit tx: Tx, approvals: sql.Rows<ApprovalRow>) -> register.Walk {
+  walk = register.walk_over(edit tx, approvals)
+  if walk.is_empty() { fail error.not_found() }
+  walk
 }
 
 fn withdraw(customer: Customer, edit tx: Tx, app_id: AppId) {
@@ -173,14 +170,8 @@ fn withdraw_account(customer: Customer, edit tx: Tx, app_id: AppId, account_id: 
 // the sharing had stopped, while it went on through the surviving app.
 fn withdraw_from(edit tx: Tx, customer: Customer, app_id: AppId, approvals: sql.Rows<ApprovalRow>) {
   app = apps.lock_consent(edit tx, app_id, customer.id)
-  given = approvals.where("app_id = {app.id}")
-  var ids = first_accounts(edit tx, given)
-
-  // However large it is, this isn't a long change, or any other app's sale could get it refused.
+  walk = walk_or_refuse(edit tx, approvals.where("app_id = {app.id}"))
   history.record(edit tx, customer.id, :consent_withdrawn(OfApp { app_id }), (same, event) => {
-    while ids.last() is some(last) {
-      register.change(edit same, event, ids, :withdrawal(customer.id, app.id))
-      ids = register.next_accounts(edit same, given, last)
-    }
+    register.change_all(edit same, event, walk, :withdrawal(customer.id, app.id))
   })
 }

@@ -8,9 +8,10 @@ import ./access { Login, PartyId }
 import ./apps { App, AppId }
 import ./history
 import ./register
+import ./requests
 
 pub fn add_routes(edit router: http.Router<Login>) {
-  router.with(register.large_change_limits, group => {
+  router.with(requests.bulk_limits, group => {
     group.change("POST /apps/:id/sale", record_sale)
     group.change("POST /apps/:id/merger", record_merger)
   })

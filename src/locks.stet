@@ -2,15 +2,23 @@
 // Postgres's advisory locks, which are granted in order. A row's lock isn't, so those who share one
 // could keep anyone else from ever having it.
 //
-// A write keeps a connection while it waits, so a crowd that waited for a sale would stall the
-// whole register. A transaction is *slow* once it has run for LOCK_TIMEOUT, and a write that needs
-// one of its locks then gets 503 without waiting.
+// Three words have a fixed meaning. The first two go by size, and the last by time.
+// - A *long change* is a sale, a merger, a narrowing or a retirement that's to at least
+//   `long_change_accounts`. Only one runs at a time.
+// - A *large write* is a consent, a renewal or a withdrawal whose accounts have at least
+//   `large_write_holders` in all. A change to its app waits for it before shutting out small ones.
+// - A *slow transaction* is any that has run for LOCK_TIMEOUT. A write that needs one of its locks
+//   gets 503 without waiting. It would keep a connection while it waited, so a crowd that waited
+//   for a sale would stall the whole register.
 import error
 import sql { Sql }
 import server/db { Tx }
 import server/row
 import ./access { PartyId }
 import ./apps { AppId }
+
+pub const long_change_accounts = 500
+pub const large_write_holders = 500
 
 // Those that a write waits for are taken in this order, and before any account's.
 pub type Lock =

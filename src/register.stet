@@ -4,7 +4,6 @@ import error
 import json { Json }
 import sql { Row }
 import server/db { Tx }
-import server/http
 import server/row_ids { Id }
 import server/tables
 import ./access { PartyId }
@@ -132,7 +131,8 @@ pub fn change(edit tx: Tx, event_id: EventId, ids: [AccountId], wanted: Change) 
   }
 
   counted = lock(edit tx, ids)
-  if wanted.customers_app() is some(app_id) and counted.sum(row => row.holder_count) >= page_size {
+  holder_count = counted.sum(row => row.holder_count)
+  if wanted.customers_app() is some(app_id) and holder_count >= locks.large_write_holders {
     locks.begin_large_write(edit tx, app_id)
   }
 
@@ -173,7 +173,7 @@ fn is_any_held_up(edit tx: Tx, ids: [AccountId]) -> Bool {
   held is not none
 }
 
-const holders_at_once = 1000
+const holders_per_batch = 1000
 
 // A holder has only a few approvals for each app, so this limits how many rows are in memory. An
 // account that has more holders than that is a batch by itself.
@@ -182,7 +182,7 @@ fn in_batches(accounts: [Counted]) -> List<List<AccountId>> {
 
   var batches = List<List<AccountId>>(), batch = List<AccountId>(), holders = 0
   for account in accounts {
-    if not batch.is_empty() and holders + account.holder_count > holders_at_once {
+    if not batch.is_empty() and holders + account.holder_count > holders_per_batch {
       batches.push(batch)
       batch = []
       holders = 0
@@ -196,22 +196,38 @@ fn in_batches(accounts: [Counted]) -> List<List<AccountId>> {
   batches
 }
 
-// For the routes that may change very many accounts, such as all of an app's or a customer's.
-pub const large_change_limits = http.Options { time_limit: 15m, cpu: 60s }
+// A walk over the accounts that have any of some approvals, in the order that they're locked. A
+// popular app, or a large customer, has too many to list at once, so it goes a step at a time.
+pub type Walk { approvals: sql.Rows<ApprovalRow>, first_step: List<AccountId> }
 
-// A popular app, or a large customer, has too many accounts to list at once.
-const page_size = 500
+// The first step has to be enough to show that a change is long, or that a write is large.
+const accounts_per_step = max(locks.long_change_accounts, locks.large_write_holders)
 
-// Returns the next few accounts that have any of these approvals, in the order that they're locked.
-pub fn next_accounts(
-  edit tx: Tx,
-  approvals: sql.Rows<ApprovalRow>,
-  after: AccountId,
-) -> List<AccountId> {
+pub fn walk_over(edit tx: Tx, take approvals: sql.Rows<ApprovalRow>) -> Walk {
+  Walk { first_step: step_after(edit tx, approvals, AccountId(0)), approvals }
+}
+
+pub fn Walk.is_empty(self) -> Bool { @first_step.is_empty() }
+
+fn step_after(edit tx: Tx, approvals: sql.Rows<ApprovalRow>, after: AccountId) -> List<AccountId> {
   tx.all<AccountId>("""
     select distinct account_id from {approvals} where account_id > {after}
-    order by account_id limit {page_size}
+    order by account_id limit {accounts_per_step}
     """)
+}
+
+// Like `change`, for every account on the walk.
+pub fn change_all(edit tx: Tx, event_id: EventId, take walk: Walk, wanted: Change) {
+  var ids = take walk.first_step
+  while ids.last() is some(last) {
+    // A customer's write is never a long change, or any other app's sale could get it refused.
+    if wanted.customers_app() is none and ids.size >= locks.long_change_accounts {
+      locks.begin_long_change(edit tx)
+    }
+
+    change(edit tx, event_id, ids, wanted)
+    ids = step_after(edit tx, walk.approvals, last)
+  }
 }
 
 // Like `change`, for every account that has an approval for this app, unless `wanted` spares it.
@@ -223,13 +239,8 @@ pub fn change_for_app(edit tx: Tx, event_id: EventId, app_id: AppId, wanted: Cha
   // dropping a data type that nobody has approved over and over.
   spared: List<DataType> = if wanted is :narrowing(_, kept) { kept } else { [] }
   approvals = ApprovalRow.rows().where("app_id = {app_id} and data_type <> all({spared}::text[])")
-  var after = AccountId(0)
-  loop {
-    ids = next_accounts(edit tx, approvals.read_only(), after)
-    after = ids.last() else return
-    if ids.size == page_size { locks.begin_long_change(edit tx) }
-    change(edit tx, event_id, ids, wanted)
-  }
+  walk = walk_over(edit tx, approvals.read_only())
+  change_all(edit tx, event_id, walk, wanted)
 }
 
 // The rows to delete and to insert. An approval that has changed is in both lists.

@@ -209,12 +209,12 @@ test "the database refuses to narrow or end an app that would keep an approval" 
   })
 }
 
-type HolderCount = Int where 0 <= it <= 2 * holders_at_once
+type HolderCount = Int where 0 <= it <= 2 * holders_per_batch
 
 test "a batch only has too many holders if it's a single account" (counts: List<HolderCount>) {
   accounts =
     List.filled_by(counts.size, at => Counted { id: AccountId(at), holder_count: counts[at] })
   for batch in in_batches(accounts) {
-    expect batch.size == 1 or batch.sum(id => Int(counts[id.value])) <= holders_at_once
+    expect batch.size == 1 or batch.sum(id => Int(counts[id.value])) <= holders_per_batch
   }
 }

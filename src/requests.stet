@@ -1,10 +1,13 @@
-// What happens to every request, whatever its route.
+// What happens to every request, whatever its route, and the limits that some routes raise.
 import error
 import tasks
 import server/http
 import server/slots
 import ./access { Login }
 import ./locks
+
+// For the routes that may change very many approvals, such as all of an app's or a customer's.
+pub const bulk_limits = http.Options { time_limit: 15m, cpu: 60s }
 
 pub data Steps { lock_timeout: Duration }
 
