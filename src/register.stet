@@ -1,5 +1,7 @@
 // The stored accounts, holders and approvals. Only this module can write those tables, and every
 // change to an account goes through `change`, which applies one of those in changes.stet.
+part register/batches, register/locking, register/saving, register/walks
+
 import error
 import json { Json }
 import sql { Row }
@@ -148,180 +150,4 @@ pub fn change(edit tx: Tx, event_id: EventId, ids: [AccountId], wanted: Change) 
 
     difference.save(edit tx)
   }
-}
-
-data Counted is Row { id: AccountId, holder_count: Int }
-
-// Returns the accounts in order, which is how they're locked.
-fn lock(edit tx: Tx, ids: [AccountId]) -> List<Counted> {
-  if is_any_held_up(edit tx, ids) { fail locks.busy() }
-  locked = tx.all<Counted>("""
-    select id,
-      (select count(*) from {Holder.rows()} where holder.account_id = account.id) as holder_count
-    from {Accounts.rows()} where id = any({ids}) order by id for no key update
-    """)
-  if locked.size != Set.of(ids).size { fail error.not_found() }
-  locked
-}
-
-fn is_any_held_up(edit tx: Tx, ids: [AccountId]) -> Bool {
-  slow = locks.slow_transactions(edit tx)
-  if slow.is_empty() { return false }
-  held = tx.one<AccountId>("""
-    select id from account_lock where id = any({ids}) and locked_by = any({slow}) limit 1
-    """)
-  held is not none
-}
-
-const holders_per_batch = 1000
-
-// A holder has only a few approvals for each app, so this limits how many rows are in memory. An
-// account that has more holders than that is a batch by itself.
-fn in_batches(accounts: [Counted]) -> List<List<AccountId>> {
-  claim result.flat_map(batch => batch) == accounts.map(account => account.id)
-
-  var batches = List<List<AccountId>>(), batch = List<AccountId>(), holders = 0
-  for account in accounts {
-    if not batch.is_empty() and holders + account.holder_count > holders_per_batch {
-      batches.push(batch)
-      batch = []
-      holders = 0
-    }
-
-    batch.push(account.id)
-    holders += account.holder_count
-  }
-
-  batches.push(batch)
-  batches
-}
-
-// A walk over the accounts that have any of some approvals, in the order that they're locked. A
-// popular app, or a large customer, has too many to list at once, so it goes a step at a time.
-pub type Walk { approvals: sql.Rows<ApprovalRow>, first_step: List<AccountId> }
-
-// The first step has to be enough to show that a change is long, or that a write is large.
-const accounts_per_step = max(locks.long_change_accounts, locks.large_write_holders)
-
-pub fn walk_over(edit tx: Tx, take approvals: sql.Rows<ApprovalRow>) -> Walk {
-  Walk { first_step: step_after(edit tx, approvals, AccountId(0)), approvals }
-}
-
-pub fn Walk.is_empty(self) -> Bool { @first_step.is_empty() }
-
-fn step_after(edit tx: Tx, approvals: sql.Rows<ApprovalRow>, after: AccountId) -> List<AccountId> {
-  tx.all<AccountId>("""
-    select distinct account_id from {approvals} where account_id > {after}
-    order by account_id limit {accounts_per_step}
-    """)
-}
-
-// Like `change`, for every account on the walk.
-pub fn change_all(edit tx: Tx, event_id: EventId, take walk: Walk, wanted: Change) {
-  var ids = take walk.first_step
-  while ids.last() is some(last) {
-    // A customer's write is never a long change, or any other app's sale could get it refused.
-    if wanted.customers_app() is none and ids.size >= locks.long_change_accounts {
-      locks.begin_long_change(edit tx)
-    }
-
-    change(edit tx, event_id, ids, wanted)
-    ids = step_after(edit tx, walk.approvals, last)
-  }
-}
-
-// Like `change`, for every account that has an approval for this app, unless `wanted` spares it.
-// The caller has to hold the lock of each app that `wanted` names.
-pub fn change_for_app(edit tx: Tx, event_id: EventId, app_id: AppId, wanted: Change) {
-  if wanted.scope() is :apps(app_ids) { locks.exclude_customers(edit tx, app_ids) }
-
-  // If it locked accounts that it doesn't alter, a provider could keep them from withdrawing, by
-  // dropping a data type that nobody has approved over and over.
-  spared: List<DataType> = if wanted is :narrowing(_, kept) { kept } else { [] }
-  approvals = ApprovalRow.rows().where("app_id = {app_id} and data_type <> all({spared}::text[])")
-  walk = walk_over(edit tx, approvals.read_only())
-  change_all(edit tx, event_id, walk, wanted)
-}
-
-// The rows to delete and to insert. An approval that has changed is in both lists.
-type Difference {
-  event_id: EventId,
-  if_active: Outcome,  // what the history says of an approval that's saved as active
-  effects: List<Effect> = [],
-  old_holders: List<Holder> = [],
-  new_holders: List<Holder> = [],
-  old_approvals: List<ApprovalRow> = [],
-  new_approvals: List<ApprovalRow> = [],
-}
-
-fn Difference.add(edit self, account_id: AccountId, before: Account, after: Account) {
-  // Just the rows that the account has lost are deleted, and just those that it has gained are
-  // added.
-  claim @old_holders == old @old_holders + holders_only_in(account_id, before, after)
-  claim @new_holders == old @new_holders + holders_only_in(account_id, after, before)
-  claim @old_approvals == old @old_approvals + approvals_only_in(account_id, before, after)
-  claim @new_approvals == old @new_approvals + approvals_only_in(account_id, after, before)
-
-  @old_holders.append(holders_only_in(account_id, before, after))
-  @new_holders.append(holders_only_in(account_id, after, before))
-
-  for row in approvals_only_in(account_id, before, after) {
-    if not after.approvals.has(row.key) { @add_effect(row, :ended) }
-    @old_approvals.push(row)
-  }
-
-  for row in approvals_only_in(account_id, after, before) {
-    @add_effect(row, if row.approval.status is :active { @if_active } else { :suspended })
-    @new_approvals.push(row)
-  }
-}
-
-fn Difference.add_effect(edit self, row: ApprovalRow, outcome: Outcome) {
-  ApprovalRow { account_id, key, approval } = row
-  provider_id = approval.provider_id
-  expires_at = if outcome is :approved | :shortened { approval.expires_at } else { none }
-  @effects.push(Effect { event_id: @event_id, account_id, key, provider_id, outcome, expires_at })
-}
-
-fn holders_only_in(account_id: AccountId, one: Account, other: Account) -> List<Holder> {
-  claim every row: Holder {
-    result.has(row)
-      == (row.account_id == account_id
-        and one.holders.has(row.customer_id)
-        and not other.holders.has(row.customer_id))
-  }
-
-  one.holders.difference(other.holders).map(customer_id => Holder { account_id, customer_id })
-}
-
-fn approvals_only_in(account_id: AccountId, one: Account, other: Account) -> List<ApprovalRow> {
-  claim every row: ApprovalRow {
-    result.has(row)
-      == (row.account_id == account_id
-        and one.approvals.get(row.key) == row.approval
-        and other.approvals.get(row.key) != row.approval)
-  }
-
-  one.approvals.filter_map((key, approval) => {
-    if other.approvals.get(key) == approval { return none }
-    ApprovalRow { account_id, key, approval }
-  })
-}
-
-fn Difference.save(self, edit tx: Tx) {
-  if not @old_approvals.is_empty() {
-    tx.execute("""
-      delete from {ApprovalRow.rows()}
-      where (account_id, app_id, data_type, customer_id) in (select * from unnest(
-        {@old_approvals.map(row => row.account_id)}::bigint[],
-        {@old_approvals.map(row => row.key.app_id)}::bigint[],
-        {@old_approvals.map(row => row.key.data_type)}::text[],
-        {@old_approvals.map(row => row.key.customer_id)}::bigint[]))
-      """)
-  }
-
-  for holder in @old_holders { tx.delete(Holder.rows(), holder) }
-  _ = tx.insert_all(Holder.rows(), @new_holders)
-  _ = tx.insert_all(ApprovalRow.rows(), @new_approvals)
-  history.record_effects(edit tx, @effects)
 }
