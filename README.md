@@ -158,7 +158,7 @@ the top of src/main.stet):
 - Before a token is saved or a party is added, the caller's own token has been locked and then checked
   again, in the same transaction. That this check refuses one that has ended is only tested.
 
-**Proved of particular routes** (src/consents.stet, src/ends.stet, src/permissions.stet and
+**Proved of particular routes** (src/consents.stet, src/ends.stet, src/permissions.stet, src/due.stet and
 src/overview.stet):
 - A consent goes to the company that its request names, with no other accounts or data types. A
   renewal is for the company that it names too.

@@ -14,6 +14,7 @@ import ./apps { App, AppId }
 import ./consents
 import ./database
 import ./deals
+import ./due
 import ./ends { Term }
 import ./history
 import ./locks
@@ -169,6 +170,7 @@ fn add_routes(edit router: http.Router<Login>) {
   accounts.add_routes(edit router)
   consents.add_routes(edit router)
   permissions.add_routes(edit router)
+  due.add_routes(edit router)
   overview.add_routes(edit router)
   deals.add_routes(edit router)
   history.add_routes(edit router)

@@ -49,29 +49,11 @@ pub fn approvals_by(customer: access.Customer) -> sql.Rows<ApprovalRow> {
   ApprovalRow.rows().where("customer_id = {customer.id}").read_only()
 }
 
-// Returns the next few accounts on which anyone has an approval that counts for this app. No other
-// account can be shared with it, and `Account.shares` decides which of these are. With
-// `ending_before`, that approval has to end before then, or else the sharing can't. They come in
-// batches that are small enough to load.
-pub fn accounts_approving(
-  edit tx: Tx,
-  app_id: AppId,
-  after: AccountId,
-  now: Moment,
-  ending_before: Moment?,
-) -> List<List<AccountId>> {
-  var rows = ApprovalRow.rows()
-  if ending_before is some(time) { rows = rows.where("expires_at < {time}") }
-  in_batches(tx.all<Counted>("""
-    select id,
-      (select count(*) from {Holder.rows()} where holder.account_id = found.id) as holder_count
-    from (
-      select distinct account_id as id from {rows}
-      where app_id = {app_id} and status = 'active' and account_id > {after}
-        and (expires_at is null or expires_at > {now})
-      order by account_id limit 128) found
-    order by id
-    """))
+// An account is only shared with the app if it has one of these. `Account.shares` decides if it is.
+pub fn approvals_that_count(app_id: AppId, now: Moment) -> sql.Rows<ApprovalRow> {
+  ApprovalRow.rows()
+    .where("app_id = {app_id} and status = 'active' and (expires_at is null or expires_at > {now})")
+    .read_only()
 }
 
 // It has no holders until a `change` adds them.

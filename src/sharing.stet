@@ -141,6 +141,25 @@ pub fn Account.shared_until(self, access: Access) -> Moment? {
   }))
 }
 
+// Returns when the app will have to stop reading the first of these, which it may read now.
+pub fn Account.first_stop(self, app: App, data_types: [DataType]) -> Moment? {
+  proved require every data_type in data_types { @shares(access_of(app, data_type)) }
+  claim @is_first_stop(result, app, data_types)
+
+  ends.earliest(data_types.map(data_type => @shared_until(access_of(app, data_type))))
+}
+
+// The app may read all of these until `end`, and no longer.
+pub spec fn Account.is_first_stop(self, end: Moment?, app: App, data_types: [DataType]) -> Bool {
+  if data_types.is_empty() { return end is none }
+  every time: Moment {
+    if time >= @now {
+      is_before(time, end)
+        == every data_type in data_types { @will_share(time, access_of(app, data_type)) }
+    }
+  }
+}
+
 // Returns what the app may read, under its present owner.
 pub fn Account.shared_with(self, app: App) -> List<DataType> {
   claim every data_type: DataType {

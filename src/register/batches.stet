@@ -3,6 +3,23 @@ part of register
 
 data Counted is Row { id: AccountId, holder_count: Int }
 
+// Returns the next accounts that have any of these approvals, in order. There are a few more than
+// fill a page of a list.
+pub fn next_batches(
+  edit tx: Tx,
+  approvals: sql.Rows<ApprovalRow>,
+  after: AccountId,
+) -> List<List<AccountId>> {
+  in_batches(tx.all<Counted>("""
+    select id,
+      (select count(*) from {Holder.rows()} where holder.account_id = found.id) as holder_count
+    from (
+      select distinct account_id as id from {approvals} where account_id > {after}
+      order by account_id limit 128) found
+    order by id
+    """))
+}
+
 const holders_per_batch = 1000
 
 // A holder has only a few approvals for each app, so this limits how many rows are in memory. An
