@@ -1,10 +1,8 @@
 import keys
 import sql
-import server/db { Schema }
 import server/scenarios
 import server/test_db
 import ./characters { chars_with }
-import ./database
 import ./main
 import ./scenes {
   Bank, admin, approvals_of, consent, enroll, permitted, try_change_holders, with_bank, with_server,
@@ -101,22 +99,17 @@ test "a change of holders has to match the account" {
   })
 }
 
-fn try_open(number: Str, holder: scenes.Actor) -> scenarios.Reply {
-  body = json.object().put("number", number).put("holder_ids", [holder.id]).finish()
-  admin().post("/accounts", body)
-}
-
 test "an account can't be opened again under a number that only looks the same" {
   with_bank((Bank { ann, .. }) => {
     for number in ["1001 ", " 1001", "1001\u{a0}", "1001\u{200b}", "10\u{a0}01", "10\u{200b}01"] {
-      refusal = try_open(number, ann)
+      refusal = scenes.try_open_account(number, [ann])
       expect refusal.status() == 400 and refusal.text_at("field") == "number"
     }
 
-    taken = try_open("1001", ann)
+    taken = scenes.try_open_account("1001", [ann])
     expect taken.status() == 409 and taken.text_at("code") == "number_taken"
     expect admin().get("/accounts").int_at("items.size") == 2
-    expect try_open("10 01", ann).status() == 201
+    expect scenes.try_open_account("10 01", [ann]).status() == 201
   })
 }
 
@@ -126,12 +119,12 @@ test "a stored number that would now be refused is still found, shared and chang
     insert into account (number) values ('1001 ');
     insert into holder values (1, 2)
     """
-  test_db.run(main.main, database.Migrations.steps[..16], inserts: [old_rows], () => {
+  old_steps = scenes.migrations_before("alter table party add token_event_id")
+  test_db.run(main.main, old_steps, inserts: [old_rows], () => {
     expect admin().get("/accounts?number=1001%20").body == `{"items":[{"id":1,"number":"1001 "}]}`
     expect admin().get("/accounts?number=1001").int_at("items.size") == 0
 
-    token = admin().post("/parties/2/token", "").text_at("token")
-    ann = scenes.Actor { id: 2, client: scenes.with_token("Ann", token) }
+    ann = scenes.sign_in(2, "Ann")
     acme = enroll("Acme", :provider)
     budget = scenes.add_app(acme, "Budget", [:balances])
     consent(ann, budget, acme, [(1, [:balances])])

@@ -1,15 +1,10 @@
 import json
 import keys
 import server/scenarios
-import ./scenes { Actor, Bank, admin, consent, with_bank }
+import ./scenes { Actor, Bank, admin, consent, four_ends, with_bank }
 
 with scenarios
 with Keys, keys.KeyChecks = scenes.server_keys()
-
-fn four_ends() -> (Moment, Moment, Moment, Moment) {
-  hour = Clock.now().round_down(1h)
-  (hour + 10m, hour + 20m, hour + 30m, hour + 40m)
-}
 
 // Returns the only page of what's due, each item as "ACCOUNT TYPES END".
 fn due(owner: Actor, app_id: Int, before: Moment) -> List<Text> {
@@ -89,8 +84,8 @@ test "just the data types that are due are listed, and none for a merged or reti
 
 test "staff are told the same of what's due, however the time is written, until it's withdrawn" {
   with_bank((Bank { ann, acme, budget, own, .. }) => {
-    (t1, t2, _, _) = four_ends()
-    consent(ann, budget, acme, [(own, [:balances])], until: t1)
+    hour = Clock.now().round_down(1h)
+    consent(ann, budget, acme, [(own, [:balances])], until: hour + 10m)
     for before in [
       "2027-03-01T09:20:00Z",
       "2027-03-01T04:20:00-05:00",
@@ -109,7 +104,7 @@ test "staff are told the same of what's due, however the time is written, until 
     }
 
     _ = ann.client.delete("/consents/{budget}")
-    expect due(acme, budget, t2).is_empty()
+    expect due(acme, budget, hour + 20m).is_empty()
   })
 }
 

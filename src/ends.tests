@@ -8,24 +8,19 @@ import server/test_db
 import ./database
 import ./main
 import ./scenes {
-  Bank, admin, approvals_of, consent, permitted, renew, shared_until, try_consent, try_renew,
-  with_bank,
+  Bank, admin, approvals_of, consent, four_ends, permitted, renew, shared_until, try_consent,
+  try_renew, with_bank,
 }
 import ./sharing { DataType }
 
 with scenarios
 with Keys, keys.KeyChecks = scenes.server_keys()
 
-fn three_ends() -> (Moment, Moment, Moment) {
-  now = Clock.now()
-  (now + 1m, now + 2m, now + 3m)
-}
-
 fn wait_until(end: Moment) { wait(end - Clock.now()) }
 
 test "an approval runs out while no server is running, and that isn't recorded" {
   with_bank((Bank { ann, acme, budget, own, .. }) => {
-    (t1, _, _) = three_ends()
+    (t1, _, _, _) = four_ends()
     consent(ann, budget, acme, [(own, [:balances])], until: t1)
     expect permitted(acme, budget) == ["1 balances"] and shared_until(budget, own) == t1
     expect ann.client.get("/overview").text_at("items.0.shared.0.shared_until") == "{t1}"
@@ -97,7 +92,7 @@ fn agreement_until(end: Str) -> Text {
 
 test "when a holder leaves before their end, the other's approval is cut back to it" {
   with_bank((Bank { ann, bo, acme, budget, joint, .. }) => {
-    (t1, _, _) = three_ends()
+    (t1, _, _, _) = four_ends()
     given = try_consent(ann, budget, acme, [(joint, [:balances, :transactions])])
     consent(bo, budget, acme, [(joint, [:balances])], until: t1)
     wait(1s)
@@ -114,7 +109,7 @@ test "when a holder leaves before their end, the other's approval is cut back to
 
 test "only an approval that's cut back gets a history entry" {
   with_bank((Bank { ann, bo, acme, budget, joint, .. }) => {
-    (t1, _, _) = three_ends()
+    (t1, _, _, _) = four_ends()
     cy = scenes.enroll("Cy", :customer)
     scenes.change_holders(joint, joining: [cy])
     consent(ann, budget, acme, [(joint, [:balances])])
@@ -133,7 +128,7 @@ test "only an approval that's cut back gets a history entry" {
 
 test "when a holder leaves after their end, sharing doesn't start again" {
   with_bank((Bank { ann, bo, acme, budget, joint, .. }) => {
-    (t1, _, _) = three_ends()
+    (t1, _, _, _) = four_ends()
     consent(ann, budget, acme, [(joint, [:balances])])
     consent(bo, budget, acme, [(joint, [:balances])], until: t1)
     wait_until(t1)
@@ -145,7 +140,7 @@ test "when a holder leaves after their end, sharing doesn't start again" {
 
 test "a merger doesn't share a joint account for longer than the absorbed app would have" {
   with_bank((Bank { ann, bo, acme, budget, joint, .. }) => {
-    (t1, t2, t3) = three_ends()
+    (t1, t2, t3, _) = four_ends()
     saver = scenes.add_app(acme, "Saver", [:balances])
     consent(ann, budget, acme, [(joint, [:balances])], until: t1)
     consent(ann, saver, acme, [(joint, [:balances])], until: t3)
@@ -167,7 +162,7 @@ test "a merger doesn't share a joint account for longer than the absorbed app wo
 
 test "a permission has the earliest end among its data types" {
   with_bank((Bank { ann, acme, budget, own, .. }) => {
-    (t1, _, t3) = three_ends()
+    (t1, _, t3, _) = four_ends()
     saver = scenes.add_app(acme, "Saver", [:balances, :transactions])
     consent(ann, budget, acme, [(own, [:transactions])], until: t1)
     consent(ann, saver, acme, [(own, [:balances])], until: t3)
@@ -182,7 +177,7 @@ test "a permission has the earliest end among its data types" {
 
 test "each joint holder has their own end, and renews only their own approval" {
   with_bank((Bank { ann, bo, acme, budget, joint, .. }) => {
-    (t1, t2, t3) = three_ends()
+    (t1, t2, t3, _) = four_ends()
     consent(ann, budget, acme, [(joint, [:balances])], until: t2)
     consent(bo, budget, acme, [(joint, [:balances])], until: t1)
     expect shared_until(budget, joint) == t1
@@ -210,7 +205,7 @@ test "each joint holder has their own end, and renews only their own approval" {
 
 test "a sale suspends expired approvals, and a renewal doesn't bring them back" {
   with_bank((Bank { ann, acme, zeta, budget, own, .. }) => {
-    (t1, t2, t3) = three_ends()
+    (t1, t2, t3, _) = four_ends()
     savings = scenes.open_account("1003", [ann])
     consent(ann, budget, acme, [(own, [:balances]), (savings, [:balances])], until: t1)
     wait_until(t1)
@@ -235,7 +230,7 @@ test "a sale suspends expired approvals, and a renewal doesn't bring them back" 
 
 test "a renewal may bring an end forward, but not into the past" {
   with_bank((Bank { ann, acme, budget, own, .. }) => {
-    (t1, _, _) = three_ends()
+    (t1, _, _, _) = four_ends()
     consent(ann, budget, acme, [(own, [:balances])])
     malformed = `{"provider_id":4,"expires_at":"soon"}`
     expect ann.client.post("/consents/{budget}/renewal", malformed).status() == 400
@@ -250,7 +245,7 @@ test "a renewal may bring an end forward, but not into the past" {
 
 test "a consent that's repeated after its end gets its first reply, and shares nothing" {
   with_bank((Bank { ann, acme, budget, own, .. }) => {
-    (t1, _, _) = three_ends()
+    (t1, _, _, _) = four_ends()
     first = try_consent(ann.with_key("k"), budget, acme, [(own, [:balances])], until: t1)
     wait_until(t1)
     again = try_consent(ann.with_key("k"), budget, acme, [(own, [:balances])], until: t1)
@@ -280,7 +275,7 @@ test "a repeated renewal doesn't undo a later one, and adds no event" {
 
 test "a merger replaces an expired approval, even with one that arrives suspended" {
   with_bank((Bank { ann, acme, zeta, own, .. }) => {
-    (t1, _, _) = three_ends()
+    (t1, _, _, _) = four_ends()
     saver = scenes.add_app(acme, "Saver", [:balances])
     budget = scenes.add_app(zeta, "Budget", [:balances])
     consent(ann, saver, acme, [(own, [:balances])], until: t1)
@@ -302,7 +297,7 @@ test "a term caps each new end and is the default one, but leaves an old approva
     insert into holder values (1, 2);
     insert into approval values (1, 1, 'balances', 2, 3, 'active', now() - interval '1 year')
     """
-  old_steps = database.Migrations.steps[..19]
+  old_steps = scenes.migrations_before("alter table approval add expires_at")
   test_db.run(main.main, old_steps, settings: ["CONSENT_TERM=1h"], inserts: [old_rows], () => {
     (bo, acme, budget) = (scenes.sign_in(2, "Bo"), scenes.sign_in(3, "Acme"), 1)
     expect shared_until(budget, 1) is none

@@ -1,9 +1,7 @@
 import keys
 import tasks
-import server/db { Schema }
 import server/scenarios
 import server/test_db
-import ./database
 import ./main
 import ./scenes { Actor, Bank, admin, consent, with_bank }
 
@@ -11,12 +9,10 @@ with scenarios
 with Keys, keys.KeyChecks = scenes.server_keys()
 
 // Returns each entry as "CAUSE APP OUTCOME", oldest first.
-fn history_of(customer: Actor) -> List<Text> {
-  page = json.parse(customer.client.get("/history").body)
-  page.at("items")
-    .items()
-    .map(item => "{item.at("cause").text()} {item.at("app_id").int()} {item.at("outcome").text()}")
+fn outcomes_for(customer: Actor) -> List<Text> {
+  scenes.history_of(customer)
     .reversed()
+    .map(entry => "{entry.cause} {entry.app_id} {entry.outcome}")
 }
 
 test "a customer's history says what became of each approval, and why" {
@@ -29,7 +25,7 @@ test "a customer's history says what became of each approval, and why" {
     scenes.change_holders(joint, leaving: [bo])
     _ = ann.client.delete("/consents/{tax}")
 
-    expect history_of(ann) == [
+    expect outcomes_for(ann) == [
       "consent_given 1 approved",
       "app_sold 1 suspended",
       "consent_given 1 approved",
@@ -37,7 +33,7 @@ test "a customer's history says what became of each approval, and why" {
       "app_merged 2 approved",
       "consent_withdrawn 2 ended",
     ]
-    expect history_of(bo).size == 4 and history_of(bo).last() == "holders_changed 2 ended"
+    expect outcomes_for(bo).size == 4 and outcomes_for(bo).last() == "holders_changed 2 ended"
   })
 }
 
@@ -101,23 +97,6 @@ fn carry_out(deed: Deed, bank: Bank, app: Int) {
   }
 }
 
-// Returns each item as (time, kind), oldest first.
-fn events_in_order() -> List<(Moment, Text)> {
-  page = json.parse(admin().get("/events").body)
-  page.at("items")
-    .items()
-    .map(item => (item.at("at").decode<Moment>(), copy item.at("details").at("kind").text()))
-    .reversed()
-}
-
-fn entries_in_order(customer: Actor) -> List<(Moment, Text)> {
-  page = json.parse(customer.client.get("/history").body)
-  page.at("items")
-    .items()
-    .map(item => (item.at("at").decode<Moment>(), copy item.at("cause").text()))
-    .reversed()
-}
-
 test "any two changes that race for an account are recorded in the order in which they had it" {
   set_time_limit(10m)
   (one, other) = (each(Deed.all), each(Deed.all))
@@ -143,10 +122,10 @@ test "any two changes that race for an account are recorded in the order in whic
       order by effect.id desc limit 1
       """)
       else panic("there are effects")
-    events = events_in_order()
+    events = scenes.events().reversed().map(event => (event.at, event.kind()))
     expect events.last()?.1 == second and events.map(event => event.0).is_sorted()
 
-    var entries = entries_in_order(ann)
+    var entries = scenes.history_of(ann).reversed().map(entry => (entry.at, entry.cause))
     entries.dedup()
     expect entries.last_items(2) == events.last_items(2)
   })
@@ -157,8 +136,8 @@ test "a later change isn't dated earlier, even if the clock has been set back" {
     consent(ann, budget, acme, [(own, [:balances])])
     scenarios.move_clock(-1h)
     scenes.sell(budget, acme, zeta)
-    expect events_in_order().map(event => event.0).is_sorted()
-    expect history_of(ann) == ["consent_given 1 approved", "app_sold 1 suspended"]
+    expect scenes.events().reversed().map(event => event.at).is_sorted()
+    expect outcomes_for(ann) == ["consent_given 1 approved", "app_sold 1 suspended"]
   })
 }
 
@@ -168,7 +147,8 @@ test "entries from before they had random ids are each given one" {
     insert into effect (event_id, account_id, app_id, data_type, customer_id, provider_id, outcome)
       select 1, 1, 1, 'balances', 1, 1, 'ended' from generate_series(1, 10001)
     """
-  test_db.run(main.main, database.Migrations.steps[..9], inserts: [old_rows], () => {
+  old_steps = scenes.migrations_before("alter table effect add public_id")
+  test_db.run(main.main, old_steps, inserts: [old_rows], () => {
     expect test_db.rows("select count(distinct public_id) from effect") == [["10001"]]
   })
 }
@@ -184,18 +164,21 @@ test "a record from before events had numbers keeps its ids, times and order, be
     insert into effect (event_id, account_id, app_id, data_type, customer_id, provider_id, outcome)
       values (8, 9, 9, 'balances', 2, 8, 'approved'), (7, 9, 9, 'balances', 2, 8, 'suspended')
     """
-  test_db.run(main.main, database.Migrations.steps[..21], inserts: [old_rows], () => {
+  old_steps = scenes.migrations_before("create view account_lock")
+  test_db.run(main.main, old_steps, inserts: [old_rows], () => {
     (ann, acme) = (scenes.sign_in(2, "Ann"), scenes.enroll("Acme", :provider))
     app = scenes.add_app(acme, "Budget", [:details, :balances])
     consent(ann, app, acme, [(scenes.open_account("1001", [ann]), [:details, :balances])])
     scenes.renew(ann, app, acme)
 
     limit = each(1, 2, 3, 4, 5, 6)
-    expect paged(admin(), "/events", limit, "id") == ["13", "12", "11", "10", "9", "8", "7"]
-    expect paged(admin(), "/events", limit, "at").last_items(2)
-      == [`"2027-01-02T00:00:00.000Z"`, `"2027-01-01T00:00:00.000Z"`]
-    expect paged(ann.client, "/history", limit, "id") == paged(ann.client, "/history", 100, "id")
-    expect history_of(ann) == [
+    events = scenes.events(limit)
+    expect events.map(event => event.id) == [13, 12, 11, 10, 9, 8, 7]
+    expect events.last_items(2).map(event => "{event.at}")
+      == ["2027-01-02T00:00:00.000Z", "2027-01-01T00:00:00.000Z"]
+    expect admin().get("/events").text_at("items.6.at") == "2027-01-01T00:00:00.000Z"
+    expect scenes.history_of(ann, limit) == scenes.history_of(ann)
+    expect outcomes_for(ann) == [
       "consent_renewed 9 approved",
       "app_sold 9 suspended",
       "consent_given 1 approved",
@@ -204,14 +187,4 @@ test "a record from before events had numbers keeps its ids, times and order, be
       "consent_renewed 1 approved",
     ]
   })
-}
-
-// Returns one field of each of a list's items, as JSON.
-fn paged(client: scenarios.TestClient, path: Str, limit: Int, field: Str) -> List<Text> {
-  var values = List<Text>(), after = ""
-  loop {
-    page = json.parse(client.get("{path}?limit={limit}&after={after}").body)
-    for item in page.at("items").items() { values.push(item.at(field).json()) }
-    after = page.at("next").opt_text() else return values
-  }
 }

@@ -127,39 +127,29 @@ fn to_minute(text: Str) -> Text {
   if text.starts_with("2027-") { text.first_bytes(16) } else { text }
 }
 
-fn read(actor: Actor, path: Str) -> Text {
-  actor.client.get(path).body.split('"').map(to_minute).join("\"")
-}
+fn cut_times(json_text: Str) -> Text { json_text.split('"').map(to_minute).join("\"") }
 
-fn history_of(customer: Actor) -> List<Text> {
-  var lines = List<Text>(), after = ""
-  loop {
-    page = json.parse(read(customer, "/history?after={after}"))
-    for entry in page.at("items").items() {
-      when = "{entry.at("at").text()} {entry.at("cause").text()}"
-      ids = ["account_id", "app_id", "provider_id"].map(name => "{entry.at(name).int()}").join(" ")
-      var line = "{when} {ids} {entry.at("data_type").text()} {entry.at("outcome").text()}"
-      if entry.at("expires_at").opt_text() is some(end) { line.add(" until {end}") }
-      lines.push(line)
-    }
+fn read(actor: Actor, path: Str) -> Text { cut_times(actor.client.get(path).body) }
 
-    after = page.at("next").opt_text() else break
-  }
+// Returns the history as the model writes it.
+fn history_lines(customer: Actor) -> List<Text> {
+  entries = scenes.history_of(customer)
+  expect entries.reversed().map(entry => entry.at).is_sorted()
+  lines = entries.map(entry => {
+    ids = "{entry.account_id} {entry.app_id} {entry.provider_id}"
+    until = if entry.expires_at is some(end) { " until {minute_of(end)}" } else { "" }
+    "{minute_of(entry.at)} {entry.cause} {ids} {entry.data_type} {entry.outcome}{until}"
+  })
 
-  // The newest come first.
-  expect lines.reversed().map(to_minute).is_sorted()
   lines.sorted()
 }
 
 // Returns the items as JSON, by asking for one at a time.
 fn expiring(owner: Actor, app: Int, before: Moment) -> List<Text> {
-  var items = List<Text>(), after = ""
-  loop {
-    page = json.parse(read(owner, "/apps/{app}/expiring?before={before}&limit=1&after={after}"))
-    expect after.is_empty() or page.at("items").items().count() == 1
-    for item in page.at("items").items() { items.push(item.json()) }
-    after = page.at("next").opt_text() else return items
-  }
+  pages =
+    scenes.pages_of<json.RawJson>(owner.client, "/apps/{app}/expiring", "before={before}&limit=1")
+  expect pages[1..].all(page => page.size == 1)
+  pages.flat_map(page => page.map(item => cut_times(item.text())))
 }
 
 fn check_replies(expected: Model, cast: Cast) {
@@ -214,7 +204,7 @@ fn compare(actions: [Action]) {
       check_replies(expected, cast)
     }
 
-    for who in 2..=4 { expect history_of(cast[who]) == expected.history_of(who) }
+    for who in 2..=4 { expect history_lines(cast[who]) == expected.history_of(who) }
   })
 }
 

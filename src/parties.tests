@@ -66,7 +66,7 @@ test "only staff list parties and hand out tokens" {
 test "a token ends when it's replaced or revoked" {
   with_server(() => {
     clerk = enroll("clerk", :staff)
-    renewed = with_token("clerk", admin().post("/parties/{clerk.id}/token", "").text_at("token"))
+    renewed = scenes.sign_in(clerk.id, "clerk").client
     expect clerk.client.get("/parties").status() == 401
     expect renewed.get("/parties").status() == 200
 
@@ -83,32 +83,27 @@ test "nobody is issued a token for the admin" {
 }
 
 // Returns each event as "ACTOR DETAILS", newest first.
-fn events() -> List<Text> {
-  page = json.parse(admin().get("/events").body)
-  page.at("items").items().map(event => "{event.at("actor_id").int()} {event.at("details").json()}")
+fn who_did_what() -> List<Text> {
+  scenes.events().map(event => "{event.actor_id} {event.details.text()}")
 }
 
 fn token_event(actor: Actor, kind: Str, party_id: Int) -> Text {
   "{actor.id} \{\"kind\":\"{kind}\",\"party_id\":{party_id}}"
 }
 
-fn take_token(staff: Actor, party_id: Int) -> Actor {
-  token = staff.client.post("/parties/{party_id}/token", "").text_at("token")
-  Actor { id: party_id, client: with_token("party {party_id}", token) }
-}
-
 test "the events show who had a customer's token when a consent was given with it" {
   with_bank((Bank { ann, acme, budget, own, .. }) => {
     sam = enroll("Sam", :staff)
-    scenes.consent(take_token(sam, ann.id), budget, acme, [(own, [:balances])])
+    sam_as_ann = scenes.sign_in(ann.id, "Ann", issuer: sam.client)
+    scenes.consent(sam_as_ann, budget, acme, [(own, [:balances])])
     expect sam.client.delete("/parties/{ann.id}/token").status() == 204
-    expect events().first_items(3) == [
+    expect who_did_what().first_items(3) == [
       token_event(sam, "token_revoked", ann.id),
       "{ann.id} \{\"kind\":\"consent_given\",\"app_id\":{budget}}",
       token_event(sam, "token_issued", ann.id),
     ]
 
-    history = take_token(sam, ann.id).client.get("/history")
+    history = scenes.sign_in(ann.id, "Ann", issuer: sam.client).client.get("/history")
     expect history.int_at("items.size") == 1 and history.text_at("items.0.cause") == "consent_given"
     expect not history.contains("token")
   })
@@ -117,17 +112,17 @@ test "the events show who had a customer's token when a consent was given with i
 test "a refused request for a token adds no event, and revoking one that's missing does" {
   with_bank((Bank { ann, .. }) => {
     sam = enroll("Sam", :staff)
-    before = events()
+    before = who_did_what()
     for (caller, id, status) in [(sam, 1, 409), (sam, 99, 404), (ann, sam.id, 403)] {
       expect caller.client.post("/parties/{id}/token", "").status() == status
       expect caller.client.delete("/parties/{id}/token").status() == status
     }
 
-    expect events() == before
+    expect who_did_what() == before
 
     id = admin().post("/parties", `{"name":"New","role":"provider"}`).int_at("id")
     expect sam.client.delete("/parties/{id}/token").status() == 204
-    expect events() == [token_event(sam, "token_revoked", id)] + before
+    expect who_did_what() == [token_event(sam, "token_revoked", id)] + before
   })
 }
 
@@ -137,7 +132,7 @@ test "when a token is issued and revoked at once, the newest event says whether 
     (issued, revocation) = simulate(
       only: [],
       () => tasks.all(
-        () => take_token(sam, ann.id),
+        () => scenes.sign_in(ann.id, "Ann", issuer: sam.client),
         () => tia.client.delete("/parties/{ann.id}/token").status(),
       ),
     )
@@ -147,7 +142,7 @@ test "when a token is issued and revoked at once, the newest event says whether 
     ]
     works = issued.client.get("/overview").status() == 200
     expect revocation == 204
-      and events().first_items(2) == if works { both } else { both.reversed() }
+      and who_did_what().first_items(2) == if works { both } else { both.reversed() }
   })
 }
 
@@ -201,8 +196,8 @@ test "a revocation and its event are saved together, whatever fails, and a retry
     kill()
     start([])
 
-    expect (ann.client.get("/overview").status(), events().size) is (200, 1) | (401, 2)
-    expect clerk.delete("/parties/{ann.id}/token").status() == 204 and events().size == 2
+    expect (ann.client.get("/overview").status(), scenes.events().size) is (200, 1) | (401, 2)
+    expect clerk.delete("/parties/{ann.id}/token").status() == 204 and scenes.events().size == 2
   })
 }
 

@@ -1,9 +1,9 @@
 // Helpers for the tests that run the real server beside an empty database, on a simulated network
 // and clock.
-import json
+import json { Json, RawJson }
 import keys { FakeKeys }
 import time
-import server/db { Schema }
+import server/db { Page, Schema }
 import server/scenarios { Reply, TestClient, as_user }
 import server/test_db
 import ./access { Role }
@@ -25,6 +25,13 @@ pub fn with_server(scene: fn()) {
   test_db.run(main.main, database.Migrations.steps, settings: ["LOCK_TIMEOUT=5m"], scene)
 }
 
+// Returns the migrations that had run before the one whose statement has this text.
+pub fn migrations_before(text: Str) -> List<db.Step> {
+  steps = database.Migrations.steps
+  at = steps.find_where(step => step.statement().text_if_constant()?.contains(text) == true)
+  copy steps[..at else panic("no migration has that text")]
+}
+
 pub fn with_token(name: Str, token: Str) -> TestClient {
   as_user(name).with_header("authorization", "Bearer {token}")
 }
@@ -44,8 +51,9 @@ pub fn enroll(name: Str, role: Role) -> Actor {
   sign_in(admin().post("/parties", body).int_at("id"), name)
 }
 
-pub fn sign_in(id: Int, name: Str) -> Actor {
-  Actor { id, client: with_token(name, admin().post("/parties/{id}/token", "").text_at("token")) }
+// Has a member of staff issue the party a new token.
+pub fn sign_in(id: Int, name: Str, issuer: TestClient = admin()) -> Actor {
+  Actor { id, client: with_token(name, issuer.post("/parties/{id}/token", "").text_at("token")) }
 }
 
 pub fn add_app(provider: Actor, name: Str, data_types: [DataType]) -> Int {
@@ -53,10 +61,19 @@ pub fn add_app(provider: Actor, name: Str, data_types: [DataType]) -> Int {
   provider.client.post("/apps", body).int_at("id")
 }
 
-pub fn open_account(number: Str, holders: [Actor]) -> Int {
+pub fn try_open_account(number: Str, holders: [Actor]) -> Reply {
   ids = holders.map(holder => holder.id)
-  body = json.object().put("number", number).put("holder_ids", ids).finish()
-  admin().post("/accounts", body).int_at("id")
+  admin().post("/accounts", json.object().put("number", number).put("holder_ids", ids).finish())
+}
+
+pub fn open_account(number: Str, holders: [Actor]) -> Int {
+  try_open_account(number, holders).int_at("id")
+}
+
+// Returns times that are a minute apart, starting a minute from now.
+pub fn four_ends() -> (Moment, Moment, Moment, Moment) {
+  now = Clock.now()
+  (now + 1m, now + 2m, now + 3m, now + 4m)
 }
 
 pub fn try_consent(
@@ -71,8 +88,8 @@ pub fn try_consent(
   customer.client.post("/consents/{app_id}", json.encode(body))
 }
 
-data Agreement is json.Json { provider_id: Int, accounts: List<Choice>, expires_at: Moment? }
-data Choice is json.Json { account_id: Int, data_types: List<DataType> }
+data Agreement is Json { provider_id: Int, accounts: List<Choice>, expires_at: Moment? }
+data Choice is Json { account_id: Int, data_types: List<DataType> }
 
 pub fn consent(
   customer: Actor,
@@ -89,7 +106,7 @@ pub fn try_renew(customer: Actor, app_id: Int, provider: Actor, until: Moment? =
   customer.client.post("/consents/{app_id}/renewal", json.encode(body))
 }
 
-data Renewal is json.Json { provider_id: Int, expires_at: Moment? }
+data Renewal is Json { provider_id: Int, expires_at: Moment? }
 
 pub fn renew(customer: Actor, app_id: Int, provider: Actor, until: Moment? = none) {
   expect try_renew(customer, app_id, provider, until).status() == 204
@@ -172,4 +189,40 @@ pub fn try_merge(absorbed: Int, survivor: Int) -> Reply {
 
 pub fn merge(absorbed: Int, survivor: Int) {
   expect try_merge(absorbed, survivor).int_at("merged_into") == survivor
+}
+
+// Returns the items on each of a list's pages, by following `next`.
+pub fn pages_of<T: Json + Owned>(client: TestClient, path: Str, query: Str) -> List<List<T>> {
+  var pages = List<List<T>>(), after = ""
+  loop {
+    page = json.decode<Page<T>>(client.get("{path}?{query}&after={after}").body)
+    pages.push(take page.items)
+    after = page.next else return pages
+  }
+}
+
+pub data Event is Json { id: Int, at: Moment, actor_id: Int, details: RawJson }
+
+pub fn Event.kind(self) -> Text { copy json.parse(@details.text()).at("kind").text() }
+
+// Returns all of them, newest first, by reading `limit` at a time.
+pub fn events(limit: Int = 100) -> List<Event> {
+  pages_of<Event>(admin(), "/events", "limit={limit}").flat_map(page => page)
+}
+
+pub data Entry is Json {
+  id: Text,
+  at: Moment,
+  cause: Text,
+  account_id: Int,
+  app_id: Int,
+  provider_id: Int,
+  data_type: Text,
+  outcome: Text,
+  expires_at: Moment?,
+}
+
+// Returns all of it, newest first, by reading `limit` entries at a time.
+pub fn history_of(customer: Actor, limit: Int = 100) -> List<Entry> {
+  pages_of<Entry>(customer.client, "/history", "limit={limit}").flat_map(page => page)
 }
