@@ -25,20 +25,41 @@ import ./register
 import ./requests
 import ./sharing { DataType }
 
+// The claims below hold of every route. They say what may write, and then what has to come before a
+// change to an account, to an app and to a party.
+
+// Only these functions write. Of them, only the first touches holders or approvals, only the second
+// changes an app, and only the third a token.
+claim never uses Db.write except [
+  register.Difference.save,
+  apps.save,
+  parties.save_token,
+  apps.add_app,
+  register.open_account,
+  history.begin,
+  history.finish,
+  parties.save_party,
+]
+
+claim never uses register.Difference.save except [register.change]
+
+// Changes to accounts
+
 // Whichever route asks for a change, its caller may make it, and the apps that it names were locked
 // and read in the same transaction. So a consent can't reach a company that has just bought one.
 claim before register.change(_, _, ids, wanted) inside db.change {
   match wanted {
     :consent(consent) => is_holder_calling(consent.customer_id, ids)
-      and is_locked_for(consent.customer_id, consent.app)
-    :renewal(customer_id, app, _) => is_calling(customer_id) and is_locked_for(customer_id, app)
+      and read_under_consent_lock(consent.customer_id, consent.app)
+    :renewal(customer_id, app, _) =>
+      is_calling(customer_id) and read_under_consent_lock(customer_id, app)
     :withdrawal(customer_id, app_id) =>
-      is_calling(customer_id) and has_lock_for(customer_id, app_id)
+      is_calling(customer_id) and holds_consent_lock(customer_id, app_id)
     :holders(_, _) => access.staff_id returned _
-    :sale(app_id) => access.staff_id returned _ and has_lock(app_id)
-    :narrowing(app_id, _) => is_owner_calling(app_id) and has_lock(app_id)
+    :sale(app_id) => access.staff_id returned _ and holds_app_lock(app_id)
+    :narrowing(app_id, _) => is_owner_calling(app_id) and holds_app_lock(app_id)
     :merger(absorbed, survivor) =>
-      access.staff_id returned _ and is_locked(absorbed) and is_locked(survivor)
+      access.staff_id returned _ and read_under_app_lock(absorbed) and read_under_app_lock(survivor)
   }
 }
 
@@ -51,9 +72,48 @@ claim before register.change(_, _, _, wanted) inside db.change {
   }
 }
 
+// An event is only numbered and dated once all of its accounts have been locked and changed.
+claim before register.change(_, event_id, _, _) inside history.record {
+  history.finish never called and any history.begin returned begun { begun == event_id }
+}
+
+// Only signing in makes a `Customer`, a `Provider`, or the `Staff` that `staff_id` takes.
+spec fn is_calling(id: PartyId) -> Bool {
+  any register.approvals_by(customer) returned _ { customer.id == id }
+}
+
+spec fn is_holder_calling(id: PartyId, ids: [register.AccountId]) -> Bool {
+  any consents.check_holds(_, customer, held) returned _ { customer.id == id and held == ids }
+}
+
+spec fn is_owner_calling(id: AppId) -> Bool {
+  any apps.lock_own(provider, _, _) returned app { app.id == id and app.provider_id == provider.id }
+}
+
+// A change to an app takes the app's lock, and a customer's write takes just their consent's. Each
+// of those returns the app. `holds_` says that the lock was taken, and `read_under_` also says that
+// `app` is just what was then read, so it can't be stale.
+spec fn holds_app_lock(id: AppId) -> Bool {
+  any apps.lock returned locked { locked.id == id }
+}
+
+spec fn read_under_app_lock(app: App) -> Bool {
+  any apps.lock returned locked { locked == app }
+}
+
+spec fn holds_consent_lock(customer_id: PartyId, id: AppId) -> Bool {
+  any apps.lock_consent(_, _, whose) returned locked { whose == customer_id and locked.id == id }
+}
+
+spec fn read_under_consent_lock(customer_id: PartyId, app: App) -> Bool {
+  any apps.lock_consent(_, _, whose) returned locked { whose == customer_id and locked == app }
+}
+
+// Changes to apps
+
 // An app only gets a new owner once its sale has suspended its approvals, in the same transaction.
 claim before apps.save(_, before, after) inside db.change {
-  is_locked(before)
+  read_under_app_lock(before)
     and after.id == before.id
     and (after.provider_id == before.provider_id or has_sold(before.id))
 }
@@ -67,6 +127,29 @@ claim before apps.save(_, before, after) inside db.change {
     :merged => has_merged(before, after.merged_into)
   }
 }
+
+spec fn has_sold(id: AppId) -> Bool {
+  any register.change_for_app(_, _, app_id, wanted) returned _ {
+    app_id == id and wanted is :sale(sold) and sold == id
+  }
+}
+
+spec fn has_narrowed(id: AppId, asked_for: [DataType]) -> Bool {
+  any register.change_for_app(_, _, app_id, wanted) returned _ {
+    app_id == id and wanted is :narrowing(narrowed, kept) and narrowed == id and kept == asked_for
+  }
+}
+
+spec fn has_merged(app: App, into: AppId?) -> Bool {
+  any register.change_for_app(_, _, app_id, wanted) returned _ {
+    app_id == app.id
+      and wanted is :merger(absorbed, survivor)
+      and absorbed == app
+      and into == survivor.id
+  }
+}
+
+// Changes to parties and their tokens
 
 // A token is only set or cleared along with an event that says which, whose it is and who did it.
 claim before parties.save_token(staff, _, id, hash, event_id) inside db.change {
@@ -90,79 +173,11 @@ claim before access.check_token(staff, _) inside db.change {
   locks.acquire(_, :token(access.staff_id(staff)), _) returned _
 }
 
-// An event is only numbered and dated once all of its accounts have been locked and changed.
-claim before register.change(_, event_id, _, _) inside history.record {
-  history.finish never called and any history.begin returned begun { begun == event_id }
-}
-
-// Nothing else writes. Of these, only the first touches holders or approvals, only the second
-// changes an app, and only the third a token.
-claim never uses Db.write except [
-  register.Difference.save,
-  apps.save,
-  parties.save_token,
-  apps.add_app,
-  register.open_account,
-  history.begin,
-  history.finish,
-  parties.save_party,
-]
-
-claim never uses register.Difference.save except [register.change]
-
-// Only signing in makes a `Customer`, a `Provider`, or the `Staff` that `staff_id` takes.
-spec fn is_calling(id: PartyId) -> Bool {
-  any register.approvals_by(customer) returned _ { customer.id == id }
-}
-
-spec fn is_holder_calling(id: PartyId, ids: [register.AccountId]) -> Bool {
-  any consents.check_holds(_, customer, held) returned _ { customer.id == id and held == ids }
-}
-
-spec fn is_owner_calling(id: AppId) -> Bool {
-  any apps.lock_own(provider, _, _) returned app { app.id == id and app.provider_id == provider.id }
-}
-
 spec fn keeps_token(staff: http.Staff<Login>) -> Bool {
   any access.check_token(checked, _) returned _ { checked.id == staff.id }
 }
 
-spec fn is_locked(app: App) -> Bool {
-  any apps.lock returned locked { locked == app }
-}
-
-spec fn has_lock(id: AppId) -> Bool {
-  any apps.lock returned locked { locked.id == id }
-}
-
-spec fn is_locked_for(customer_id: PartyId, app: App) -> Bool {
-  any apps.lock_consent(_, _, whose) returned locked { whose == customer_id and locked == app }
-}
-
-spec fn has_lock_for(customer_id: PartyId, id: AppId) -> Bool {
-  any apps.lock_consent(_, _, whose) returned locked { whose == customer_id and locked.id == id }
-}
-
-spec fn has_sold(id: AppId) -> Bool {
-  any register.change_for_app(_, _, app_id, wanted) returned _ {
-    app_id == id and wanted is :sale(sold) and sold == id
-  }
-}
-
-spec fn has_narrowed(id: AppId, asked_for: [DataType]) -> Bool {
-  any register.change_for_app(_, _, app_id, wanted) returned _ {
-    app_id == id and wanted is :narrowing(narrowed, kept) and narrowed == id and kept == asked_for
-  }
-}
-
-spec fn has_merged(app: App, into: AppId?) -> Bool {
-  any register.change_for_app(_, _, app_id, wanted) returned _ {
-    app_id == app.id
-      and wanted is :merger(absorbed, survivor)
-      and absorbed == app
-      and into == survivor.id
-  }
-}
+// The server
 
 fn add_routes(edit router: http.Router<Login>) {
   parties.add_routes(edit router)

@@ -49,11 +49,11 @@ pub type Account {
   // Whoever has left has no approval here, and whoever joins starts with none.
   claim every key, _ in @approvals { @holders.has(key.customer_id) }
 
-  // Only a holder's approval or renewal starts sharing. A merger moves it between apps, and has its
-  // own claims.
+  // Only a holder's approval or renewal starts sharing, or makes it last longer. A merger moves it
+  // between apps, and has its own claims.
   claim every method except [approve, renew, merge_apps] {
-    every access: Access {
-      if @shares(access) { (old self).shares(access) }
+    every time: Moment, access: Access {
+      if @will_share(time, access) { (old self).will_share(time, access) }
     }
   }
 
@@ -61,13 +61,6 @@ pub type Account {
   claim every method except [approve, renew, merge_apps] {
     every holder: PartyId, access: Access {
       if @is_approved_by(holder, access) { (old self).is_approved_by(holder, access) }
-    }
-  }
-
-  // Nor does anything else make sharing last longer.
-  claim every method except [approve, renew, merge_apps] {
-    every time: Moment, access: Access {
-      if @will_share(time, access) { (old self).will_share(time, access) }
     }
   }
 
@@ -117,7 +110,11 @@ pub spec fn Account.will_count(self, time: Moment, customer_id: PartyId, access:
     and if @approvals[key].expires_at is some(end) { time < end }
 }
 
+// What's shared is just what will be shared at `@now`, so a claim about every time covers the
+// present.
 pub spec fn Account.will_share(self, time: Moment, access: Access) -> Bool {
+  claim if time == @now { result == @shares(access) }
+
   not @holders.is_empty() and every holder in @holders { @will_count(time, holder, access) }
 }
 
@@ -585,16 +582,7 @@ pub fn Account.narrow_app(edit self, app_id: AppId, kept: [DataType]) {
 pub fn Account.merge_apps(edit self, absorbed: App, survivor: App) {
   require absorbed.id != survivor.id
 
-  // No company can read anything that it couldn't read before.
-  claim every access: Access {
-    if @shares(access) {
-      (old self).shares(access)
-        or (access.app_id == survivor.id
-          and (old self).shares(Access { ..access, app_id: absorbed.id }))
-    }
-  }
-
-  // Nor can it read anything for longer.
+  // No company can read anything that it couldn't read before, or read anything for longer.
   claim every time: Moment, access: Access {
     if @will_share(time, access) {
       (old self).will_share(time, access)
