@@ -406,51 +406,89 @@ pub fn Account.change_holders(edit self, joining: [PartyId], leaving: [PartyId])
   @holders.retain(id => not leaving.has(id))
   @approvals.retain((key, _) => @holders.has(key.customer_id))
   @holders.extend(joining)
-  prove every access: Access, holder: PartyId {
-    @is_approved_by(holder, access)
+  proof sharing_waits_just_for_newcomers(before, self, joining, leaving)
+
+  @suspend_unless_shared_in(before)
+  @cut_back_to(before)
+  proof sharing_lasts_no_longer(before, self)
+}
+
+// Once the holders have changed, and before any approval is suspended or cut back, a newcomer has
+// stopped all sharing and a leaver has stopped none.
+proof fn sharing_waits_just_for_newcomers(
+  before: Account,
+  after: Account,
+  joining: [PartyId],
+  leaving: [PartyId],
+) {
+  require after.now == before.now and every id in joining { not before.holders.has(id) }
+  require every id: PartyId {
+    after.holders.has(id) == (joining.has(id) or (before.holders.has(id) and not leaving.has(id)))
+  }
+
+  require every key: ApprovalKey {
+    after.approvals.get(key)
+      == if leaving.has(key.customer_id) { none } else { before.approvals.get(key) }
+  }
+
+  claim every access: Access, holder: PartyId {
+    after.is_approved_by(holder, access)
       == (before.holders.has(holder)
         and not leaving.has(holder)
         and before.is_approved_by(holder, access))
   }
 
+  claim every access: Access {
+    if joining.is_empty() and not after.holders.is_empty() {
+      after.shares(access)
+        == every holder in after.holders { before.is_approved_by(holder, access) }
+    }
+  }
+
+  claim every access: Access {
+    if not joining.is_empty() { not after.shares(access) }
+  }
+
+  claim every access: Access {
+    if joining.is_empty() and not after.holders.is_empty() and before.shares(access) {
+      after.shares(access)
+    }
+  }
+
+  // Any one newcomer is enough to stop it.
   prove if not joining.is_empty() {
-    @holders.has(joining[0]) and not before.holders.has(joining[0])
+    after.holders.has(joining[0]) and not before.holders.has(joining[0])
+  }
+}
+
+// If nothing new is shared, and each approval of what's shared has been cut back, no sharing
+// outlasts what it was.
+proof fn sharing_lasts_no_longer(before: Account, after: Account) {
+  require after.now == before.now
+  require every access: Access {
+    if after.shares(access) { before.shares(access) }
   }
 
-  prove every access: Access {
-    if not joining.is_empty() { not @shares(access) }
-  }
-
-  prove every holder in @holders {
-    if joining.is_empty() { before.holders.has(holder) and not leaving.has(holder) }
-  }
-
-  prove every access: Access {
-    if joining.is_empty() and not @holders.is_empty() and before.shares(access) { @shares(access) }
-  }
-
-  @suspend_unless_shared_in(before)
-  @cut_back_to(before)
-  prove every access: Access {
-    if @shares(access) { before.shares(access) }
-  }
-
-  prove every time: Moment, holder: PartyId, access: Access {
-    if @shares(access) and @will_count(time, holder, access) {
+  require every time: Moment, holder: PartyId, access: Access {
+    if after.shares(access) and after.will_count(time, holder, access) {
       is_before(time, before.shared_until(access))
     }
   }
 
-  prove every time: Moment, access: Access {
-    if @will_share(time, access) {
-      time >= @now and @shares(access) and is_before(time, before.shared_until(access))
-    }
+  claim every time: Moment, access: Access {
+    if after.will_share(time, access) { before.will_share(time, access) }
   }
 }
 
 // Has whatever is shared stop no later than it would have in `before`.
 fn Account.cut_back_to(edit self, before: Account) {
   claim identical(@holders, old @holders)
+  claim every access: Access {
+    if (old self).shares(access) and before.shares(access) and before.now == @now {
+      @shares(access)
+    }
+  }
+
   claim every key: ApprovalKey { @approvals.has(key) == (old @approvals).has(key) }
   claim every key, was in old @approvals {
     access = access_approved(key, was)
