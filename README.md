@@ -187,9 +187,9 @@ The server checks the first of these again whenever it reads an account.
 
 **Only tested:**
 - The SQL, including its locks, and retries, crashes and tokens. The tests race changes against each
-  other, and test/large.py runs two real copies on 10,000 accounts. test/busy.py stops a change to an
+  other, and test/popular_app.py runs two real copies on 10,000 accounts. test/during_app_changes.py stops a change to an
   app halfway, and checks what it holds up, and test/neighbors.py does that to a customer's write.
-  test/tokens.py, test/busy_app.py and test/record.py race two real copies, and slow/large_sale.py
+  test/tokens.py, test/customers_at_once.py and test/record.py race two real copies, and slow/large_sale.py
   sells 300,000 accounts while 1,000 customers keep trying to write.
 - That a write with a query is refused.
 - That a consent of any size can be renewed and withdrawn, whole or not at all. test/many_*.py try

@@ -20,7 +20,7 @@ pub fn server_keys(admin: Str? = admin_token) -> FakeKeys {
 }
 
 // The wait for a lock goes by the real clock, so a short one would depend on the machine's speed.
-// test/large.py tests the default.
+// test/popular_app.py tests the default.
 pub fn with_server(scene: fn()) {
   test_db.run(main.main, database.Migrations.steps, settings: ["LOCK_TIMEOUT=5m"], scene)
 }

@@ -9,11 +9,13 @@ from collections import namedtuple
 from concurrent.futures import ThreadPoolExecutor
 from contextlib import contextmanager
 from datetime import datetime
+from urllib.parse import urlencode
 
 PORTS = [int(os.environ["PORT"]), int(os.environ["PORT"]) + 1]
 ADMIN = "the-admin-token-for-this-script"
 DATA_TYPES = ["balances", "transactions"]
 LARGE = 600  # more accounts than the server changes at once
+ROW_WAITS = ["transactionid"]  # what Postgres calls being first in line for a row
 
 Party = namedtuple("Party", ["id", "token"])
 
@@ -90,6 +92,16 @@ def time_of(item):
     return datetime.strptime(item["at"], "%Y-%m-%dT%H:%M:%S.%f%z")
 
 
+def newest_first(items):
+    times = [time_of(item) for item in items]
+    assert times == sorted(times, reverse=True), "a time rises on the way down"
+    return items
+
+
+def newest_events(count):
+    return newest_first(succeed(ADMIN, "GET", f"/events?limit={count}")["items"])
+
+
 def changes_to(app, other_app, owner, owner_token, buyer, staff_token=ADMIN):
     """Returns a request for each kind of change to a whole app."""
     return {
@@ -100,15 +112,21 @@ def changes_to(app, other_app, owner, owner_token, buyer, staff_token=ADMIN):
     }
 
 
+def items_of(token, path, **query):
+    """Returns the whole of a list, by following `next`."""
+    items, after = [], ""
+    while after is not None:
+        page = succeed(token, "GET", f"{path}?{urlencode(query | {'after': after})}")
+        items += page["items"]
+        after = page.get("next")
+    return items
+
+
 def permitted(token, app, data_types=DATA_TYPES):
     """Returns the accounts that the app may read, each of which has to share just these types."""
-    accounts, after = [], ""
-    while after is not None:
-        page = succeed(token, "GET", f"/apps/{app}/permissions?after={after}")
-        assert all(item["data_types"] == data_types for item in page["items"])
-        accounts += [item["account_id"] for item in page["items"]]
-        after = page.get("next")
-    return accounts
+    items = items_of(token, f"/apps/{app}/permissions")
+    assert all(item["data_types"] == data_types for item in items)
+    return [item["account_id"] for item in items]
 
 
 def link_accounts(app, provider, count):
@@ -125,12 +143,14 @@ def link_accounts(app, provider, count):
         analyze party, account, holder, approval""")
 
 
-def locked(table, *ids):
-    """Holds the locks of these accounts or apps, as a long change does."""
-    if table == "account":
-        return holding(f"select from account where id = any(array{list(ids)}) for no key update", len(ids))
-    key = "hashtextextended(current_schema() || ' all consents ' || id, 0)"
-    return holding(f"select pg_advisory_xact_lock({key}) from unnest(array{list(ids)}) id", len(ids))
+def accounts_locked(*ids):
+    return holding(f"select from account where id = any(array{list(ids)}) for no key update", len(ids))
+
+
+def all_consents_locked(app):
+    """Shuts out the app's customers, as a change to it does."""
+    key = f"hashtextextended(current_schema() || ' all consents {app}', 0)"
+    return holding(f"select pg_advisory_xact_lock({key})", 1)
 
 
 @contextmanager
@@ -143,28 +163,23 @@ def holding(rows, count):
         yield
 
 
-def is_waiting_for_a_row():
-    return "0" != sql("""
+def count_waiting(waits=ROW_WAITS + ["advisory", "tuple"]):
+    """Returns how many transactions are waiting for a lock, in any of these ways."""
+    return int(sql(f"""
         select count(*) from pg_stat_activity
-        where datname = current_database() and wait_event = 'transactionid'""")
+        where datname = current_database() and wait_event = any(array{waits})"""))
 
 
 @contextmanager
 def under_way(accounts, *request):
     """Sends a change, which can't get past any of these accounts until the block ends."""
     with ThreadPoolExecutor(1) as pool:
-        with locked("account", *accounts):
+        with accounts_locked(*accounts):
             change = pool.submit(succeed, *request)
-            while not change.done() and not is_waiting_for_a_row():
+            while not change.done() and count_waiting(ROW_WAITS) == 0:
                 time.sleep(0.02)
             yield change
         change.result()
-
-
-def count_waiting():
-    return int(sql("""
-        select count(*) from pg_stat_activity
-        where datname = current_database() and wait_event in ('advisory', 'transactionid', 'tuple')"""))
 
 
 def wait_until_up(copy):

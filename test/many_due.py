@@ -1,6 +1,6 @@
 #!/usr/bin/env python3
 """The list of what's due, among very many accounts that aren't due or aren't shared."""
-from harness import add_accounts, agreement, enroll, sql, succeed, timed, two_servers
+from harness import add_accounts, agreement, enroll, items_of, sql, succeed, timed, two_servers
 from portfolio import ALL_TYPES, Portfolio
 
 T1, T2, T3, T4 = (f"299{year}-01-01T00:00:00.000Z" for year in range(1, 5))
@@ -22,11 +22,7 @@ def check_list(accounts, other_holders):
 
     assert timed("past those that aren't due", ann.acme_token, "GET", path + T2) == {"items": [last]}
 
-    items, after = [], ""
-    while after is not None:
-        page = succeed(ann.acme_token, "GET", f"{path}{T4}&after={after}")
-        items += page["items"]
-        after = page.get("next")
+    items = items_of(ann.acme_token, f"/apps/{app}/expiring", before=T4)
     assert items == [due(account, ALL_TYPES, T3) for account in ann.accounts] + [last]
 
     # Bo joins all of Ann's accounts, so they wait for his approval.

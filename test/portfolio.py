@@ -3,7 +3,8 @@ import time
 from concurrent.futures import ThreadPoolExecutor
 
 from harness import (
-    ADMIN, add_accounts, add_app, agreement, call, changes_to, enroll, locked, permitted, sql, timed,
+    ADMIN, accounts_locked, add_accounts, add_app, agreement, call, changes_to, enroll, permitted, sql,
+    timed,
 )
 
 ALL_TYPES = ["details", "balances", "transactions", "standing_orders", "direct_debits", "statements"]
@@ -49,11 +50,11 @@ class Portfolio:
         """Returns how many approvals there are, and how many entries in all of the histories."""
         return [int(sql(f"select count(*) from {table}")) for table in ["approval", "effect"]]
 
-    def check_whole_change(self, name, request):
+    def check_whole_change(self, name, request, ends_approvals):
         """It saves nothing if it fails at the last account, and otherwise adds a history entry for
         each of Ann's approvals for one app. Another customer's reads go on meanwhile."""
         approvals, entries = self.count_rows()
-        with locked("account", self.accounts[-1]):
+        with accounts_locked(self.accounts[-1]):
             assert call(*request)[0] == 503
         assert self.count_rows() == [approvals, entries]
 
@@ -71,19 +72,20 @@ class Portfolio:
         print(f"{name}: {time.monotonic() - began:.2f} s, slowest read: {slowest:.2f} s", flush=True)
         assert change.result()[0] == 204, change.result()
         changed = len(self.accounts) * len(ALL_TYPES)
-        ended = changed if name == "withdrawal" else 0
+        ended = changed if ends_approvals else 0
         assert self.count_rows() == [approvals - ended, entries + changed]
 
     def check_renewal(self, app):
         end = "2999-01-01T00:00:00Z"
         body = {"provider_id": self.acme, "expires_at": end}
-        self.check_whole_change("renewal", (self.ann_token, "POST", f"/consents/{app}/renewal", body))
+        request = (self.ann_token, "POST", f"/consents/{app}/renewal", body)
+        self.check_whole_change("renewal", request, ends_approvals=False)
         renewed = int(sql(f"select count(*) from approval where expires_at = '{end}'"))
         assert renewed == len(self.accounts) * len(ALL_TYPES)
 
     def check_withdrawal(self, app):
         request = (self.ann_token, "DELETE", f"/consents/{app}")
-        self.check_whole_change("withdrawal", request)
+        self.check_whole_change("withdrawal", request, ends_approvals=True)
         assert self.permitted(app) == [] and call(*request)[0] == 404
 
     def check_other_requests(self, kept, absorbed, retired):

@@ -5,27 +5,12 @@ from datetime import datetime, timezone
 
 from harness import (
     ADMIN, LARGE, add_accounts, add_app, add_joint_account, agreement, call, changes_to, enroll,
-    succeed, time_of, two_servers, under_way,
+    items_of, newest_events, newest_first, succeed, time_of, two_servers, under_way,
 )
 
 
-def newest_first(items):
-    times = [time_of(item) for item in items]
-    assert times == sorted(times, reverse=True), "a time rises on the way down"
-    return items
-
-
-def newest_events(count):
-    return newest_first(succeed(ADMIN, "GET", f"/events?limit={count}")["items"])
-
-
 def history_of(customer):
-    entries, after = [], ""
-    while after is not None:
-        page = succeed(customer.token, "GET", f"/history?after={after}")
-        entries += page["items"]
-        after = page.get("next")
-    return newest_first(entries)
+    return newest_first(items_of(customer.token, "/history"))
 
 
 def check_joining_and_leaving(copy):

@@ -3,16 +3,15 @@
 import time
 from concurrent.futures import ThreadPoolExecutor
 
-from harness import ADMIN, call, enroll, succeed, two_servers
+from harness import ADMIN, call, enroll, newest_events, two_servers
 
 
 def works(token):
     return {200: True, 401: False}[call(token, "GET", "/apps")[0]]
 
 
-def newest_events(count):
-    page = succeed(ADMIN, "GET", f"/events?limit={count}")
-    return [(event["actor_id"], event["details"]) for event in page["items"]]
+def who_did_what(count):
+    return [(event["actor_id"], event["details"]) for event in newest_events(count)]
 
 
 def check_outlasting(method, copy):
@@ -37,12 +36,12 @@ def check_outlasting(method, copy):
     assert status == 204 if method == "DELETE" else works(body["token"])
     assert not any(works(token) for token in tokens), f"Sam outlasted a {method}"
     kind = "token_revoked" if method == "DELETE" else "token_issued"
-    assert newest_events(1) == [(1, {"kind": kind, "party_id": sam})]
+    assert who_did_what(1) == [(1, {"kind": kind, "party_id": sam})]
 
 
 def check_revoking_each_other(copy):
     (sam, sam_token), (tom, tom_token) = enroll("Sam", "staff"), enroll("Tom", "staff")
-    before = newest_events(1)
+    before = who_did_what(1)
     with ThreadPoolExecutor(2) as pool:
         by_sam = pool.submit(call, sam_token, "DELETE", f"/parties/{tom}/token")
         by_tom = pool.submit(call, tom_token, "DELETE", f"/parties/{sam}/token", copy=copy)
@@ -51,7 +50,7 @@ def check_revoking_each_other(copy):
     assert sorted(statuses) == [204, 401], statuses
     assert [works(sam_token), works(tom_token)] == [status == 204 for status in statuses]
     winner, loser = (sam, tom) if statuses[0] == 204 else (tom, sam)
-    assert newest_events(2) == [(winner, {"kind": "token_revoked", "party_id": loser})] + before
+    assert who_did_what(2) == [(winner, {"kind": "token_revoked", "party_id": loser})] + before
 
 
 # The limit on a wait is raised, so that a slow machine can't turn an answer into 503.

@@ -7,8 +7,8 @@ import time
 from concurrent.futures import ThreadPoolExecutor
 
 from harness import (
-    ADMIN, DATA_TYPES, agreement, call, enroll, link_accounts, locked, permitted, sql, succeed,
-    timed, two_servers,
+    ADMIN, DATA_TYPES, accounts_locked, agreement, all_consents_locked, call, enroll, link_accounts,
+    permitted, sql, succeed, timed, two_servers,
 )
 
 ACCOUNTS = int(os.environ.get("ACCOUNTS", 10_000))
@@ -44,8 +44,8 @@ def send_largest_consent(app, provider):
 
 
 def check_busy_app(app, provider, token, account):
-    """While something else has the app's lock, a write gives up and a read goes through."""
-    with locked("app", app):
+    """While something else has shut the app's customers out, a write gives up and a read goes through."""
+    with all_consents_locked(app):
         assert call(token, "POST", f"/consents/{app}", agreement(provider, [account]))[0] == 503
         assert succeed(ADMIN, "GET", f"/apps/{app}/permissions/{account}")["data_types"] == []
 
@@ -53,7 +53,7 @@ def check_busy_app(app, provider, token, account):
 def check_busy_account(app, provider, token, account, strangers_token):
     """Only an account's holder can tell that it's being changed."""
     request = ("POST", f"/consents/{app}", agreement(provider, [account]))
-    with locked("account", account):
+    with accounts_locked(account):
         assert call(token, *request)[0] == 503
         assert call(strangers_token, *request)[0] == 404
 

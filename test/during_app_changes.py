@@ -7,7 +7,7 @@ from itertools import combinations
 
 from harness import (
     ADMIN, DATA_TYPES, LARGE, add_accounts, add_app, agreement, call, changes_to, count_waiting,
-    enroll, succeed, two_servers, under_way,
+    enroll, newest_events, succeed, two_servers, under_way,
 )
 
 LOCK_TIMEOUT = 0.5
@@ -54,19 +54,10 @@ def check_what_providers_lock():
         }
 
 
-def check_revoking_a_busy_provider():
-    """Staff can shut out someone who is retiring an app with a stolen token."""
-    (ann, ann_token), (acme, acme_token) = enroll("Ann", "customer"), enroll("Acme", "provider")
-    accounts = add_accounts(LARGE, ann)
-    app = add_approved_app(acme_token, acme, accounts, ann_token)
-    with under_way(accounts[-1:], acme_token, "DELETE", f"/apps/{app}"):
-        status, _ = call(ADMIN, "DELETE", f"/parties/{acme}/token")
-        assert status == 204, status
-
-
 def check_tokens_during(kind):
     """No change to an app keeps anyone's token from being replaced or revoked, whether they're
-    making the change, or it's about them. Both are listed at once."""
+    making the change, or it's about them. So staff can shut out a thief who is retiring an app.
+    Both events are listed at once."""
     roles = ["customer", "provider", "provider", "staff"]
     parties = [enroll("Someone", role) for role in roles]
     (ann, ann_token), (acme, acme_token), (zeta, _), (_, clerk_token) = parties
@@ -79,7 +70,7 @@ def check_tokens_during(kind):
             assert status == 201, f"replacing a {role}'s token during a {kind} got {status}"
             assert call(ADMIN, "DELETE", f"/parties/{party}/token")[0] == 204
             assert [call(old, "GET", "/apps")[0] for old in [token, replaced["token"]]] == [401, 401]
-            assert [event["details"] for event in succeed(ADMIN, "GET", "/events?limit=2")["items"]] == [
+            assert [event["details"] for event in newest_events(2)] == [
                 {"kind": done, "party_id": party} for done in ["token_revoked", "token_issued"]
             ]
         assert not change.done()
@@ -175,7 +166,6 @@ def check_withdrawing_beside(kind):
 with two_servers():
     check_idle_narrowing()
     check_what_providers_lock()
-    check_revoking_a_busy_provider()
     for kind in ["sale", "merger", "narrowing", "retirement"]:
         check_tokens_during(kind)
         check_withdrawing_beside(kind)
