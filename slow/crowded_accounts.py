@@ -10,8 +10,8 @@ from harness import timed, two_servers
 from portfolio import Portfolio
 
 with two_servers():
-    ann = Portfolio(accounts=128, apps=1, other_holders=2000)
-    ann.store_consents(ann.apps, ann.accounts, end="'2991-01-01Z'")
+    portfolio = Portfolio(accounts=128, apps=1, other_holders=2000)
+    portfolio.store_consents(portfolio.apps, portfolio.accounts, end="'2991-01-01Z'")
     for route in ["permissions", "expiring?before=2992-01-01T00:00:00Z"]:
-        page = timed(route, ann.acme_token, "GET", f"/apps/{ann.apps[0]}/{route}")
-        assert [item["account_id"] for item in page["items"]] == ann.accounts[:100]
+        page = timed(route, portfolio.provider, "GET", f"/apps/{portfolio.apps[0]}/{route}")
+        assert [item["account_id"] for item in page["items"]] == portfolio.accounts[:100]

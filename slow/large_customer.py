@@ -17,15 +17,15 @@ from portfolio import Portfolio
 
 accounts, apps, other_holders = map(int, sys.argv[1:])
 with two_servers():
-    ann = Portfolio(accounts, apps, other_holders)
+    portfolio = Portfolio(accounts, apps, other_holders)
     if other_holders:
-        ann.store_consents(ann.apps, ann.accounts)
+        portfolio.store_consents(portfolio.apps, portfolio.accounts)
 
     began = time.monotonic()
-    for app in ann.apps:
-        assert ann.agree(app, ann.accounts) == 6 * accounts
+    for app in portfolio.apps:
+        assert portfolio.agree(app, portfolio.accounts) == 6 * accounts
     print(f"consents: {time.monotonic() - began:.0f} s in all", flush=True)
 
-    ann.check_withdrawal(ann.apps[0])
-    assert ann.permitted(ann.apps[1]) == ann.accounts
-    ann.check_other_requests(*ann.apps[1:4])
+    portfolio.check_withdrawal(portfolio.apps[0])
+    assert portfolio.permitted(portfolio.apps[1]) == portfolio.accounts
+    portfolio.check_other_requests(*portfolio.apps[1:4])

@@ -10,11 +10,12 @@ from pathlib import Path
 
 sys.path.insert(0, str(Path(__file__).parent.parent / "test"))
 from harness import (
-    ADMIN, add_accounts, add_app, add_joint_account, agreement, call, enroll, link_accounts, sql,
-    succeed, time_of, two_servers,
+    ADMIN, Consent, add_app, add_joint_account, call, changes_to, enroll, link_accounts, new_consent,
+    sign_in, sql, succeed, time_of, two_servers,
 )
 
-writes, copies = sys.argv[1], int(sys.argv[2])
+kind, in_the_end = {"withdrawals": ("withdrawal", 204), "renewals": ("renewal", 409)}[sys.argv[1]]
+copies = int(sys.argv[2])
 
 
 def keep_trying(*request, copy):
@@ -33,32 +34,26 @@ def seconds_for(*request, copy=0):
 
 
 with two_servers():
-    (acme, acme_token), (zeta, zeta_token) = enroll("Acme", "provider"), enroll("Zeta", "provider")
-    (sam, sam_token), (cy, cy_token) = enroll("Sam", "staff"), enroll("Cy", "customer")
-    budget, saver = add_app(acme_token), add_app(zeta_token)
+    acme, zeta, sam = enroll("Acme", "provider"), enroll("Zeta", "provider"), enroll("Sam", "staff")
+    budget, saver = add_app(acme), add_app(zeta)
     link_accounts(budget, acme, 300_000)
     ann, bo, joint = add_joint_account(budget, acme)
-    [account] = add_accounts(1, cy)
-    crowd = sql("select id from party where name like 'bulk %' and id % 300 = 0").split()
-    tokens = [succeed(ADMIN, "POST", f"/parties/{id}/token")["token"] for id in crowd]
-    write, in_the_end = {
-        "withdrawals": (("DELETE", f"/consents/{budget}"), 204),
-        "renewals": (("POST", f"/consents/{budget}/renewal", {"provider_id": acme}), 409),
-    }[writes]
+    cys = new_consent(saver, zeta)
+    ids = sql("select id from party where name like 'bulk %' and id % 300 = 0").split()
+    crowd = [Consent(budget, acme, sign_in(int(id)), accounts=[]).writes()[kind] for id in ids]
     others = [
-        (cy_token, "POST", f"/consents/{saver}", agreement(zeta, [account])),
-        (zeta_token, "GET", f"/apps/{saver}/permissions/{account}"),
-        (cy_token, "GET", "/overview"),
-        (cy_token, "DELETE", f"/consents/{saver}"),
-        (ADMIN, "DELETE", f"/parties/{sam}/token"),
+        cys.writes()["consent"],
+        (zeta, "GET", f"/apps/{saver}/permissions/{cys.accounts[0]}"),
+        (cys.customer, "GET", "/overview"),
+        cys.writes()["withdrawal"],
+        (ADMIN, "DELETE", f"/parties/{sam.id}/token"),
     ]
 
-    with ThreadPoolExecutor(len(tokens) + 2) as pool:
+    with ThreadPoolExecutor(len(crowd) + 2) as pool:
         began, slowest = time.monotonic(), 0
-        deal = {"seller_id": acme, "buyer_id": zeta}
-        sale = pool.submit(call, sam_token, "POST", f"/apps/{budget}/sale", deal)
+        sale = pool.submit(call, *changes_to(budget, None, acme, zeta, sam)["sale"])
         time.sleep(0.1)
-        tries = [pool.submit(keep_trying, token, *write, copy=n % copies) for n, token in enumerate(tokens)]
+        tries = [pool.submit(keep_trying, *write, copy=n % copies) for n, write in enumerate(crowd)]
         leaving = (ADMIN, "POST", f"/accounts/{joint}/holders", {"leaving": [bo.id]})
         left = pool.submit(lambda: time.sleep(2) or seconds_for(*leaving))
         while not sale.done():
@@ -71,6 +66,6 @@ with two_servers():
     assert sale.result()[0] == 200
     assert [tried.result() for tried in tries] == [in_the_end] * 1000
     left.result()
-    entries = succeed(ann.token, "GET", "/history")["items"]
+    entries = succeed(ann, "GET", "/history")["items"]
     assert [entry["outcome"] for entry in entries] == ["suspended", "shortened", "approved"]
     assert 0 <= answered - time_of(entries[0]).timestamp() < 2

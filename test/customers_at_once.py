@@ -3,7 +3,7 @@
 from concurrent.futures import ThreadPoolExecutor
 from contextlib import contextmanager
 
-from harness import ADMIN, add_accounts, add_app, agreement, call, enroll, permitted, two_servers
+from harness import Consent, add_app, call, changes_to, enroll, new_consent, permitted, two_servers
 from portfolio import Portfolio
 
 
@@ -26,57 +26,45 @@ def repeating(requests):
             client.result()
 
 
-def new_consent(app, provider):
-    """Returns the request by which a new customer would share a new account."""
-    customer = enroll("Cy", "customer")
-    return customer.token, "POST", f"/consents/{app}", agreement(provider, add_accounts(1, customer.id))
-
-
 def check_sale(app, seller):
     buyer = enroll("Zeta", "provider")
-    sale = {"seller_id": seller, "buyer_id": buyer.id}
-    assert call(ADMIN, "POST", f"/apps/{app}/sale", sale)[0] == 200
-    assert permitted(buyer.token, app) == []
+    assert call(*changes_to(app, None, seller, buyer)["sale"])[0] == 200
+    assert permitted(buyer, app) == []
 
 
 def check_large_renewals():
     """Ann keeps renewing 20,000 accounts, which holds off neither Cy nor a sale."""
-    ann = Portfolio(accounts=20_000, apps=1)
-    ann.store_consents(ann.apps, ann.accounts)
-    [app] = ann.apps
-    renewal = ("POST", f"/consents/{app}/renewal", {"provider_id": ann.acme})
-    cy_token, *consent = new_consent(app, ann.acme)
-    with repeating([(ann.ann_token, *renewal)] * 2) as renewed:
+    portfolio = Portfolio(accounts=20_000, apps=1)
+    portfolio.store_consents(portfolio.apps, portfolio.accounts)
+    acme, [app] = portfolio.provider, portfolio.apps
+    anns, cys = Consent(app, acme, portfolio.customer, portfolio.accounts), new_consent(app, acme)
+    with repeating([anns.writes()["renewal"]] * 2) as renewed:
         for n in range(20):
-            requests = [consent, renewal, ("DELETE", f"/consents/{app}")]
-            statuses = [call(cy_token, *request, copy=n % 2)[0] for request in requests]
-            assert statuses == [200, 204, 204], statuses
-        check_sale(app, ann.acme)
+            statuses = {kind: call(*request, copy=n % 2)[0] for kind, request in cys.writes().items()}
+            assert statuses == {"consent": 200, "renewal": 204, "withdrawal": 204}, statuses
+        check_sale(app, acme)
 
     assert 204 in renewed and set(renewed) <= {204, 409, 503}, set(renewed)
 
 
 def check_selling_a_busy_app():
     acme = enroll("Acme", "provider")
-    app = add_app(acme.token)
-    consents = [new_consent(app, acme.id) for _ in range(8)]
+    app = add_app(acme)
+    consents = [new_consent(app, acme).writes()["consent"] for _ in range(8)]
     with repeating(consents):
-        while len(permitted(acme.token, app)) < 8:
+        while len(permitted(acme, app)) < 8:
             pass
-        check_sale(app, acme.id)
+        check_sale(app, acme)
         assert [call(*consent)[0] for consent in consents] == [409] * 8
 
 
 def check_withdrawing_at_once():
     acme = enroll("Acme", "provider")
-    app = add_app(acme.token)
-    consents = [new_consent(app, acme.id) for _ in range(100)]
-    assert [call(*consent)[0] for consent in consents] == [200] * 100
+    app = add_app(acme)
+    crowd = [new_consent(app, acme).writes() for _ in range(100)]
+    assert [call(*writes["consent"])[0] for writes in crowd] == [200] * 100
     with ThreadPoolExecutor(100) as pool:
-        replies = [
-            pool.submit(call, token, "DELETE", path, copy=n % 2)
-            for n, (token, _, path, _) in enumerate(consents)
-        ]
+        replies = [pool.submit(call, *writes["withdrawal"], copy=n % 2) for n, writes in enumerate(crowd)]
     assert [reply.result()[0] for reply in replies] == [204] * 100
 
 

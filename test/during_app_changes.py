@@ -6,49 +6,42 @@ from concurrent.futures import ThreadPoolExecutor, wait
 from itertools import combinations
 
 from harness import (
-    ADMIN, DATA_TYPES, LARGE, add_accounts, add_app, agreement, call, changes_to, count_waiting,
-    enroll, newest_events, succeed, two_servers, under_way,
+    ADMIN, DATA_TYPES, LARGE, Consent, Party, add_accounts, add_app, call, changes_to, count_waiting,
+    enroll, new_consent, newest_events, succeed, two_servers, under_way,
 )
 
 LOCK_TIMEOUT = 0.5
 
 
-def add_approved_app(token, provider, accounts, holder_token):
-    """Adds an app that the holder has approved on all of these accounts."""
-    app = add_app(token)
-    succeed(holder_token, "POST", f"/consents/{app}", agreement(provider, accounts))
-    return app
-
-
 def check_idle_narrowing():
     """A provider can't hold a withdrawal off by dropping a data type that nobody approved."""
-    (ann, ann_token), (acme, acme_token) = enroll("Ann", "customer"), enroll("Acme", "provider")
+    ann, acme = enroll("Ann", "customer"), enroll("Acme", "provider")
     first, last = add_accounts(2, ann)
-    app = add_app(acme_token, DATA_TYPES + ["details"])
-    succeed(ann_token, "POST", f"/consents/{app}", agreement(acme, [first, last]))
-    with under_way([last], acme_token, "PATCH", f"/apps/{app}", {"data_types": DATA_TYPES}):
-        status, _ = call(ann_token, "DELETE", f"/consents/{app}/accounts/{first}")
+    app = add_app(acme, DATA_TYPES + ["details"])
+    Consent(app, acme, ann, [first, last]).give()
+    with under_way([last], acme, "PATCH", f"/apps/{app}", {"data_types": DATA_TYPES}):
+        status, _ = call(ann, "DELETE", f"/consents/{app}/accounts/{first}")
         assert status == 204, status
 
 
 def check_what_providers_lock():
     """Whatever a provider does to its app, it only locks accounts on which that ends an approval.
     It can't put those back, so it can't keep any account busy for long."""
-    (ann, ann_token), (acme, acme_token) = enroll("Ann", "customer"), enroll("Acme", "provider")
+    ann, acme = enroll("Ann", "customer"), enroll("Acme", "provider")
     asked_for = ["details", "balances", "transactions"]
     subsets = [set(chosen) for size in range(4) for chosen in combinations(asked_for, size)]
     approved = dict(zip(add_accounts(len(subsets), ann), subsets))
     choices = [{"account_id": id, "data_types": list(types)} for id, types in approved.items() if types]
 
     for kept in subsets:
-        app = add_app(acme_token, asked_for)
-        succeed(ann_token, "POST", f"/consents/{app}", {"provider_id": acme, "accounts": choices})
+        app = add_app(acme, asked_for)
+        succeed(ann, "POST", f"/consents/{app}", {"provider_id": acme.id, "accounts": choices})
         method, body = ("PATCH", {"data_types": list(kept)}) if kept else ("DELETE", None)
         unaffected = [id for id, types in approved.items() if types <= kept]
-        with under_way(unaffected, acme_token, method, f"/apps/{app}", body) as change:
+        with under_way(unaffected, acme, method, f"/apps/{app}", body) as change:
             assert change.done(), f"keeping {kept} waited for an account that it doesn't change"
 
-        left = succeed(acme_token, "GET", f"/apps/{app}/permissions")["items"]
+        left = succeed(acme, "GET", f"/apps/{app}/permissions")["items"]
         assert {item["account_id"]: set(item["data_types"]) for item in left} == {
             id: types & kept for id, types in approved.items() if types & kept
         }
@@ -60,45 +53,41 @@ def check_tokens_during(kind):
     Both events are listed at once."""
     roles = ["customer", "provider", "provider", "staff"]
     parties = [enroll("Someone", role) for role in roles]
-    (ann, ann_token), (acme, acme_token), (zeta, _), (_, clerk_token) = parties
-    accounts = add_accounts(LARGE, ann)
-    app, other = add_approved_app(acme_token, acme, accounts, ann_token), add_app(acme_token)
-    request = changes_to(app, other, acme, acme_token, zeta, clerk_token)[kind]
-    with under_way(accounts[-1:], *request) as change:
-        for (party, token), role in zip(parties, roles):
-            status, replaced = call(ADMIN, "POST", f"/parties/{party}/token")
+    ann, acme, zeta, clerk = parties
+    anns = Consent(add_app(acme), acme, ann, add_accounts(LARGE, ann)).give()
+    request = changes_to(anns.app, add_app(acme), acme, zeta, clerk)[kind]
+    with under_way(anns.accounts[-1:], *request) as change:
+        for party, role in zip(parties, roles):
+            status, body = call(ADMIN, "POST", f"/parties/{party.id}/token")
             assert status == 201, f"replacing a {role}'s token during a {kind} got {status}"
-            assert call(ADMIN, "DELETE", f"/parties/{party}/token")[0] == 204
-            assert [call(old, "GET", "/apps")[0] for old in [token, replaced["token"]]] == [401, 401]
+            replaced = Party(party.id, body["token"])
+            assert call(ADMIN, "DELETE", f"/parties/{party.id}/token")[0] == 204
+            assert [call(old, "GET", "/apps")[0] for old in [party, replaced]] == [401, 401]
             assert [event["details"] for event in newest_events(2)] == [
-                {"kind": done, "party_id": party} for done in ["token_revoked", "token_issued"]
+                {"kind": done, "party_id": party.id} for done in ["token_revoked", "token_issued"]
             ]
         assert not change.done()
 
 
 def check_reads_behind_waiting_changes():
     """Reads go on during a sale, even if more apps are being retired than there are connections."""
-    (ann, ann_token), (acme, acme_token) = enroll("Ann", "customer"), enroll("Acme", "provider")
-    accounts = add_accounts(LARGE, ann)
-    app = add_approved_app(acme_token, acme, accounts, ann_token)
-    small = [add_approved_app(acme_token, acme, accounts[:1], ann_token) for _ in range(24)]
-    sale = {"seller_id": acme, "buyer_id": enroll("Zeta", "provider")[0]}
+    acme, zeta = enroll("Acme", "provider"), enroll("Zeta", "provider")
+    sold = new_consent(add_app(acme), acme, LARGE).give()
+    first = sold.accounts[0]
+    small = [Consent(add_app(acme), acme, sold.customer, [first]).give().app for _ in range(24)]
     with ThreadPoolExecutor(len(small) + 1) as pool:
-        with under_way(accounts[-1:], ADMIN, "POST", f"/apps/{app}/sale", sale):
-            wait([pool.submit(call, acme_token, "DELETE", f"/apps/{id}") for id in small], timeout=1)
-            read = pool.submit(succeed, ADMIN, "GET", f"/apps/{app}/permissions/{accounts[0]}")
+        with under_way(sold.accounts[-1:], *changes_to(sold.app, None, acme, zeta)["sale"]):
+            wait([pool.submit(call, acme, "DELETE", f"/apps/{id}") for id in small], timeout=1)
+            read = pool.submit(succeed, ADMIN, "GET", f"/apps/{sold.app}/permissions/{first}")
             assert read.result(timeout=20)["data_types"] == DATA_TYPES
 
 
-def writes_to(app, other_app, accounts, holder, owner, buyer):
-    """Returns a request for each kind of write to this app or these accounts."""
-    (ann, ann_token), (acme, acme_token) = holder, owner
-    return changes_to(app, other_app, acme, acme_token, buyer) | {
-        "consent": (ann_token, "POST", f"/consents/{app}", agreement(acme, accounts)),
-        "renewal": (ann_token, "POST", f"/consents/{app}/renewal", {"provider_id": acme}),
-        "withdrawal": (ann_token, "DELETE", f"/consents/{app}"),
-        "withdrawal of one": (ann_token, "DELETE", f"/consents/{app}/accounts/{accounts[0]}"),
-        "change of holders": (ADMIN, "POST", f"/accounts/{accounts[0]}/holders", {"leaving": [ann]}),
+def writes_to(consent, other_app, buyer):
+    """Returns a request for each kind of write to this consent's app or its accounts."""
+    app, ann, first = consent.app, consent.customer, consent.accounts[0]
+    return changes_to(app, other_app, consent.provider, buyer) | consent.writes() | {
+        "withdrawal of one": (ann, "DELETE", f"/consents/{app}/accounts/{first}"),
+        "change of holders": (ADMIN, "POST", f"/accounts/{first}/holders", {"leaving": [ann.id]}),
     }
 
 
@@ -119,12 +108,12 @@ def check_refused(writes):
 def check_nothing_waits_for_a_sale(size):
     """Every kind of write gives up on a sale, rather than keep a connection until it ends. That's
     so for another app with this many of its accounts, and on either copy."""
-    ann, acme = enroll("Ann", "customer"), enroll("Acme", "provider")
-    zeta, accounts = enroll("Zeta", "provider").id, add_accounts(LARGE, ann.id)
-    sold = add_approved_app(acme.token, acme.id, accounts, ann.token)
-    app, other = add_approved_app(acme.token, acme.id, accounts[:size], ann.token), add_app(acme.token)
-    writes = writes_to(app, other, accounts[:size], ann, acme, zeta)
-    with under_way(accounts[-1:], *changes_to(sold, other, *acme, zeta)["sale"]) as selling:
+    acme, zeta = enroll("Acme", "provider"), enroll("Zeta", "provider")
+    sold = new_consent(add_app(acme), acme, LARGE).give()
+    overlapping = Consent(add_app(acme), acme, sold.customer, sold.accounts[:size]).give()
+    other = add_app(acme)
+    writes = writes_to(overlapping, other, zeta)
+    with under_way(sold.accounts[-1:], *changes_to(sold.app, other, acme, zeta)["sale"]) as selling:
         check_refused(writes)
         assert not selling.done()
 
@@ -133,33 +122,31 @@ def check_nothing_waits_for_a_sale(size):
 
 def check_nothing_waits_for_its_app(kind):
     """Nor does any wait for the app that's being changed, or for its own turn to be a long change."""
-    ann, acme, zeta = enroll("Ann", "customer"), enroll("Acme", "provider"), enroll("Zeta", "provider")
-    accounts, other = add_accounts(LARGE, ann.id), add_app(acme.token)
-    app = add_approved_app(acme.token, acme.id, accounts, ann.token)
-    large = add_approved_app(zeta.token, zeta.id, add_accounts(LARGE, ann.id), ann.token)
-    writes = writes_to(app, other, accounts, ann, acme, zeta.id) | {
-        "renaming": (acme.token, "PATCH", f"/apps/{app}", {"name": "New"}),
-        "stranger's retirement": (zeta.token, "DELETE", f"/apps/{app}"),
+    acme, zeta = enroll("Acme", "provider"), enroll("Zeta", "provider")
+    other, anns = add_app(acme), new_consent(add_app(acme), acme, LARGE).give()
+    app, ann = anns.app, anns.customer
+    large = Consent(add_app(zeta), zeta, ann, add_accounts(LARGE, ann)).give().app
+    writes = writes_to(anns, other, zeta) | {
+        "renaming": (acme, "PATCH", f"/apps/{app}", {"name": "New"}),
+        "stranger's retirement": (zeta, "DELETE", f"/apps/{app}"),
         "merger into it": (ADMIN, "POST", f"/apps/{other}/merger", {"into_app_id": app}),
-        "second long change": (zeta.token, "DELETE", f"/apps/{large}"),
+        "second long change": (zeta, "DELETE", f"/apps/{large}"),
     }
-    with under_way(accounts[-1:], *writes[kind]):
+    with under_way(anns.accounts[-1:], *writes[kind]):
         check_refused(writes)
 
 
 def check_withdrawing_beside(kind):
     """A large renewal or withdrawal goes through during a long change to an app that has none of its
     accounts."""
-    (ann, ann_token), (bo, bo_token) = enroll("Ann", "customer"), enroll("Bo", "customer")
-    (acme, acme_token), (zeta, _) = enroll("Acme", "provider"), enroll("Zeta", "provider")
-    accounts, bos_app = add_accounts(LARGE, ann), add_app(acme_token)
-    app, other = add_approved_app(acme_token, acme, accounts, ann_token), add_app(acme_token)
-    with under_way(accounts[-1:], *changes_to(app, other, acme, acme_token, zeta)[kind]) as change:
+    acme, zeta, bo = enroll("Acme", "provider"), enroll("Zeta", "provider"), enroll("Bo", "customer")
+    bos_app, anns = add_app(acme), new_consent(add_app(acme), acme, LARGE).give()
+    with under_way(anns.accounts[-1:], *changes_to(anns.app, add_app(acme), acme, zeta)[kind]) as change:
         for _ in range(4):
-            consent = agreement(acme, add_accounts(LARGE, bo))
-            assert call(bo_token, "POST", f"/consents/{bos_app}", consent)[0] == 200
-        assert call(bo_token, "POST", f"/consents/{bos_app}/renewal", {"provider_id": acme})[0] == 204
-        assert call(bo_token, "DELETE", f"/consents/{bos_app}")[0] == 204
+            bos = Consent(bos_app, acme, bo, add_accounts(LARGE, bo)).writes()
+            assert call(*bos["consent"])[0] == 200
+        assert call(*bos["renewal"])[0] == 204
+        assert call(*bos["withdrawal"])[0] == 204
         assert not change.done()
 
 

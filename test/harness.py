@@ -5,27 +5,34 @@ import subprocess
 import time
 import urllib.error
 import urllib.request
-from collections import namedtuple
 from concurrent.futures import ThreadPoolExecutor
 from contextlib import contextmanager
+from dataclasses import dataclass
 from datetime import datetime
 from urllib.parse import urlencode
 
 PORTS = [int(os.environ["PORT"]), int(os.environ["PORT"]) + 1]
-ADMIN = "the-admin-token-for-this-script"
 DATA_TYPES = ["balances", "transactions"]
-LARGE = 600  # more accounts than the server changes at once
+LARGE = 600  # enough accounts for a long change or a large write, and more than one step
 ROW_WAITS = ["transactionid"]  # what Postgres calls being first in line for a row
 
-Party = namedtuple("Party", ["id", "token"])
+
+@dataclass(frozen=True)
+class Party:
+    id: int
+    token: str
 
 
-def call(token, method, path, body=None, copy=0):
+ADMIN = Party(1, "the-admin-token-for-this-script")
+
+
+def call(party, method, path, body=None, copy=0):
+    """Returns the status and the body. A "request" is a tuple of these arguments."""
     request = urllib.request.Request(
         f"http://127.0.0.1:{PORTS[copy]}{path}",
         method=method,
         data=None if body is None else json.dumps(body, separators=(",", ":")).encode(),
-        headers={"authorization": f"Bearer {token}", "content-type": "application/json"},
+        headers={"authorization": f"Bearer {party.token}", "content-type": "application/json"},
     )
     try:
         with urllib.request.urlopen(request, timeout=900) as reply:
@@ -55,13 +62,16 @@ def sql(statement):
     return subprocess.check_output(command, text=True).strip()
 
 
+def sign_in(id):
+    return Party(id, succeed(ADMIN, "POST", f"/parties/{id}/token")["token"])
+
+
 def enroll(name, role):
-    party = succeed(ADMIN, "POST", "/parties", {"name": name, "role": role})["id"]
-    return Party(party, succeed(ADMIN, "POST", f"/parties/{party}/token")["token"])
+    return sign_in(succeed(ADMIN, "POST", "/parties", {"name": name, "role": role})["id"])
 
 
-def add_app(token, data_types=DATA_TYPES):
-    return succeed(token, "POST", "/apps", {"name": "App", "data_types": data_types})["id"]
+def add_app(provider, data_types=DATA_TYPES):
+    return succeed(provider, "POST", "/apps", {"name": "App", "data_types": data_types})["id"]
 
 
 def add_accounts(count, holder):
@@ -69,13 +79,42 @@ def add_accounts(count, holder):
         with added as (
           insert into account (number) select gen_random_uuid() from generate_series(1, {count})
           returning id)
-        insert into holder select id, {holder} from added returning account_id""").split()
+        insert into holder select id, {holder.id} from added returning account_id""").split()
     return sorted(int(id) for id in ids)
 
 
 def agreement(provider, accounts, data_types=DATA_TYPES):
     choices = [{"account_id": account, "data_types": data_types} for account in accounts]
-    return {"provider_id": provider, "accounts": choices}
+    return {"provider_id": provider.id, "accounts": choices}
+
+
+@dataclass(frozen=True)
+class Consent:
+    """A customer's sharing of these accounts with the provider's app, once it's given."""
+
+    app: int
+    provider: Party
+    customer: Party
+    accounts: list
+
+    def writes(self):
+        """Returns a request for each kind of write by the customer."""
+        path = f"/consents/{self.app}"
+        return {
+            "consent": (self.customer, "POST", path, agreement(self.provider, self.accounts)),
+            "renewal": (self.customer, "POST", f"{path}/renewal", {"provider_id": self.provider.id}),
+            "withdrawal": (self.customer, "DELETE", path),
+        }
+
+    def give(self):
+        succeed(*self.writes()["consent"])
+        return self
+
+
+def new_consent(app, provider, size=1):
+    """Adds a customer with this many accounts, who hasn't yet given it."""
+    customer = enroll("Someone", "customer")
+    return Consent(app, provider, customer, add_accounts(size, customer))
 
 
 def add_joint_account(app, provider):
@@ -84,7 +123,7 @@ def add_joint_account(app, provider):
     joint = succeed(ADMIN, "POST", "/accounts", {"number": "joint", "holder_ids": [ann.id, bo.id]})["id"]
     for holder, end in [(ann, None), (bo, "2999-01-01T00:00:00Z")]:
         consent = agreement(provider, [joint], ["balances"]) | {"expires_at": end}
-        succeed(holder.token, "POST", f"/consents/{app}", consent)
+        succeed(holder, "POST", f"/consents/{app}", consent)
     return ann, bo, joint
 
 
@@ -102,29 +141,29 @@ def newest_events(count):
     return newest_first(succeed(ADMIN, "GET", f"/events?limit={count}")["items"])
 
 
-def changes_to(app, other_app, owner, owner_token, buyer, staff_token=ADMIN):
+def changes_to(app, other_app, owner, buyer, staff=ADMIN):
     """Returns a request for each kind of change to a whole app."""
     return {
-        "sale": (staff_token, "POST", f"/apps/{app}/sale", {"seller_id": owner, "buyer_id": buyer}),
-        "merger": (staff_token, "POST", f"/apps/{app}/merger", {"into_app_id": other_app}),
-        "narrowing": (owner_token, "PATCH", f"/apps/{app}", {"data_types": DATA_TYPES[:1]}),
-        "retirement": (owner_token, "DELETE", f"/apps/{app}"),
+        "sale": (staff, "POST", f"/apps/{app}/sale", {"seller_id": owner.id, "buyer_id": buyer.id}),
+        "merger": (staff, "POST", f"/apps/{app}/merger", {"into_app_id": other_app}),
+        "narrowing": (owner, "PATCH", f"/apps/{app}", {"data_types": DATA_TYPES[:1]}),
+        "retirement": (owner, "DELETE", f"/apps/{app}"),
     }
 
 
-def items_of(token, path, **query):
+def items_of(party, path, **query):
     """Returns the whole of a list, by following `next`."""
     items, after = [], ""
     while after is not None:
-        page = succeed(token, "GET", f"{path}?{urlencode(query | {'after': after})}")
+        page = succeed(party, "GET", f"{path}?{urlencode(query | {'after': after})}")
         items += page["items"]
         after = page.get("next")
     return items
 
 
-def permitted(token, app, data_types=DATA_TYPES):
+def permitted(party, app, data_types=DATA_TYPES):
     """Returns the accounts that the app may read, each of which has to share just these types."""
-    items = items_of(token, f"/apps/{app}/permissions")
+    items = items_of(party, f"/apps/{app}/permissions")
     assert all(item["data_types"] == data_types for item in items)
     return [item["account_id"] for item in items]
 
@@ -137,7 +176,7 @@ def link_accounts(app, provider, count):
         insert into account (number) select name from party where name like 'bulk %';
         insert into holder select account.id, party.id from account join party on name = number;
         insert into approval
-          select account_id, {app}, data_type, customer_id, {provider}, 'active', now()
+          select account_id, {app}, data_type, customer_id, {provider.id}, 'active', now()
           from holder join account on id = account_id, unnest(array{DATA_TYPES}) data_type
           where number like 'bulk %';
         analyze party, account, holder, approval""")
@@ -194,7 +233,7 @@ def wait_until_up(copy):
 
 @contextmanager
 def two_servers(**settings):
-    env = {**os.environ, "ADMIN_TOKEN": ADMIN, **settings}
+    env = {**os.environ, "ADMIN_TOKEN": ADMIN.token, **settings}
     servers = [subprocess.Popen([env["PROGRAM"]], env={**env, "PORT": str(port)}) for port in PORTS]
     try:
         for copy in range(len(servers)):

@@ -4,8 +4,8 @@ from harness import timed, two_servers
 from portfolio import Portfolio
 
 with two_servers():
-    ann = Portfolio(accounts=166_667, apps=1)
-    ann.store_consents(ann.apps, ann.accounts, end="now() + interval '1 day'")
-    assert ann.agree(ann.apps[0], ann.accounts[:1]) == 1_000_002
-    [consent] = timed("list", ann.ann_token, "GET", "/consents")["items"]
+    portfolio = Portfolio(accounts=166_667, apps=1)
+    portfolio.store_consents(portfolio.apps, portfolio.accounts, end="now() + interval '1 day'")
+    assert portfolio.agree(portfolio.apps[0], portfolio.accounts[:1]) == 1_000_002
+    [consent] = timed("list", portfolio.customer, "GET", "/consents")["items"]
     assert len(consent["approvals"]) == 1_000_002

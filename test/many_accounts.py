@@ -4,9 +4,9 @@ from harness import two_servers
 from portfolio import Portfolio
 
 with two_servers():
-    ann = Portfolio(accounts=20_000, apps=5)
-    ann.store_consents(ann.apps, ann.accounts[:-500])
-    for app in ann.apps:
-        assert ann.agree(app, ann.accounts[-500:]) == 120_000
-    ann.check_withdrawal(ann.apps[0])
-    assert ann.permitted(ann.apps[1]) == ann.accounts
+    portfolio = Portfolio(accounts=20_000, apps=5)
+    portfolio.store_consents(portfolio.apps, portfolio.accounts[:-500])
+    for app in portfolio.apps:
+        assert portfolio.agree(app, portfolio.accounts[-500:]) == 120_000
+    portfolio.check_withdrawal(portfolio.apps[0])
+    assert portfolio.permitted(portfolio.apps[1]) == portfolio.accounts

@@ -4,9 +4,9 @@ from harness import two_servers
 from portfolio import Portfolio
 
 with two_servers():
-    ann = Portfolio(accounts=500, apps=250)
-    ann.store_consents(ann.apps[:-1], ann.accounts)
-    assert ann.agree(ann.apps[-1], ann.accounts) == 3000
-    ann.check_withdrawal(ann.apps[0])
-    assert ann.permitted(ann.apps[1]) == ann.accounts
-    ann.check_other_requests(*ann.apps[1:4])
+    portfolio = Portfolio(accounts=500, apps=250)
+    portfolio.store_consents(portfolio.apps[:-1], portfolio.accounts)
+    assert portfolio.agree(portfolio.apps[-1], portfolio.accounts) == 3000
+    portfolio.check_withdrawal(portfolio.apps[0])
+    assert portfolio.permitted(portfolio.apps[1]) == portfolio.accounts
+    portfolio.check_other_requests(*portfolio.apps[1:4])

@@ -11,23 +11,23 @@ def due(account, data_types, end):
 
 
 def check_list(accounts, other_holders):
-    ann = Portfolio(accounts, 1, other_holders)
-    [app] = ann.apps
-    ann.store_consents(ann.apps, ann.accounts, end=f"'{T3}'")
-    bo, bo_token = enroll("Bo", "customer")
+    portfolio = Portfolio(accounts, 1, other_holders)
+    ann, acme, [app] = portfolio.customer, portfolio.provider, portfolio.apps
+    portfolio.store_consents(portfolio.apps, portfolio.accounts, end=f"'{T3}'")
+    bo = enroll("Bo", "customer")
     [later] = add_accounts(1, bo)
-    body = {**agreement(ann.acme, [later], ["balances"]), "expires_at": T1}
-    succeed(bo_token, "POST", f"/consents/{app}", body)
+    body = {**agreement(acme, [later], ["balances"]), "expires_at": T1}
+    succeed(bo, "POST", f"/consents/{app}", body)
     path, last = f"/apps/{app}/expiring?before=", due(later, ["balances"], T1)
 
-    assert timed("past those that aren't due", ann.acme_token, "GET", path + T2) == {"items": [last]}
+    assert timed("past those that aren't due", acme, "GET", path + T2) == {"items": [last]}
 
-    items = items_of(ann.acme_token, f"/apps/{app}/expiring", before=T4)
-    assert items == [due(account, ALL_TYPES, T3) for account in ann.accounts] + [last]
+    items = items_of(acme, f"/apps/{app}/expiring", before=T4)
+    assert items == [due(account, ALL_TYPES, T3) for account in portfolio.accounts] + [last]
 
     # Bo joins all of Ann's accounts, so they wait for his approval.
-    sql(f"insert into holder select account_id, {bo} from holder where customer_id = {ann.ann}")
-    assert timed("past those that aren't shared", ann.acme_token, "GET", path + T4) == {"items": [last]}
+    sql(f"insert into holder select account_id, {bo.id} from holder where customer_id = {ann.id}")
+    assert timed("past those that aren't shared", acme, "GET", path + T4) == {"items": [last]}
 
 
 with two_servers():

@@ -6,27 +6,30 @@ from portfolio import ALL_TYPES, Portfolio
 
 def check_renewal():
     """All of a customer's approvals on 20,000 accounts have expired, and a later account's haven't."""
-    ann = Portfolio(accounts=20_000, apps=1)
-    [app] = ann.apps
-    ann.store_consents(ann.apps, ann.accounts, end="now()")
-    bo, bo_token = enroll("Bo", "customer")
+    portfolio = Portfolio(accounts=20_000, apps=1)
+    [app] = portfolio.apps
+    portfolio.store_consents(portfolio.apps, portfolio.accounts, end="now()")
+    bo = enroll("Bo", "customer")
     [later] = add_accounts(1, bo)
-    succeed(bo_token, "POST", f"/consents/{app}", agreement(ann.acme, [later], ALL_TYPES))
+    succeed(bo, "POST", f"/consents/{app}", agreement(portfolio.provider, [later], ALL_TYPES))
 
-    page = timed("first page", ann.acme_token, "GET", f"/apps/{app}/permissions")
+    page = timed("first page", portfolio.provider, "GET", f"/apps/{app}/permissions")
     assert page == {"items": [{"account_id": later, "data_types": ALL_TYPES}]}, page
-    ann.check_renewal(app)
-    assert ann.permitted(app) == ann.accounts + [later]
+    portfolio.check_renewal(app)
+    assert portfolio.permitted(app) == portfolio.accounts + [later]
 
 
 def check_cutting_back(apps, other_holders):
     """The only holder who gave an end leaves an account, so every other approval is cut back."""
-    ann = Portfolio(1, apps, other_holders)
-    [account], end = ann.accounts, "2998-01-01T00:00:00.000Z"
-    ann.store_consents(ann.apps, [account], f"case customer_id when {ann.ann} then timestamptz '{end}' end")
-    timed("leaving", ADMIN, "POST", f"/accounts/{account}/holders", {"leaving": [ann.ann]})
+    portfolio = Portfolio(1, apps, other_holders)
+    [account], end = portfolio.accounts, "2998-01-01T00:00:00.000Z"
+    ann = portfolio.customer
+    only_hers = f"case customer_id when {ann.id} then timestamptz '{end}' end"
+    portfolio.store_consents(portfolio.apps, [account], only_hers)
+    timed("leaving", ADMIN, "POST", f"/accounts/{account}/holders", {"leaving": [ann.id]})
 
-    assert succeed(ADMIN, "GET", f"/apps/{ann.apps[-1]}/permissions/{account}")["shared_until"] == end
+    permission = succeed(ADMIN, "GET", f"/apps/{portfolio.apps[-1]}/permissions/{account}")
+    assert permission["shared_until"] == end
     cut = sql(f"select count(*) from effect where account_id = {account} and outcome = 'shortened'")
     assert int(cut) == apps * other_holders * len(ALL_TYPES)
 

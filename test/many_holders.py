@@ -4,7 +4,7 @@ from harness import two_servers
 from portfolio import Portfolio
 
 with two_servers():
-    ann = Portfolio(accounts=500, apps=1, other_holders=200)
-    ann.store_consents(ann.apps, ann.accounts)
-    assert ann.agree(ann.apps[0], ann.accounts) == 3000
-    ann.check_withdrawal(ann.apps[0])
+    portfolio = Portfolio(accounts=500, apps=1, other_holders=200)
+    portfolio.store_consents(portfolio.apps, portfolio.accounts)
+    assert portfolio.agree(portfolio.apps[0], portfolio.accounts) == 3000
+    portfolio.check_withdrawal(portfolio.apps[0])

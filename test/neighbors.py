@@ -6,25 +6,12 @@ from concurrent.futures import ThreadPoolExecutor, wait
 from contextlib import contextmanager
 
 from harness import (
-    DATA_TYPES, LARGE, add_accounts, add_app, agreement, call, changes_to, count_waiting, enroll,
-    holding, succeed, two_servers,
+    DATA_TYPES, LARGE, Consent, add_accounts, add_app, call, changes_to, count_waiting, enroll, holding,
+    new_consent, two_servers,
 )
 
 KINDS = ["consent", "renewal", "withdrawal"]
 pool = ThreadPoolExecutor(32)
-
-
-def add_customer(app, provider, size):
-    """Returns the last of their accounts, which they have all shared, and each kind of write."""
-    customer = enroll("Someone", "customer")
-    accounts, path = add_accounts(size, customer.id), f"/consents/{app}"
-    writes = {
-        "consent": (customer.token, "POST", path, agreement(provider, accounts)),
-        "renewal": (customer.token, "POST", f"{path}/renewal", {"provider_id": provider}),
-        "withdrawal": (customer.token, "DELETE", path),
-    }
-    succeed(*writes["consent"])
-    return accounts[-1], writes
 
 
 def approvals_locked(account, apps=1):
@@ -54,15 +41,14 @@ def check_prompt(writes, behind, copy=1):
 
 def check_connections(acme):
     """Ann can't take all of a copy's connections, by writing to more apps than there are of those."""
-    ann, apps = enroll("Ann", "customer"), [add_app(acme.token) for _ in range(20)]
-    [account] = add_accounts(1, ann.id)
-    for app in apps:
-        succeed(ann.token, "POST", f"/consents/{app}", agreement(acme.id, [account]))
-    _, cys = add_customer(apps[0], acme.id, 1)
+    ann, apps = enroll("Ann", "customer"), [add_app(acme) for _ in range(20)]
+    [account] = add_accounts(1, ann)
+    anns = [Consent(app, acme, ann, [account]).give() for app in apps]
+    cys = new_consent(apps[0], acme).give()
     with approvals_locked(account, len(apps)):
-        replies = [pool.submit(call, ann.token, "DELETE", f"/consents/{app}") for app in apps]
+        replies = [pool.submit(call, *consent.writes()["withdrawal"]) for consent in anns]
         assert not wait(replies, timeout=1).done
-        check_prompt(cys, "connections", copy=0)
+        check_prompt(cys.writes(), "connections", copy=0)
     assert [reply.result()[0] for reply in replies] == [204] * len(apps)
 
 
@@ -71,18 +57,19 @@ with two_servers(LOCK_TIMEOUT="5m"):
     check_connections(acme)
     for kind in KINDS:
         for size in [1, LARGE]:
-            app = add_app(acme.token)
-            last, anns = add_customer(app, acme.id, size)
-            others = [add_customer(app, acme.id, other_size)[1] for other_size in [1, LARGE]]
-            widening = (acme.token, "PATCH", f"/apps/{app}", {"data_types": DATA_TYPES + ["details"]})
-            with stopped_at(last, anns[kind]):
+            app = add_app(acme)
+            anns = new_consent(app, acme, size).give()
+            others = [new_consent(app, acme, other_size).give() for other_size in [1, LARGE]]
+            widening = (acme, "PATCH", f"/apps/{app}", {"data_types": DATA_TYPES + ["details"]})
+            with stopped_at(anns.accounts[-1], anns.writes()[kind]):
                 for cys in others:
-                    check_prompt(cys, kind)
+                    check_prompt(cys.writes(), kind)
                 check_prompt({"widening": widening}, kind)
 
         # Nor does he wait behind a change to the app that's waiting for her.
         for change in ["sale", "merger", "narrowing", "retirement"]:
-            app, other = add_app(acme.token), add_app(acme.token)
-            (last, anns), (_, cys) = add_customer(app, acme.id, LARGE), add_customer(app, acme.id, 1)
-            with stopped_at(last, anns[kind], changes_to(app, other, *acme, zeta.id)[change]):
-                check_prompt(cys, f"{kind}, behind a {change}")
+            app, other = add_app(acme), add_app(acme)
+            anns, cys = new_consent(app, acme, LARGE).give(), new_consent(app, acme).give()
+            waiting = changes_to(app, other, acme, zeta)[change]
+            with stopped_at(anns.accounts[-1], anns.writes()[kind], waiting):
+                check_prompt(cys.writes(), f"{kind}, behind a {change}")

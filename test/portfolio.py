@@ -15,15 +15,15 @@ class Portfolio:
     """Ann holds the accounts, and Acme owns the apps. Nothing is approved yet."""
 
     def __init__(self, accounts, apps, other_holders=0):
-        self.ann, self.ann_token = enroll("Ann", "customer")
-        self.acme, self.acme_token = enroll("Acme", "provider")
-        self.accounts = add_accounts(accounts, self.ann)
-        self.apps = [add_app(self.acme_token, ALL_TYPES) for _ in range(apps)]
+        self.customer, self.provider = enroll("Ann", "customer"), enroll("Acme", "provider")
+        self.accounts = add_accounts(accounts, self.customer)
+        self.apps = [add_app(self.provider, ALL_TYPES) for _ in range(apps)]
         sql(f"""
             with added as (
               insert into party (name, role)
               select 'Partner', 'customer' from generate_series(1, {other_holders}) returning id)
-            insert into holder select account_id, id from holder, added where customer_id = {self.ann}""")
+            insert into holder select account_id, id from holder, added
+            where customer_id = {self.customer.id}""")
 
     def store_consents(self, apps, accounts, end="null"):
         """Has every holder approve everything, which is quicker by SQL than by requests."""
@@ -38,8 +38,8 @@ class Portfolio:
     def agree(self, app, accounts):
         """Returns how many approvals the last reply listed."""
         for at in range(0, len(accounts), AT_ONCE):
-            body = agreement(self.acme, accounts[at : at + AT_ONCE], ALL_TYPES)
-            status, consent = call(self.ann_token, "POST", f"/consents/{app}", body)
+            body = agreement(self.provider, accounts[at : at + AT_ONCE], ALL_TYPES)
+            status, consent = call(self.customer, "POST", f"/consents/{app}", body)
             assert status == 200, (status, consent)
         return len(consent["approvals"])
 
@@ -58,14 +58,14 @@ class Portfolio:
             assert call(*request)[0] == 503
         assert self.count_rows() == [approvals, entries]
 
-        cy, cy_token = enroll("Cy", "customer")
+        cy = enroll("Cy", "customer")
         add_accounts(1, cy)
         began, slowest = time.monotonic(), 0
         with ThreadPoolExecutor(1) as pool:
             change = pool.submit(call, *request)
             while not change.done():
                 asked = time.monotonic()
-                assert call(cy_token, "GET", "/overview")[0] == 200
+                assert call(cy, "GET", "/overview")[0] == 200
                 slowest = max(slowest, time.monotonic() - asked)
                 time.sleep(0.02)
 
@@ -77,31 +77,31 @@ class Portfolio:
 
     def check_renewal(self, app):
         end = "2999-01-01T00:00:00Z"
-        body = {"provider_id": self.acme, "expires_at": end}
-        request = (self.ann_token, "POST", f"/consents/{app}/renewal", body)
+        body = {"provider_id": self.provider.id, "expires_at": end}
+        request = (self.customer, "POST", f"/consents/{app}/renewal", body)
         self.check_whole_change("renewal", request, ends_approvals=False)
         renewed = int(sql(f"select count(*) from approval where expires_at = '{end}'"))
         assert renewed == len(self.accounts) * len(ALL_TYPES)
 
     def check_withdrawal(self, app):
-        request = (self.ann_token, "DELETE", f"/consents/{app}")
+        request = (self.customer, "DELETE", f"/consents/{app}")
         self.check_whole_change("withdrawal", request, ends_approvals=True)
         assert self.permitted(app) == [] and call(*request)[0] == 404
 
     def check_other_requests(self, kept, absorbed, retired):
         """Every other request on these accounts works too, and what it leaves can be withdrawn."""
         for path in ["/overview", "/consents", "/history"]:
-            timed(path, self.ann_token, "GET", path)
+            timed(path, self.customer, "GET", path)
 
         self.check_renewal(absorbed)
         first = self.accounts[0]
-        timed("withdrawing one", self.ann_token, "DELETE", f"/consents/{absorbed}/accounts/{first}")
-        di, zeta = enroll("Di", "customer")[0], enroll("Zeta", "provider")[0]
-        timed("joining", ADMIN, "POST", f"/accounts/{first}/holders", {"joining": [di]})
+        timed("withdrawing one", self.customer, "DELETE", f"/consents/{absorbed}/accounts/{first}")
+        di, zeta = enroll("Di", "customer"), enroll("Zeta", "provider")
+        timed("joining", ADMIN, "POST", f"/accounts/{first}/holders", {"joining": [di.id]})
         changed = {"retirement": retired, "narrowing": absorbed, "merger": absorbed, "sale": kept}
         for kind, app in changed.items():
             assert self.permitted(kept) == self.accounts[1:]
-            timed(kind, *changes_to(app, kept, self.acme, self.acme_token, zeta)[kind])
+            timed(kind, *changes_to(app, kept, self.provider, zeta)[kind])
 
         assert self.permitted(kept) == []
         self.check_withdrawal(kept)

@@ -4,19 +4,19 @@ from concurrent.futures import ThreadPoolExecutor
 from datetime import datetime, timezone
 
 from harness import (
-    ADMIN, LARGE, add_accounts, add_app, add_joint_account, agreement, call, changes_to, enroll,
-    items_of, newest_events, newest_first, succeed, time_of, two_servers, under_way,
+    ADMIN, LARGE, Consent, add_accounts, add_app, add_joint_account, call, changes_to, enroll, items_of,
+    new_consent, newest_events, newest_first, succeed, time_of, two_servers, under_way,
 )
 
 
 def history_of(customer):
-    return newest_first(items_of(customer.token, "/history"))
+    return newest_first(items_of(customer, "/history"))
 
 
 def check_joining_and_leaving(copy):
     ann, bo = enroll("Ann", "customer"), enroll("Bo", "customer")
     with ThreadPoolExecutor(2) as pool:
-        for account in add_accounts(1000, ann.id):
+        for account in add_accounts(1000, ann):
             path = f"/accounts/{account}/holders"
             joining = pool.submit(call, ADMIN, "POST", path, {"joining": [bo.id]})
             leaving = pool.submit(call, ADMIN, "POST", path, {"leaving": [bo.id]}, copy=copy)
@@ -25,12 +25,11 @@ def check_joining_and_leaving(copy):
 
 
 def check_leaving_during_a_sale():
-    cy, acme, zeta = enroll("Cy", "customer"), enroll("Acme", "provider"), enroll("Zeta", "provider")
-    app = add_app(acme.token)
-    succeed(cy.token, "POST", f"/consents/{app}", agreement(acme.id, add_accounts(LARGE, cy.id)))
-    ann, bo, joint = add_joint_account(app, acme.id)
+    acme, zeta = enroll("Acme", "provider"), enroll("Zeta", "provider")
+    app = new_consent(add_app(acme), acme, LARGE).give().app
+    ann, bo, joint = add_joint_account(app, acme)
 
-    with under_way([joint - 1], *changes_to(app, None, *acme, zeta.id)["sale"]):
+    with under_way([joint - 1], *changes_to(app, None, acme, zeta)["sale"]):
         assert call(ADMIN, "POST", f"/accounts/{joint}/holders", {"leaving": [bo.id]})[0] == 204
         resumed = datetime.now(timezone.utc)
 
@@ -45,15 +44,11 @@ def check_overtaken(kind):
     """A long change is listed above whatever finished during it, though it had already passed one of
     Ann's accounts. Her history has it in one piece."""
     ann, acme, zeta = enroll("Ann", "customer"), enroll("Acme", "provider"), enroll("Zeta", "provider")
-    app, survivor, saver = (add_app(acme.token) for _ in range(3))
-    spare, *accounts = add_accounts(1 + LARGE, ann.id)
-    succeed(ann.token, "POST", f"/consents/{app}", agreement(acme.id, accounts))
-    changes = changes_to(app, survivor, *acme, zeta.id) | {
-        "renewal": (ann.token, "POST", f"/consents/{app}/renewal", {"provider_id": acme.id}),
-        "withdrawal": (ann.token, "DELETE", f"/consents/{app}"),
-    }
+    app, survivor, saver = (add_app(acme) for _ in range(3))
+    spare, *accounts = add_accounts(1 + LARGE, ann)
+    changes = changes_to(app, survivor, acme, zeta) | Consent(app, acme, ann, accounts).give().writes()
     with under_way(accounts[-1:], *changes[kind]):
-        succeed(ann.token, "POST", f"/consents/{saver}", agreement(acme.id, [spare]), copy=1)
+        succeed(*Consent(saver, acme, ann, [spare]).writes()["consent"], copy=1)
         events, entries, resumed = newest_events(9), history_of(ann), datetime.now(timezone.utc)
 
     event, *older = newest_events(10)

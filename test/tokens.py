@@ -3,11 +3,11 @@
 import time
 from concurrent.futures import ThreadPoolExecutor
 
-from harness import ADMIN, call, enroll, newest_events, two_servers
+from harness import ADMIN, Party, call, enroll, newest_events, two_servers
 
 
-def works(token):
-    return {200: True, 401: False}[call(token, "GET", "/apps")[0]]
+def works(party):
+    return {200: True, 401: False}[call(party, "GET", "/apps")[0]]
 
 
 def who_did_what(count):
@@ -16,15 +16,15 @@ def who_did_what(count):
 
 def check_outlasting(method, copy):
     """Sam keeps replacing his own token, while the admin revokes or replaces it once."""
-    sam, first = enroll("Sam", "staff")
-    tokens, path, answered = [first], f"/parties/{sam}/token", False
+    sam = enroll("Sam", "staff")
+    logins, path, answered = [sam], f"/parties/{sam.id}/token", False
 
     def keep_replacing():
         while not answered:
-            status, body = call(tokens[-1], "POST", path, copy=copy)
+            status, body = call(logins[-1], "POST", path, copy=copy)
             if status == 401:
                 return
-            tokens.append(body["token"])
+            logins.append(Party(sam.id, body["token"]))
 
     with ThreadPoolExecutor(1) as pool:
         replacing = pool.submit(keep_replacing)
@@ -33,24 +33,24 @@ def check_outlasting(method, copy):
         answered = True
         replacing.result()
 
-    assert status == 204 if method == "DELETE" else works(body["token"])
-    assert not any(works(token) for token in tokens), f"Sam outlasted a {method}"
+    assert status == 204 if method == "DELETE" else works(Party(sam.id, body["token"]))
+    assert not any(works(login) for login in logins), f"Sam outlasted a {method}"
     kind = "token_revoked" if method == "DELETE" else "token_issued"
-    assert who_did_what(1) == [(1, {"kind": kind, "party_id": sam})]
+    assert who_did_what(1) == [(ADMIN.id, {"kind": kind, "party_id": sam.id})]
 
 
 def check_revoking_each_other(copy):
-    (sam, sam_token), (tom, tom_token) = enroll("Sam", "staff"), enroll("Tom", "staff")
+    sam, tom = enroll("Sam", "staff"), enroll("Tom", "staff")
     before = who_did_what(1)
     with ThreadPoolExecutor(2) as pool:
-        by_sam = pool.submit(call, sam_token, "DELETE", f"/parties/{tom}/token")
-        by_tom = pool.submit(call, tom_token, "DELETE", f"/parties/{sam}/token", copy=copy)
+        by_sam = pool.submit(call, sam, "DELETE", f"/parties/{tom.id}/token")
+        by_tom = pool.submit(call, tom, "DELETE", f"/parties/{sam.id}/token", copy=copy)
 
     statuses = [by_sam.result()[0], by_tom.result()[0]]
     assert sorted(statuses) == [204, 401], statuses
-    assert [works(sam_token), works(tom_token)] == [status == 204 for status in statuses]
+    assert [works(sam), works(tom)] == [status == 204 for status in statuses]
     winner, loser = (sam, tom) if statuses[0] == 204 else (tom, sam)
-    assert who_did_what(2) == [(winner, {"kind": "token_revoked", "party_id": loser})] + before
+    assert who_did_what(2) == [(winner.id, {"kind": "token_revoked", "party_id": loser.id})] + before
 
 
 # The limit on a wait is raised, so that a slow machine can't turn an answer into 503.
