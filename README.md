@@ -1,8 +1,10 @@
 # Data Sharing Consent Register
 
-A bank's register of which outside apps may read which details of its customers' accounts. It keeps,
-narrows, suspends or ends those permissions as apps are sold and merged and as account holders come
-and go. It's an HTTP service on Postgres, and holds no balances. NOTES.md has its rules.
+This is a bank's register of which outside apps may read which details of its customers' accounts.
+Providers add apps, customers consent to them, and the bank's staff record sales, mergers and changes
+of account holder. The register keeps, narrows, suspends or ends each permission to match, and can say
+at any time what an app may read. It's an HTTP service on Postgres, and holds no balances. SPEC.md is
+its brief, and NOTES.md has the rules that aren't given here.
 
 A customer's *consent* to an app is a set of *approvals*. Each is of one data type on one account,
 and is given to the company that owns the app. That pairing is *shared* only while every current
@@ -14,7 +16,7 @@ the earliest of the holders' ends.
 | Their end comes | Are `expired`, and no longer count |
 | The customer renews | Become active with the new end, even an earlier one, if they were active or expired. Suspended ones need a fresh consent |
 | An app is sold | Are suspended (`app_sold`), even if they've expired, until the customer agrees again |
-| An app is merged into another | Move to the survivor. Those that the same company was already reading stay active, until that reading would have stopped. The rest are suspended (`app_merged`), or end if the survivor doesn't ask for that data type |
+| An app is merged into another | Move to the survivor, unless their holder already has one for it that counts. Those that the same company was already reading stay active, until that reading would have stopped. The rest are suspended (`app_merged`), or end if the survivor doesn't ask for that data type |
 | A holder joins | Are kept, but nothing is shared until the new holder approves it too |
 | A holder leaves | Theirs end. The others' are kept, or suspended (`holder_left`) if sharing would otherwise start, since the account's past is partly the leaver's. If sharing goes on, they're cut back to when it would have stopped |
 | An app drops a data type, or is retired | End, for that type or for all |
@@ -31,32 +33,54 @@ tables. Any number of copies can share the database, if they connect as the same
 | `HOST`, `PORT`, `HOSTS` | Where it listens (127.0.0.1 and 8080), and the names that it answers to |
 | `LOCK_TIMEOUT` | How long a write waits for another before it gets 503 (`500ms`) |
 
-To try it, this starts a development database if `DATABASE_URL` isn't set:
+To try it, build it and start it. This also starts a development database if `DATABASE_URL` isn't set.
 
+    stet build
     export ADMIN_TOKEN=$(openssl rand -hex 16)
-    kit/bin/with-database tmp/main &
-
-Once it's ready, Ann shares her balances with Acme's app, which is then sold to Zeta:
+    DATA=$(mktemp -d) kit/bin/with-database tmp/main > server.log 2>&1 &
+    curl -s --retry 30 --retry-connrefused --retry-delay 1 127.0.0.1:8080/healthz > /dev/null
 
     api() { curl -s "127.0.0.1:8080$2" -H "Authorization: Bearer $1" ${3:+--json} ${3:+"$3"}; echo; }
     token() { api $ADMIN_TOKEN /parties/$1/token '{}' | cut -d'"' -f4; }
 
-    api $ADMIN_TOKEN /parties '{"name": "Ann", "role": "customer"}'    # id 2
-    api $ADMIN_TOKEN /parties '{"name": "Acme", "role": "provider"}'   # id 3
-    api $ADMIN_TOKEN /parties '{"name": "Zeta", "role": "provider"}'   # id 4
+Staff add a customer, two providers and an account, and hand out tokens. Each reply is shown after a
+`#`, and yours will have other times.
+
+    api $ADMIN_TOKEN /parties '{"name": "Ann", "role": "customer"}'
+    # {"id":2,"name":"Ann","role":"customer"}
+    api $ADMIN_TOKEN /parties '{"name": "Acme", "role": "provider"}'
+    # {"id":3,"name":"Acme","role":"provider"}
+    api $ADMIN_TOKEN /parties '{"name": "Zeta", "role": "provider"}'
+    # {"id":4,"name":"Zeta","role":"provider"}
     api $ADMIN_TOKEN /accounts '{"number": "1001", "holder_ids": [2]}'
+    # {"id":1,"number":"1001"}
     ANN=$(token 2) ACME=$(token 3) ZETA=$(token 4)
 
+Acme adds an app, and Ann lets it read her balances.
+
     api $ACME /apps '{"name": "Budget", "data_types": ["balances", "transactions"]}'
+    # {"id":1,"provider_id":3,"name":"Budget","data_types":["balances","transactions"],"state":"live"}
     api $ANN /consents/1 '{"provider_id": 3, "accounts": [{"account_id": 1, "data_types": ["balances"]}]}'
-    api $ACME /apps/1/permissions    # account 1's balances
+    # {"app_id":1,"approvals":[{"account_id":1,"data_type":"balances","provider_id":3,
+    # "status":"active","given_at":"2027-01-08T09:00:00.000Z"}]}
+    api $ACME /apps/1/permissions
+    # {"items":[{"account_id":1,"data_types":["balances"]}]}
+
+The app is then sold to Zeta, which may read nothing. Ann's overview shows that it's waiting for her.
 
     api $ADMIN_TOKEN /apps/1/sale '{"seller_id": 3, "buyer_id": 4}'
-    api $ZETA /apps/1/permissions    # nothing
-    api $ANN /overview               # Zeta is waiting for Ann
+    # {"id":1,"provider_id":4,"name":"Budget","data_types":["balances","transactions"],"state":"live"}
+    api $ZETA /apps/1/permissions
+    # {"items":[]}
+    api $ANN /overview
+    # {"items":[{"id":1,"number":"1001","holders":[{"id":2,"name":"Ann"}],"shared":[],"pending":[
+    # {"company":{"id":4,"name":"Zeta"},"app":{"id":1,"name":"Budget"},"data_type":"balances",
+    # "approved_by":[],"waiting_for":[{"id":2,"name":"Ann","suspended":"app_sold"}]}]}]}
+
+To stop the server and its database, run `kill $!`.
 
 ## Routes
-Each takes a bearer token. A list is `{items, next}`, and takes `?after=NEXT` and `?limit=`. A write
+Each route takes a bearer token. A list is `{items, next}`, and takes `?after=NEXT` and `?limit=`. A write
 may have an `idempotency-key` header, and gets 400 if it has a query. A refusal is `{error}`, with a
 `code` for a 409 or a 422. The data types are `details`, `balances`, `transactions`,
 `standing_orders`, `direct_debits` and `statements`.
@@ -100,7 +124,18 @@ end together may appear in either order, so 912 can be listed a moment before 91
    higher one, it will never be used, since a change is rolled back after 15.
 
 ## What's proved, and what isn't
-The proofs below all leave out these jobs, which are only tested:
+`stet prove` checks the proofs, and `stet test --scripts` runs the tests.
+
+### The three rules of SPEC.md
+All three are proved of each account that a route changes, including any route that's added later.
+
+| The rule | What's proved | What isn't |
+|-|-|-|
+| Combining consents permits nothing new | A merger never lets a company read a data type of an account that it couldn't read before, or read one for longer. Otherwise only a holder's own consent or renewal starts or extends sharing. | It isn't proved that a merger finds all of the absorbed app's accounts. Postgres refuses one that misses any. |
+| A new owner gets nothing until the customer agrees again | A sale suspends each of the account's approvals for the app, and a renewal brings none back. The owner only changes after that, in the same transaction. A consent goes to the company that it names. | It isn't proved that a sale finds all of the app's accounts. Postgres refuses to leave an active approval with a company that doesn't own the app. |
+| A joint account is shared only while all of its holders approve | A data type is shared just when the account has a holder, and every current holder has an active approval of it, for that app and company, that hasn't reached its end. A holder counts from joining until a change says that they've left. An app is told of nothing else. | It's only tested that all of an account's holders are read and saved. Postgres refuses an approval without its holder, and the server checks that again whenever it reads an account. |
+
+Every proof, here and below, leaves out these jobs, which are only tested:
 - **The SQL.** A proof is about the rows that the server was given and those that it chooses to write.
   It doesn't show that a statement finds, locks or saves the right rows, and no others.
 - **Telling who is calling.** A token is checked before its request's transaction begins. So a request
@@ -109,101 +144,57 @@ The proofs below all leave out these jobs, which are only tested:
 - **Doing what was asked.** It isn't proved that a valid request is accepted, or that it acts on the
   app and on all of the accounts and holders that it names.
 
-**Proved of any one account** (src/sharing.stet):
-- A data type is shared just when the account has a holder, and every current holder has an active
-  approval of it for that app and that company, which hasn't reached its end.
-- Approving records just what that holder chose, and until when. Withdrawing removes just their
-  approvals for that app, and stops the sharing.
-- Renewing gives the new times to just that holder's active and expired approvals for the app and its
-  owner. It adds none, and leaves suspended ones and everyone else's as they were.
-- A sale suspends each of that app's approvals, deletes none, and leaves nothing shared through it.
-- A merger never lets a company read a data type that it couldn't read before, or read one for longer.
-  An approval moves to the survivor, unless that doesn't ask for its data type or already has one from
-  that holder that counts. It stays active only if the survivor's owner was reading that data through
-  the absorbed app, and then ends when that would have stopped. Otherwise it's suspended, and keeps
-  its end.
-- When a holder joins, the others' approvals stay as they were, and nothing is shared until the new
-  holder approves.
-- When a holder leaves, their approvals are gone. The others' are suspended just where sharing would
-  otherwise start. If someone remains and nobody joins, what was shared stays shared, until just when
-  it would have stopped anyway.
-- Dropping a data type, or retiring an app, ends just those approvals.
+### What else is proved
+**What each change does to an account** (src/sharing.stet, src/changes.stet, src/register.stet). A
+renewal, a sale, a merger, a change of holders, a narrowing and a retirement each do just what the
+table at the top says. A consent records just what that holder chose, and a withdrawal removes just
+their approvals for the app. That holds of the whole account, even when only one or two apps'
+approvals were read. The rows to add and remove are worked out exactly, but it's only tested that all
+of them are saved, and that nothing else writes holders or approvals.
 
-**Proved of every route,** including any that's added later (src/changes.stet, `register.change`, and
-the top of src/main.stet):
-- The function that changes holders and approvals locks the accounts before it reads them or the
-  clock. Each change that it makes keeps SPEC.md's three rules:
-  - Sharing only starts or lasts longer, and an approval only comes to count or counts for longer, in
-    three ways. A holder may consent, or renew an approval that isn't suspended, until the end of that
-    consent or renewal. Or a merger may move what a company was already reading of that account, for
-    as long as it would have gone on.
-  - A sale leaves no approval for that app counting.
-  - Every holder has to approve, until a change says that they've left.
-- Those rules hold of the whole account, even when only one or two apps' approvals were read.
-- The rows that a change adds and removes are worked out exactly. That all of them are then saved,
-  and that nothing else writes holders or approvals, is only tested.
-- A consent, a renewal or a withdrawal takes that customer's own request, a narrowing or a retirement
-  takes the owner's, and a sale, a merger or a change of holders takes staff's. In the same
-  transaction, a customer's change has first locked their consent to that app. A change to an app has
-  locked the apps that it names, and shut out their customers.
-- A change to holders or approvals has an event, which is only numbered and dated once all of its
-  accounts have been locked and changed. That the events and histories are then listed in that order,
-  with times to match, is only tested.
-- An app only gets a new owner, drops a data type, retires or is merged after the matching change to
-  its approvals, in the same transaction. That this finds all of its accounts isn't proved, but
-  Postgres checks it. Nor is it proved that no approval is added later in that transaction.
-- The function that saves a token only sets or clears one after recording, in the same transaction, an
-  event that says which, whose token it is and which member of staff asked. That no other statement
-  writes a token isn't proved, but Postgres checks it.
-- Before a token is saved or a party is added, the caller's own token has been locked and then checked
-  again, in the same transaction. That this check refuses one that has ended is only tested.
+**Who may ask, and under which locks** (src/main.stet, src/register.stet). A consent, a renewal or a
+withdrawal takes that customer's own request, and has locked their consent to the app. A narrowing or
+a retirement takes the owner's request, and a sale, a merger or a change of holders takes staff's. A
+change to an app has locked the apps that it names, and shut out their customers. Accounts are locked
+before they or the clock are read. An app only drops a data type, retires or is merged after the
+matching change to its approvals. All of that is in the change's own transaction. It isn't proved that
+this finds all of its accounts, which Postgres checks, or that no approval is added later in the
+transaction.
 
-**Proved of particular routes** (src/consents.stet, src/ends.stet, src/permissions.stet, src/due.stet and
-src/overview.stet):
-- A consent goes to the company that its request names, with no other accounts or data types. A
-  renewal is for the company that it names too.
-- A consent or a renewal has the end that its request gives, or else lasts for the bank's term, if
-  there is one. An end is refused just if it isn't in the future or is beyond the term. That this goes
-  by the clock and `CONSENT_TERM` is only tested.
-- Only an app's owner or staff are told its permissions. Each has just the data types that the
-  account shares, whoever holds it and whatever else they've approved. The list and its `next` name
-  no account that shares nothing. That the pages leave none out is only tested.
-- A `shared_until` is just when the sharing will stop, if nothing changes. In a permission, that's
-  when the first of its data types will.
-- Only an app's owner or staff are told what's due, and asking writes nothing to the database. Each
-  item has just the data types that are shared now and will stop being shared before a deadline, and
-  its `expires_at` is just when the first of them will. The list and its `next` name no account with
-  nothing due. It's only tested that the deadline is the request's `before`, and that the pages have
-  every account that's due, once and in order.
-- In an overview, an account's `shared` has just what its apps can read, each with the app's owner and
-  the holders who approve. Finding a customer's accounts, and each account's apps, is only tested.
+**What a request means** (src/consents.stet, src/ends.stet). A consent has no accounts or data types
+but those that its request names, and a renewal is for the company that it names. Each has the end that
+it gives, or else lasts for the bank's term, if there is one. An end is refused just if it isn't in the
+future or is beyond the term. That this goes by the clock and `CONSENT_TERM` is only tested.
 
-That the permissions, the list of what's due and the overview go by the present time is only tested.
+**What an app is told** (src/listings.stet, src/permissions.stet, src/due.stet). Only its owner or
+staff are told its permissions, or what's due. A permission has just the data types that are shared. An
+item that's due has just those that will stop being shared before a deadline, and asking writes nothing
+to the database. Each says just when the first of its data types will stop, if nothing changes. Neither
+a list nor its `next` names an account that has nothing to show. It's only tested that the deadline is
+the request's `before`, that both go by the present time, and that the pages have every account, once
+and in order.
 
-**Checked at run time.** Postgres refuses a write that leaves an approval without its holder, or an
-active one with a company that doesn't own the app. It also refuses to narrow, retire or merge an app
-that would keep an approval which it shouldn't, and to set or clear a token without a new event for it.
-The server checks the first of these again whenever it reads an account.
+**What a customer is shown** (src/overview.stet). An account's `shared` has just what its apps can
+read, each with the app's owner, the holders who approve and when the sharing will stop. Finding a
+customer's accounts and each account's apps, and going by the present time, are only tested.
 
-**Only tested:**
-- The SQL, including its locks, and retries, crashes and tokens. The tests race changes against each
-  other, and test/popular_app.py runs two real copies on 10,000 accounts. test/during_app_changes.py stops a change to an
-  app halfway, and checks what it holds up, and test/neighbors.py does that to a customer's write.
-  test/tokens.py, test/customers_at_once.py and test/record.py race two real copies, and slow/large_sale.py
-  sells 300,000 accounts while 1,000 customers keep trying to write.
-- That a write with a query is refused.
-- That a consent of any size can be renewed and withdrawn, whole or not at all. test/many_*.py try
-  many apps, accounts, joint holders and ends, and slow/large_customer.py tries every kind of request
-  at a size that you give it.
-- The list of what's due at size, by test/many_due.py and slow/crowded_accounts.py.
-- Which account numbers are refused. src/accounts.tests tries every character in Unicode.
-- That a valid request is accepted and changes the accounts that it names, the overview's `pending`,
-  the times in `approved_by`, what shows as `expired`, the list of consents and the history.
-  src/main.tests compares those with a plain model, over generated lists of every kind of change.
-- That a customer's replies don't depend on other people's accounts, and that a provider's other
-  replies don't depend on what isn't shared with it. src/privacy.tests plays four scenes with and
-  without their secrets, and compares the replies of every route. It doesn't compare how long they
-  take. src/access.tests tries each route as another customer.
+**The record, and tokens** (src/main.stet). A change to holders or approvals has an event, which is
+only numbered and dated once all of its accounts have been locked and changed. That the events and
+histories are then listed in that order, with times to match, is only tested. A token is only saved
+after an event, in the same transaction, that says whether it's set or cleared, whose it is and which
+member of staff asked. That no other statement writes a token isn't proved, but Postgres checks it.
+Before a token is saved or a party is added, the caller's own token has been locked and checked again
+in the same transaction. That this check refuses one that has ended is only tested.
+
+### What else is only tested
+| What | How |
+|-|-|
+| That a valid request is accepted and changes the accounts that it names, the overview's `pending` and the times in its `approved_by`, what shows as `expired`, the list of consents and the history | src/main.tests compares them with a plain model, over generated lists of every kind of change. |
+| That a customer's replies don't depend on other people's accounts, or a provider's on what isn't shared with it | src/privacy.tests plays four scenes with and without their secrets, and compares every route's replies, but not how long they take. src/access.tests tries each route as another customer. |
+| Locks, races, retries, crashes and tokens | src/register.tests and src/parties.tests race changes against each other, and the scripts in test/ run two real copies. test/during_app_changes.py stops a change to an app halfway to see what it holds up, and test/neighbors.py does that to a customer's write. |
+| That a consent of any size can be renewed and withdrawn, whole or not at all | test/many_*.py try many apps, accounts, joint holders and ends. slow/large_customer.py tries every kind of request at a size that you give it. |
+| Large apps, and long lists of what's due | test/popular_app.py merges and sells 10,000 accounts, and slow/large_sale.py sells 300,000 while 1,000 customers keep writing. test/many_due.py and slow/crowded_accounts.py list what's due. |
+| Which names and account numbers are refused, and that a write with a query is | src/accounts.tests tries every character in Unicode in a number, src/parties.tests tries names, and src/requests.tests tries every write. |
 
 ## Limits
 - **The bank's own login is out of scope.** Staff hand out every token, so one of them could take a

@@ -28,7 +28,7 @@ import ./sharing { DataType }
 // The claims below hold of every route. They say what may write, and then what has to come before a
 // change to an account, to an app and to a party.
 
-// Only these functions write. Of them, only the first touches holders or approvals, only the second
+// Nothing but these functions writes. Only the first touches holders or approvals, only the second
 // changes an app, and only the third a token.
 claim never uses Db.write except [
   register.Difference.save,
